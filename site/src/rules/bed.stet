@@ -1,0 +1,130 @@
+// One year in one bed: winter takes its share, spring grows what's left, and in summer she cuts.
+import ./guesses { Bed, Guesses, Pace }
+
+// Weights are whole tenths of a wet tonne. The page prints tonnes to one place, so each figure
+// that it shows is exact, and its sums come out when they're checked by hand.
+pub type Weight = Int where 0 <= it <= 5000
+pub const tenths_a_tonne = 10
+pub const kilos_a_tenth = 100
+
+pub type Knife = Int where 10 <= it <= 80
+
+pub data BedYear {
+  before: Weight,
+  worn: Weight,
+  torn: Weight,
+  grown: Weight,
+  // All that stood above the knife, which is nothing in a year of rest.
+  ready: Weight,
+  landed: Weight,
+  standing: Weight,
+  hours_needed: Size,
+  hours_worked: Size,
+}
+
+pub fn BedYear.lost(self) -> Int { @worn + @torn }
+
+pub fn full_weight(bed: Bed) -> Weight { bed.full_tonnes * tenths_a_tonne }
+
+// The weight of the weed below a height. It's rounded up, so that no cut dips under the knife.
+pub fn weight_below(bed: Bed, height: Size) -> Weight {
+  claim result <= full_weight(bed)
+
+  if height >= bed.full_height { return full_weight(bed) }
+  (full_weight(bed) * height).ceil_div(bed.full_height)
+}
+
+// The height of the fronds, to the nearest centimetre, when the bed has this weight.
+pub fn height_at(bed: Bed, weight: Size) -> Int {
+  nearest(weight * bed.full_height, full_weight(bed))
+}
+
+fn nearest(dividend: Size, divisor: Size) -> Size { (dividend + divisor / 2) / divisor }
+
+// Growth is logistic. Stubble has few tips to grow from, and a tall bed shades itself.
+fn growth(bed: Bed, weight: Weight) -> Weight {
+  require weight <= full_weight(bed)
+  claim weight + result <= full_weight(bed)
+
+  room = full_weight(bed) - weight
+  min(room, nearest(4 * bed.best_growth * weight * room, bed.full_height * full_weight(bed)))
+}
+
+fn storm_loss(bed: Bed, guesses: Guesses, weight: Weight) -> Weight {
+  claim result <= weight
+
+  exposed = max(0, weight - weight_below(bed, guesses.storm_proof_height))
+  nearest(exposed * bed.exposure, 100)
+}
+
+fn hours_to_land(bed: Bed, pace: Pace, weight: Weight) -> Size {
+  if weight == 0 { 0 } else { bed.access_hours + (weight * kilos_a_tenth).ceil_div(pace) }
+}
+
+fn most_landed_in(bed: Bed, pace: Pace, hours: Size) -> Int {
+  max(0, hours - bed.access_hours) * pace / kilos_a_tenth
+}
+
+// The three rules are stated without the helpers above, so that a slip in one of those can't hide.
+pub spec fn is_balanced(year: BedYear) -> Bool {
+  year.standing == year.before + year.grown - year.landed - year.worn - year.torn
+}
+
+// A resting bed gives nothing, and one that's cut is left at least as tall as the knife.
+pub spec fn spares_stubble(year: BedYear, bed: Bed, knife: Knife?) -> Bool {
+  year.landed == 0
+    or (knife is some(height) and year.standing * bed.full_height >= height * bed.full_tonnes * 10)
+}
+
+// The hours that she worked were enough to reach the cove, and to cut every kilo that she landed.
+pub spec fn is_earned(year: BedYear, bed: Bed, pace: Pace) -> Bool {
+  year.landed == 0 or year.landed * 100 <= (year.hours_worked - bed.access_hours) * pace
+}
+
+// `knife` is none in a year of rest. If her hours won't cover the whole cut, she takes the tops
+// evenly and leaves the rest growing.
+pub fn pass_year(
+  bed: Bed,
+  guesses: Guesses,
+  before: Weight,
+  knife: Knife?,
+  is_stormy: Bool,
+  hours_left: Size,
+) -> BedYear {
+  require before <= full_weight(bed)
+  claim result.before == before and result.standing <= full_weight(bed)
+  claim is_balanced(result)
+  claim spares_stubble(result, bed, knife)
+  claim is_earned(result, bed, guesses.kilos_an_hour)
+  claim result.hours_worked <= hours_left and result.hours_worked <= result.hours_needed
+  claim result.landed <= result.ready
+
+  // Only a want of hours makes her leave weed above the knife.
+  claim if result.hours_needed <= hours_left { result.landed == result.ready }
+  claim if knife is some(height) and result.landed == result.ready {
+    (result.standing - 1) * bed.full_height < height * bed.full_tonnes * 10
+  }
+
+  claim is_stormy or result.torn == 0
+
+  worn = nearest(before * guesses.winter_wear, 100)
+  torn = if is_stormy { storm_loss(bed, guesses, before - worn) } else { 0 }
+  in_spring = before - worn - torn
+  grown = growth(bed, in_spring)
+  in_summer = in_spring + grown
+
+  ready = if knife is some(height) { max(0, in_summer - weight_below(bed, height)) } else { 0 }
+  landed = min(ready, most_landed_in(bed, guesses.kilos_an_hour, hours_left))
+
+  BedYear {
+    before,
+    worn,
+    torn,
+    grown,
+    ready,
+    landed,
+    standing: in_summer - landed,
+    hours_needed: hours_to_land(bed, guesses.kilos_an_hour, ready),
+    hours_worked: hours_to_land(bed, guesses.kilos_an_hour, landed),
+  }
+}

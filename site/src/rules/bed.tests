@@ -1,0 +1,57 @@
+// A centimetre of this bed weighs a tonne, which keeps the sums easy to do by hand.
+const plain = Bed {
+  start_height: 50,
+  full_height: 100,
+  full_tonnes: 100,
+  best_growth: 10,
+  exposure: 50,
+  access_hours: 10,
+}
+
+const mild = Guesses { winter_wear: 0 }
+
+test "a bed grows fastest when it's half grown" {
+  expect [0, 100, 500, 900, 1000].map(weight => growth(plain, weight)) == [0, 36, 100, 36, 0]
+}
+
+test "a quick bed stops at its full height" {
+  quick = Bed { ..plain, start_height: 30, full_height: 40, best_growth: 40 }
+  expect growth(quick, 600) == 400
+}
+
+test "a resting bed wears and grows, and takes none of her time" {
+  year = pass_year(plain, Guesses { winter_wear: 20 }, 500, none, false, 200)
+  expect (year.worn, year.grown, year.landed, year.standing) == (100, 96, 0, 496)
+  expect year.hours_needed == 0
+}
+
+test "with time in hand, she cuts down to the knife" {
+  year = pass_year(plain, mild, 500, 30, false, 200)
+  expect (year.landed, year.standing, year.hours_worked) == (300, 300, 130)
+}
+
+test "short of hours, she leaves weed above the knife" {
+  year = pass_year(plain, mild, 500, 30, false, 50)
+  expect (year.ready, year.landed, year.standing) == (300, 100, 500)
+  expect (year.hours_needed, year.hours_worked) == (130, 50)
+}
+
+test "she doesn't set out if getting there would take all her hours" {
+  year = pass_year(plain, mild, 500, 30, false, 10)
+  expect (year.landed, year.hours_needed, year.hours_worked) == (0, 130, 0)
+}
+
+test "she doesn't set out if the weed is shorter than the knife" {
+  year = pass_year(plain, mild, 500, 80, false, 200)
+  expect (year.landed, year.hours_needed, year.standing) == (0, 0, 600)
+}
+
+test "a storm tears only the weed above the storm-proof height" {
+  expect pass_year(plain, mild, 800, none, true, 0).torn == 300
+  expect pass_year(plain, mild, 150, none, true, 0).torn == 0
+}
+
+test "stubble is rounded up, in the weed's favour" {
+  expect weight_below(Bed { ..plain, full_height: 90 }, 10) == 112
+  expect height_at(plain, 455) == 46
+}
