@@ -1,0 +1,41 @@
+// What she decides: how each cove is cut, and which year she tries a storm in.
+import ./bed { Knife }
+import ./coves { cove_count }
+
+pub const year_count = 10
+
+// Years are counted from 0, which is the first season of the decade.
+pub type YearIndex = Int where 0 <= it < year_count
+pub type RestYears = Int where 0 <= it <= 6
+
+pub data Cut { knife: Knife, rest: RestYears, first: YearIndex }
+
+pub data Plan { cuts: [Cut; cove_count] = usual_cuts, storm: YearIndex? = none }
+
+const usual_cuts = [
+  Cut { knife: 20, rest: 3, first: 0 },
+  Cut { knife: 20, rest: 3, first: 1 },
+  Cut { knife: 25, rest: 3, first: 2 },
+  Cut { knife: 30, rest: 3, first: 3 },
+  Cut { knife: 30, rest: 3, first: 4 },
+]
+
+pub fn Cut.is_due(self, year: Int) -> Bool { year >= @first and (year - @first) % (@rest + 1) == 0 }
+
+// This is none in a year when the cove rests.
+pub fn Cut.knife_in(self, year: Int) -> Knife? {
+  if @is_due(year) { @knife } else { none }
+}
+
+// A cove is first cut in the year that she chose, and after each cut it has just its rest.
+pub proof fn rests_between_cuts(cut: Cut, year: YearIndex, later: YearIndex) {
+  claim cut.is_due(cut.first) and (year >= cut.first or not cut.is_due(year))
+  claim if cut.is_due(year) and year < later <= year + cut.rest + 1 {
+    cut.is_due(later) == (later == year + cut.rest + 1)
+  }
+}
+
+test "two years of rest is a cut in every third year" {
+  cut = Cut { knife: 30, rest: 2, first: 4 }
+  expect List.filled_by(year_count, year => year).filter(year => cut.is_due(year)) == [4, 7]
+}
