@@ -1,0 +1,17 @@
+.coves {
+  display: grid;
+  grid-template-columns: repeat(5, minmax(10.5rem, 1fr));
+  gap: 1rem;
+  padding: 0 1px;
+  overflow-x: auto;
+  scroll-snap-type: x proximity;
+}
+
+.cove { position: relative; text-align: center; scroll-snap-align: center }
+.character { margin-bottom: 0.25rem; color: var(--faded-ink); font-size: 0.85rem; font-style: italic; line-height: 1.1 }
+.caption { margin: 0.25rem 0; font-size: 0.92rem; font-style: italic }
+.caption.due { color: var(--rust) }
+
+@media (max-width: 40rem) {
+  .coves { grid-template-columns: repeat(5, 15rem) }
+}

@@ -1,0 +1,50 @@
+// The five coves side by side.
+import ../almanac
+import ../rules/bed { BedYear, height_at }
+import ../rules/coves { Cove }
+import ../rules/decade { Season }
+import ../rules/guesses { Bed, Guesses }
+import ../words { tonnes }
+import ./plate { Plate }
+
+// All the plates share one scale, which is a metre unless some weed outgrows that.
+fn scale_top(seasons: [Season], shore: Guesses) -> Int {
+  var tallest = 100
+  for season in seasons {
+    for cove, year in season.beds {
+      tallest = max(tallest, height_at(shore.beds[cove], year.standing + year.landed))
+    }
+  }
+
+  tallest.ceil_div(20) * 20
+}
+
+fn caption(guess: Bed, year: BedYear, is_due: Bool) -> Text {
+  height = "{height_at(guess, year.standing)} cm"
+  if not is_due { return "Resting, at {height}" }
+  if year.ready == 0 { return "Too short to cut, at {height}" }
+  if year.landed == 0 { return "No tide left to cut it, at {height}" }
+  verb = if year.landed < year.ready { "Part cut" } else { "Cut" }
+  "{verb} to {height}, for {tonnes(year.landed)}"
+}
+
+pub view Shore() {
+  live top = scale_top(almanac.seasons, almanac.shore)
+
+  <section class="coves" aria-label="The coves">
+    for cove in Cove.all { <CoveColumn cove={cove} top={@top}/> }
+  </section>
+}
+
+view CoveColumn(cove: Cove, top: Int) {
+  live is_due = almanac.current.cuts[Int(cove)].is_due(almanac.year)
+
+  <article class="cove cove-{cove.name}" aria-label={cove.title}>
+    <h2>{cove.title}</h2>
+    <p class="character">{cove.character}</p>
+    <Plate cove={cove} top={top}/>
+    <p class="caption" class.due={@is_due}>
+      {caption(almanac.shore.beds[Int(cove)], almanac.season.beds[Int(cove)], @is_due)}
+    </p>
+  </article>
+}

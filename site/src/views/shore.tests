@@ -1,0 +1,18 @@
+import test_tabs { css, open_tab, wait }
+import ../drawing/fronds { highest_level }
+
+with test_tabs
+
+// Home Strand starts at 45.0 t, wears to 41.8 and grows to 50.6. Its 20 cm of stubble is 12.0 t.
+// The next year that wears to 11.2 and grows to 15.9, which is 27 cm.
+test "pointing at a year redraws the fronds at that year's height" {
+  tab = open_tab("/")
+  stems = css(".cove-strand .living .stems.ink")
+  expect tab.texts(css(".cove-strand .caption")) == ["Cut to 20 cm, for 38.6 t"]
+  expect highest_level(tab.attribute(stems, "d") else "") == 720 - 106
+
+  tab.hover("2028")
+  wait(1s)
+  expect tab.texts(css(".cove-strand .caption")) == ["Resting, at 27 cm"]
+  expect highest_level(tab.attribute(stems, "d") else "") == 720 - 143
+}
