@@ -45,6 +45,10 @@ h2, h3 { font-size: 1.08rem; font-weight: 600; font-variant-caps: small-caps; le
 .almanac { max-width: 96rem; margin: 0 auto; padding: 0.9rem clamp(0.9rem, 2.5vw, 2.5rem) 3rem; background: none }
 .hatching { position: absolute; width: 0; height: 0 }
 
+/* A radio button that lies unseen over its label, which is drawn in its place. */
+input.covering { position: absolute; inset: 0; width: 100%; height: 100%; margin: 0; opacity: 0; cursor: pointer }
+label:has(.covering:focus-visible) { z-index: 1; outline: 2px solid var(--sea); outline-offset: 1px }
+
 .masthead {
   display: flex;
   flex-wrap: wrap;

@@ -1,17 +1,28 @@
 // The page's state, and the only ways to change it.
+import storage
+import ./rules/coves { Cove }
 import ./rules/decade { forecast }
-import ./rules/guesses { Guesses }
-import ./rules/plan { Plan, YearIndex }
+import ./rules/notebook { Notebook }
+import ./rules/plan { Cut, YearIndex }
 
-pub var shore = Guesses {}
-pub var current = Plan {}
+live saved = storage.slot("notebook", Notebook {})
 
 // The year that she's pointing at.
 pub var year: YearIndex = 0
 
+pub live shore = @saved.value.guesses
+pub live current = @saved.value.plan
 pub live seasons = forecast(@current, @shore)
 pub live season = @seasons[@year]
 
 pub fn calendar_year(index: Int) -> Int { @shore.first_year + index }
 
 pub fn point_at(index: YearIndex) { @year = index }
+
+fn write(change: fn(edit Notebook)) {
+  var book = copy @saved.value
+  change(edit book)
+  @saved.set(book)
+}
+
+pub fn set_cut(cove: Cove, cut: Cut) { write(book => book.plan.cuts[Int(cove)] = cut) }

@@ -1,3 +1,4 @@
+import widgets/tooltips
 import ./almanac
 import ./rules/plan { year_count }
 import ./views/hatching { Hatching }
@@ -20,5 +21,6 @@ view Page() {
         <YearRule/>
       </div>
     </div>
+    <tooltips.Tooltips/>
   </main>
 }

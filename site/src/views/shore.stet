@@ -5,6 +5,7 @@ import ../rules/coves { Cove }
 import ../rules/decade { Season }
 import ../rules/guesses { Bed, Guesses }
 import ../words { tonnes }
+import ./cutting { Cutting }
 import ./plate { Plate }
 
 // All the plates share one scale, which is a metre unless some weed outgrows that.
@@ -46,5 +47,6 @@ view CoveColumn(cove: Cove, top: Int) {
     <p class="caption" class.due={@is_due}>
       {caption(almanac.shore.beds[Int(cove)], almanac.season.beds[Int(cove)], @is_due)}
     </p>
+    <Cutting cove={cove}/>
   </article>
 }

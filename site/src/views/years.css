@@ -8,8 +8,6 @@
 label { position: relative; display: block; padding: 0.25rem 0; font-size: 1.05rem; text-align: center; cursor: pointer }
 label + label { border-left: 1px solid var(--rule) }
 label:has(:checked) { background: var(--ink); color: var(--plate) }
-label:has(:focus-visible) { outline: 2px solid var(--rust); outline-offset: 2px }
-input { position: absolute; inset: 0; width: 100%; height: 100%; margin: 0; opacity: 0; cursor: pointer }
 
 @media (max-width: 40rem) {
   label { padding: 0.6rem 0; font-size: 0.8rem }

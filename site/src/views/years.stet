@@ -8,6 +8,7 @@ pub view YearRule() {
       <label on.pointerenter={if not event.touch { almanac.point_at(year) }}>
         <input
           type="radio"
+          class="covering"
           name="year"
           checked={year == almanac.year}
           on.change={almanac.point_at(year)}

@@ -1,0 +1,13 @@
+// Helpers for the page tests.
+import json
+import test_tabs { BrowserTab, open_tab }
+import ./rules/notebook { Notebook }
+import ./rules/plan { Plan }
+import ./rules/samples { in_turn, plain_shore }
+
+// Opens the page on the shore whose sums are easy to do by hand.
+pub fn open_plain_shore(chosen: Plan = in_turn) -> BrowserTab {
+  tab = open_tab("/")
+  tab.store(:local, "notebook", json.encode(Notebook { plan: chosen, guesses: plain_shore }))
+  tab
+}

@@ -1,0 +1,59 @@
+// The controls for how one cove is cut.
+import ../almanac
+import ../rules/coves { Cove }
+import ../rules/plan { Cut, year_count }
+
+pub view Cutting(cove: Cove) {
+  live cut = almanac.current.cuts[Int(cove)]
+
+  <label class="slider">
+    "Knife"
+    <input
+      type="range"
+      min="10"
+      max="80"
+      aria-label="Cutting height at {cove.title}"
+      aria-valuetext="{@cut.knife} cm"
+      value={@cut.knife}
+      on.input={almanac.set_cut(cove, Cut { ..@cut, knife: value })}
+    />
+    <b>"{@cut.knife} cm"</b>
+  </label>
+  <label class="slider">
+    "Rest"
+    <input
+      type="range"
+      min="0"
+      max="6"
+      aria-label="Years of rest at {cove.title}"
+      value={@cut.rest}
+      on.input={almanac.set_cut(cove, Cut { ..@cut, rest: value })}
+    />
+    <b>{@cut.rest.with_noun("year", "years")}</b>
+  </label>
+  <Rotation cove={cove} cut={@cut}/>
+}
+
+// Marks the years in which the cove is cut. Choosing a year moves the first cut there.
+view Rotation(cove: Cove, cut: Cut) {
+  <div class="rotation" role="radiogroup" aria-label="First cut at {cove.title}">
+    for year in 0..year_count {
+      calendar_year = almanac.calendar_year(year)
+      <label
+        class.due={cut.is_due(year)}
+        class.shown={year == almanac.year}
+        data-tip="Cut first in {calendar_year}"
+      >
+        <input
+          type="radio"
+          class="covering"
+          name="first-{cove.name}"
+          aria-label="Cut {cove.title} first in {calendar_year}"
+          checked={year == cut.first}
+          on.change={almanac.set_cut(cove, Cut { ..cut, first: year })}
+        />
+        {(calendar_year % 100).zero_pad(2)}
+      </label>
+    }
+  </div>
+}

@@ -1,0 +1,34 @@
+import test_tabs { css }
+import ../rules/samples { all_at_once }
+import ../trying { open_plain_shore }
+
+with test_tabs
+
+test "moving the knife changes that cove's cut, and its line on the plate" {
+  tab = open_plain_shore()
+  tab.type("Cutting height at Home Strand", "50")
+  expect tab.texts(css(".caption"))[..2] == ["Cut to 50 cm, for 10.0 t", "Resting, at 60 cm"]
+  expect tab.attribute(css(".cove-strand .knife line"), "y1") == "455"
+  expect tab.attribute(css(".cove-pool .knife line"), "y1") == "561"
+
+  tab.type("Cutting height at Home Strand", "80")
+  expect tab.texts(css(".cove-strand .caption")) == ["Too short to cut, at 60 cm"]
+}
+
+test "the rest and the first year decide which years are marked for cutting" {
+  tab = open_plain_shore()
+  expect tab.texts(css(".cove-bay .rotation .due")) == ["29", "34"]
+  tab.type("Years of rest at Kiln Bay", "1")
+  tab.click("Cut Kiln Bay first in 2032")
+  expect tab.texts(css(".cove-bay .rotation .due")) == ["32", "34", "36"]
+  expect tab.texts(css(".cove-bay .slider b")) == ["30 cm", "1 year"]
+}
+
+test "the captions say where the tide ran out" {
+  tab = open_plain_shore(chosen: all_at_once)
+  expect tab.texts(css(".caption"))[..3] == [
+    "Cut to 30 cm, for 30.0 t",
+    "Part cut to 35 cm, for 25.0 t",
+    "No tide left to cut it, at 60 cm",
+  ]
+}
