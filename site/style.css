@@ -45,6 +45,24 @@ h2, h3 { font-size: 1.08rem; font-weight: 600; font-variant-caps: small-caps; le
 .almanac { max-width: 96rem; margin: 0 auto; padding: 0.9rem clamp(0.9rem, 2.5vw, 2.5rem) 3rem; background: none }
 .hatching { position: absolute; width: 0; height: 0 }
 
+/* What she writes in herself is in blue ink, on a ruled blank. */
+input[type="number"] {
+  width: 4.75rem;
+  height: 1.9rem;
+  min-height: 0;
+  padding: 0 0.25rem;
+  border: 0;
+  border-bottom: 1px solid var(--sea);
+  background: #fffcf299;
+  box-shadow: none;
+  color: var(--sea);
+  font-size: 1.05rem;
+  font-style: italic;
+  text-align: right;
+}
+
+input[type="number"]:invalid { border-color: var(--rust); color: var(--rust) }
+
 /* A radio button that lies unseen over its label, which is drawn in its place. */
 input.covering { position: absolute; inset: 0; width: 100%; height: 100%; margin: 0; opacity: 0; cursor: pointer }
 label:has(.covering:focus-visible) { z-index: 1; outline: 2px solid var(--sea); outline-offset: 1px }
@@ -63,14 +81,26 @@ label:has(.covering:focus-visible) { z-index: 1; outline: 2px solid var(--sea); 
 /* Each part of the page is a leaf, with its matter in the body and its notes in the margin. */
 .leaf {
   display: grid;
-  grid-template-columns: minmax(0, 1fr) 16rem;
+  grid-template-columns: minmax(0, 1fr) 17rem;
   gap: 1.25rem;
   padding: 0.7rem 0 1.75rem;
   border-top: 4px double var(--ink);
 }
 
 .leaf > .body { display: flex; flex-direction: column; gap: 0.75rem }
+.margin { display: grid; align-content: start; gap: 0.8rem 1.5rem; padding-left: 1rem; border-left: 1px solid #96391b80 }
 
 @media (max-width: 75rem) {
+  .margin { grid-template-columns: repeat(auto-fit, minmax(15rem, 1fr)) }
   .leaf { grid-template-columns: minmax(0, 1fr) }
 }
+
+/* Each cove has its own shading, which is the same in every chart. */
+[class*="shade-"] { stroke: var(--ink); stroke-width: 0.8; stroke-linejoin: round }
+.shade-strand { fill: url(#hatch-strand) }
+.shade-pool { fill: url(#hatch-pool) }
+.shade-bay { fill: url(#hatch-bay) }
+.shade-skerry { fill: url(#hatch-skerry) }
+.shade-point { fill: url(#hatch-point) }
+.shade-sea { fill: url(#hatch-sea) }
+.shade-wanting { fill: url(#hatch-wanting); stroke: var(--rust); stroke-dasharray: 2 2 }

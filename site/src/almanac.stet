@@ -1,8 +1,10 @@
 // The page's state, and the only ways to change it.
 import storage
+import ./rules/bed { tenths_a_tonne }
 import ./rules/coves { Cove }
 import ./rules/decade { forecast }
-import ./rules/notebook { Notebook }
+import ./rules/notebook { Notebook, Promise }
+import ./rules/outcome { outcome_of }
 import ./rules/plan { Cut, YearIndex }
 
 live saved = storage.slot("notebook", Notebook {})
@@ -10,9 +12,12 @@ live saved = storage.slot("notebook", Notebook {})
 // The year that she's pointing at.
 pub var year: YearIndex = 0
 
+pub live promise = @saved.value.promise
+pub live promised = @promise * tenths_a_tonne
 pub live shore = @saved.value.guesses
 pub live current = @saved.value.plan
 pub live seasons = forecast(@current, @shore)
+pub live totals = outcome_of(@seasons)
 pub live season = @seasons[@year]
 
 pub fn calendar_year(index: Int) -> Int { @shore.first_year + index }
@@ -26,3 +31,5 @@ fn write(change: fn(edit Notebook)) {
 }
 
 pub fn set_cut(cove: Cove, cut: Cut) { write(book => book.plan.cuts[Int(cove)] = cut) }
+
+pub fn set_promise(tonnes: Promise) { write(book => book.promise = tonnes) }

@@ -1,8 +1,10 @@
 import widgets/tooltips
 import ./almanac
 import ./rules/plan { year_count }
+import ./views/charts { Charts }
 import ./views/hatching { Hatching }
 import ./views/shore { Shore }
+import ./views/verdict { TideNote, Verdict, WeedNote }
 import ./views/years { YearRule }
 
 view Page() {
@@ -19,7 +21,13 @@ view Page() {
       <div class="body">
         <Shore/>
         <YearRule/>
+        <Charts/>
       </div>
+      <aside class="margin" aria-label="Notes on the plan">
+        <Verdict/>
+        <WeedNote/>
+        <TideNote/>
+      </aside>
     </div>
     <tooltips.Tooltips/>
   </main>

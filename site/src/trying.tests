@@ -11,3 +11,11 @@ pub fn open_plain_shore(chosen: Plan = in_turn) -> BrowserTab {
   tab.store(:local, "notebook", json.encode(Notebook { plan: chosen, guesses: plain_shore }))
   tab
 }
+
+pub const promise_field = "Promised to the buyer, in wet tonnes a year"
+
+// Types in a field, and then leaves it.
+pub fn write_in(tab: BrowserTab, field: Str, text: Str) {
+  tab.type(field, text)
+  tab.press("tab")
+}

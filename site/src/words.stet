@@ -8,4 +8,23 @@ pub fn figure(tenths: Int) -> Text {
 
 pub fn tonnes(tenths: Int) -> Text { "{figure(tenths)} t" }
 
+// Names years that are counted from `first_year`. Three or more in a row are written as a span.
+pub fn list_years(years: [Int], first_year: Int) -> Text {
+  var parts = List<Text>()
+  for start in years.filter(year => not years.has(year - 1)) {
+    var end = start
+    while years.has(end + 1) { end += 1 }
+    if end - start >= 2 {
+      parts.push("{first_year + start}–{first_year + end}")
+    } else {
+      for year in start..=end { parts.push("{first_year + year}") }
+    }
+  }
+
+  last = parts.pop() else return "no year"
+  if parts.is_empty() { last } else { "{parts.join(", ")} and {last}" }
+}
+
+expect list_years([3], 2027) == "2030"
+expect list_years([0, 1, 3, 4, 5, 9], 2027) == "2027, 2028, 2030–2032 and 2036"
 expect [0, 7, 1230, -5].map(tonnes) == ["0.0 t", "0.7 t", "123.0 t", "−0.5 t"]

@@ -7,7 +7,7 @@ pub view Cutting(cove: Cove) {
   live cut = almanac.current.cuts[Int(cove)]
 
   <label class="slider">
-    "Knife"
+    <span>"Knife"</span>
     <input
       type="range"
       min="10"
@@ -20,7 +20,7 @@ pub view Cutting(cove: Cove) {
     <b>"{@cut.knife} cm"</b>
   </label>
   <label class="slider">
-    "Rest"
+    <span>"Rest"</span>
     <input
       type="range"
       min="0"
@@ -31,6 +31,7 @@ pub view Cutting(cove: Cove) {
     />
     <b>{@cut.rest.with_noun("year", "years")}</b>
   </label>
+  <p class="hint">"Years cut (choose the first)"</p>
   <Rotation cove={cove} cut={@cut}/>
 }
 

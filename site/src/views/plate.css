@@ -8,7 +8,7 @@
 
 path { fill: none; stroke-linecap: round; stroke-linejoin: round }
 
-.skyline { fill: url(#hatch-ink); stroke: var(--ink); stroke-width: 3.5 }
+.skyline { fill: url(#hatch-land); stroke: var(--ink); stroke-width: 3.5 }
 .horizon { stroke: var(--ink); stroke-width: 3 }
 .water { stroke: var(--sea); stroke-width: 2; opacity: 0.42 }
 .boulder { fill: var(--stone); stroke: var(--ink); stroke-width: 3.5 }

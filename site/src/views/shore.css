@@ -8,6 +8,7 @@
 }
 
 .cove { position: relative; text-align: center; scroll-snap-align: center }
+.swatch { display: inline-block; width: 14px; margin-right: 0.35rem; vertical-align: -1px }
 .character { margin-bottom: 0.25rem; color: var(--faded-ink); font-size: 0.85rem; font-style: italic; line-height: 1.1 }
 .caption { margin: 0.25rem 0; font-size: 0.92rem; font-style: italic }
 .caption.due { color: var(--rust) }

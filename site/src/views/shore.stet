@@ -41,7 +41,12 @@ view CoveColumn(cove: Cove, top: Int) {
   live is_due = almanac.current.cuts[Int(cove)].is_due(almanac.year)
 
   <article class="cove cove-{cove.name}" aria-label={cove.title}>
-    <h2>{cove.title}</h2>
+    <h2>
+      <svg class="swatch" viewBox="0 0 14 14" aria-hidden="true">
+        <rect class="shade-{cove.name}" x="1" y="1" width="12" height="12"/>
+      </svg>
+      {cove.title}
+    </h2>
     <p class="character">{cove.character}</p>
     <Plate cove={cove} top={top}/>
     <p class="caption" class.due={@is_due}>

@@ -1,0 +1,118 @@
+// The three charts. They're drawn from one forecast, and share the year that's pointed at.
+import ../almanac
+import ../drawing/axes { axis_for }
+import ../rules/bed { BedYear, tenths_a_tonne }
+import ../rules/coves { Cove }
+import ../rules/decade { Season }
+import ../rules/plan { year_count }
+import ../words { figure, tonnes }
+import ./chart { Bar, Chart, Figure }
+
+pub view Charts() {
+  <section class="charts" aria-label="The decade">
+    <StandingChart/>
+    <LandedChart/>
+    <HoursChart/>
+  </section>
+}
+
+// The height of a stack of the first few coves.
+fn stacked(season: Season, coves: Int, amount: fn(BedYear) -> Int) -> Int {
+  season.beds[..coves].sum(amount)
+}
+
+view StandingChart() {
+  live standing = almanac.seasons.map(it => it.standing())
+  live axis = axis_for(@standing + [almanac.seasons[0].before()])
+
+  <Chart
+    name="standing"
+    title="Weed on the rocks"
+    legend="wet tonnes standing after each season, cove upon cove"
+    reading="{tonnes(almanac.season.standing())} left standing"
+    axis={@axis}
+    unit={tenths_a_tonne}
+  >
+    // Each layer reaches down to the floor, and the nearer coves are drawn over it.
+    for cove in Cove.all.reversed() {
+      today = stacked(almanac.seasons[0], Int(cove) + 1, it => it.before)
+      tops = almanac.seasons.map(season => stacked(season, Int(cove) + 1, it => it.standing))
+      <polygon class="shade-{cove.name}" points={@axis.area(today, tops)}/>
+    }
+    for year, amount in @standing key year {
+      <Figure year={year} text={figure(amount)}/>
+    }
+  </Chart>
+}
+
+fn landed_reading(landed: Int, promised: Int) -> Text {
+  if landed == promised { return "{tonnes(landed)} landed, just as promised" }
+  side = if landed < promised { "short of" } else { "over" }
+  "{tonnes(landed)} landed, {tonnes((landed - promised).abs())} {side} the promise"
+}
+
+view LandedChart() {
+  live landed = almanac.seasons.map(it => it.landed())
+  live axis = axis_for(@landed + [almanac.promised])
+
+  <Chart
+    name="landed"
+    title="Weed landed"
+    legend="wet tonnes, against the red line of your promise"
+    reading={landed_reading(almanac.season.landed(), almanac.promised)}
+    axis={@axis}
+    unit={tenths_a_tonne}
+  >
+    for year, season in almanac.seasons key year {
+      <g data-year={year}>
+        for cove in Cove.all {
+          below = stacked(season, Int(cove), it => it.landed)
+          <Bar
+            class="shade-{cove.name}"
+            axis={@axis}
+            year={year}
+            from={below}
+            to={below + season.beds[Int(cove)].landed}
+          />
+        }
+        <Bar
+          class="shade-wanting"
+          axis={@axis}
+          year={year}
+          from={season.landed()}
+          to={almanac.promised}
+        />
+      </g>
+    }
+    <polyline class="promise" points={@axis.steps(List.filled(year_count, almanac.promised))}/>
+    for year, amount in @landed key year {
+      <Figure year={year} text={figure(amount)} is_amiss={amount < almanac.promised}/>
+    }
+  </Chart>
+}
+
+view HoursChart() {
+  live needed = almanac.seasons.map(it => it.hours_needed())
+  live given = almanac.seasons.map(it => Int(it.tide_hours))
+  live axis = axis_for(@needed + @given)
+
+  <Chart
+    name="hours"
+    title="Hours of low water"
+    legend="those you need, against the blue line of those you have"
+    reading="{almanac.season.hours_needed()} h needed, and the tides give {almanac.season.tide_hours} h"
+    axis={@axis}
+    unit={1}
+  >
+    for year, hours in @needed key year {
+      <g data-year={year}>
+        <Bar class="shade-sea" axis={@axis} year={year} from={0} to={min(hours, @given[year])}/>
+        <Bar class="shade-wanting" axis={@axis} year={year} from={@given[year]} to={hours}/>
+      </g>
+    }
+    <polyline class="tide" points={@axis.steps(@given)}/>
+    for year, hours in @needed key year {
+      <Figure year={year} text="{hours}" is_amiss={hours > @given[year]}/>
+    }
+  </Chart>
+}

@@ -1,0 +1,63 @@
+// Her promise, and what the almanac makes of her plan for keeping it.
+import ../almanac
+import ../rules/bed { tenths_a_tonne }
+import ../rules/outcome { years_out_of_tide, years_short_of }
+import ../words { list_years, tonnes }
+import ./note { Note }
+
+pub view Verdict() {
+  live short_years = years_short_of(almanac.seasons, almanac.promised)
+  live leanest = almanac.totals.leanest_landing
+
+  <div class="verdict">
+    <label>
+      <span>"Promised to the buyer"</span>
+      <input
+        type="number"
+        min="1"
+        max="500"
+        aria-label="Promised to the buyer, in wet tonnes a year"
+        value={almanac.promise}
+        on.change={almanac.set_promise(value)}
+      />
+      <i>"wet tonnes a year"</i>
+    </label>
+    <p role="status" class.broken={not @short_years.is_empty()}>
+      if @short_years.is_empty() {
+        "Kept in all ten years."
+      } else {
+        "Broken in {list_years(@short_years, almanac.shore.first_year)}."
+      }
+    </p>
+    <p class="safe">
+      "The leanest year lands {tonnes(@leanest)}, "
+      if @leanest < tenths_a_tonne {
+        "so this plan can promise nothing."
+      } else {
+        "so this plan is good for {@leanest / tenths_a_tonne} t a year."
+      }
+    </p>
+  </div>
+}
+
+pub view WeedNote() {
+  live today = almanac.totals.standing_today
+  live at_end = almanac.totals.standing_at_end
+
+  <Note heading="Of the weed." id="weed-note" class.amiss={@at_end < @today}>
+    "The rocks bear {tonnes(@today)} today, and {tonnes(@at_end)} after ten years. "
+    if @at_end < @today { "You leave the shore poorer." } else { "You leave the shore no poorer." }
+  </Note>
+}
+
+pub view TideNote() {
+  live years = years_out_of_tide(almanac.seasons)
+
+  <Note heading="Of the tides." id="tide-note" class.amiss={not @years.is_empty()}>
+    if @years.is_empty() {
+      "There is low water enough for every cut."
+    } else {
+      "Your hours run out in {list_years(@years, almanac.shore.first_year)}, with weed still above the knife."
+    }
+  </Note>
+}

@@ -1,0 +1,50 @@
+import test_tabs { css }
+import ../rules/plan { Cut, Plan }
+import ../rules/samples { all_at_once }
+import ../trying { open_plain_shore, promise_field, write_in }
+
+with test_tabs
+
+test "a promise is kept when the leanest year just meets it" {
+  tab = open_plain_shore()
+  expect tab.texts(css(".verdict p"))
+    == ["Broken in 2027.", "The leanest year lands 30.0 t, so this plan is good for 30 t a year."]
+  write_in(tab, promise_field, "30")
+  expect tab.is_visible("Kept in all ten years.")
+  expect tab.texts(css(".chart-landed .reading")) == ["2027: 30.0 t landed, just as promised"]
+  expect tab.count(css(".chart-landed .amiss")) == 0
+  write_in(tab, promise_field, "40")
+  expect tab.is_visible("Broken in 2027 and 2028.")
+  expect tab.texts(css(".chart-landed .reading"))
+    == ["2027: 30.0 t landed, 10.0 t short of the promise"]
+}
+
+test "a promise that makes no sense changes nothing" {
+  tab = open_plain_shore()
+  write_in(tab, promise_field, each("", "0", "-4", "9999", "2.5"))
+  expect tab.is_visible("Broken in 2027.")
+  expect tab.value(promise_field) == "35"
+}
+
+// At the end the beds stand at 67.7, 57.9, 47.9, 38.4 and 30.0 t.
+test "the notes tell of a poorer shore and of hours that run out" {
+  tab = open_plain_shore()
+  expect tab.texts(css("#weed-note p"))
+    == ["The rocks bear 250.0 t today, and 241.9 t after ten years. You leave the shore poorer."]
+  expect tab.texts(css("#tide-note p"))
+    == ["Your hours run out in 2031, with weed still above the knife."]
+}
+
+test "a gentle plan gets no warnings" {
+  tab = open_plain_shore(chosen: Plan { cuts: [Cut { knife: 80, rest: 0, first: 0 }; 5] })
+  expect tab.has_text(css("#weed-note"), "400.0 t after ten years. You leave the shore no poorer.")
+  expect tab.texts(css("#tide-note p")) == ["There is low water enough for every cut."]
+}
+
+test "a plan with an empty year can promise nothing" {
+  tab = open_plain_shore(chosen: all_at_once)
+  expect tab.texts(css(".verdict p")) == [
+    "Broken in 2028–2033, 2035 and 2036.",
+    "The leanest year lands 0.0 t, so this plan can promise nothing.",
+  ]
+}
