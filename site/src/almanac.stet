@@ -33,3 +33,9 @@ fn write(change: fn(edit Notebook)) {
 pub fn set_cut(cove: Cove, cut: Cut) { write(book => book.plan.cuts[Int(cove)] = cut) }
 
 pub fn set_promise(tonnes: Promise) { write(book => book.promise = tonnes) }
+
+// Drops the storm on a year, or lifts it if it's there already.
+pub fn toggle_storm(index: YearIndex) {
+  write(book => book.plan.storm = if book.plan.storm == index { none } else { index })
+  point_at(index)
+}

@@ -4,6 +4,7 @@ import ./rules/plan { year_count }
 import ./views/charts { Charts }
 import ./views/hatching { Hatching }
 import ./views/shore { Shore }
+import ./views/storm { StormNote }
 import ./views/verdict { TideNote, Verdict, WeedNote }
 import ./views/years { YearRule }
 
@@ -27,6 +28,7 @@ view Page() {
         <Verdict/>
         <WeedNote/>
         <TideNote/>
+        <StormNote/>
       </aside>
     </div>
     <tooltips.Tooltips/>

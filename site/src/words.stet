@@ -8,6 +8,11 @@ pub fn figure(tenths: Int) -> Text {
 
 pub fn tonnes(tenths: Int) -> Text { "{figure(tenths)} t" }
 
+pub fn more_or_less(tenths: Int) -> Text {
+  if tenths == 0 { return "the same" }
+  if tenths > 0 { "{tonnes(tenths)} more" } else { "{tonnes(-tenths)} less" }
+}
+
 // Names years that are counted from `first_year`. Three or more in a row are written as a span.
 pub fn list_years(years: [Int], first_year: Int) -> Text {
   var parts = List<Text>()
@@ -28,3 +33,4 @@ pub fn list_years(years: [Int], first_year: Int) -> Text {
 expect list_years([3], 2027) == "2030"
 expect list_years([0, 1, 3, 4, 5, 9], 2027) == "2027, 2028, 2030–2032 and 2036"
 expect [0, 7, 1230, -5].map(tonnes) == ["0.0 t", "0.7 t", "123.0 t", "−0.5 t"]
+expect [12, 0, -3].map(more_or_less) == ["1.2 t more", "the same", "0.3 t less"]

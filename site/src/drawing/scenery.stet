@@ -1,4 +1,4 @@
-// The parts of each cove's plate that never change: its skyline, the water and the rocks.
+// What lies around the weed on each cove's plate: its skyline, the water and the rocks.
 import random
 import ../rules/coves { Cove }
 import ./fronds { plate_height, plate_width, rock_level }
@@ -31,6 +31,14 @@ pub fn water(seed: Int) -> Text {
   }
 
   path
+}
+
+pub fn rain() -> Text {
+  List.filled_by(46, streak => "M{streak * 21} {streak * 37 % 30 - 10}l-50 120").join("")
+}
+
+pub fn breakers() -> Text {
+  "M-20 {water_level + 16}{"q56 -4 78 -52q16 -22 40 -4q-30 6 -18 34q8 22 30 22".repeat(7)}"
 }
 
 pub data Boulder { outline: Text, shading: Text }

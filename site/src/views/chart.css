@@ -7,6 +7,7 @@ svg { display: block; width: 100%; overflow: visible; cursor: crosshair; touch-a
 
 .plot { fill: var(--plate); stroke: var(--ink) }
 .pointed { fill: #b9923a; opacity: 0.24 }
+.storm { fill: url(#hatch-rain) }
 .grid-line { stroke: var(--rule); stroke-width: 0.5 }
 
 text { fill: var(--faded-ink); font-size: 12px; text-anchor: middle }

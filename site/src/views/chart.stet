@@ -39,6 +39,15 @@ pub view Chart(
         height={plot_bottom - plot_top}
       />
       <rect class="pointed" x={year_left(almanac.year)} width={year_width} height={chart_height}/>
+      if almanac.current.storm is some(year) {
+        <rect
+          class="storm"
+          x={year_left(year)}
+          y={plot_top}
+          width={year_width}
+          height={plot_bottom - plot_top}
+        />
+      }
       <Scales axis={axis} unit={unit}/>
       children()
     </svg>

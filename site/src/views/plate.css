@@ -35,3 +35,8 @@ text {
 
 .knife line { stroke: var(--rust); stroke-width: 5; stroke-dasharray: 22 12 }
 .knife path { fill: var(--rust) }
+
+.gloom { fill: var(--sea); opacity: 0.35 }
+.rain { stroke: var(--sea); stroke-width: 3 }
+.breakers { fill: var(--plate); stroke: var(--ink); stroke-width: 4 }
+.torn { fill: var(--sea); font-size: 58px; font-style: italic; text-anchor: middle }

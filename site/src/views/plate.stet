@@ -4,6 +4,7 @@ import ../drawing/fronds { Frond, Stand, level_of, plate_height, plate_width }
 import ../drawing/scenery
 import ../rules/bed { height_at }
 import ../rules/coves { Cove }
+import ../words { tonnes }
 
 const growing_ms = 260.0
 
@@ -21,6 +22,7 @@ pub view Plate(cove: Cove, top: Int) {
   >
     <Scenery cove={cove}/>
     <Weed seed={Int(cove)} stand={Stand { grown: F64(@grown), left: F64(@left) }} top={top}/>
+    if almanac.current.storm == almanac.year { <Storm torn={@year.torn}/> }
     <Staff top={top}/>
     <KnifeLine height={almanac.current.cuts[Int(cove)].knife} top={top}/>
   </svg>
@@ -34,6 +36,15 @@ view Scenery(cove: Cove) {
     <path class="boulder" d={boulder.outline}/>
     <path class="shading" d={boulder.shading}/>
   }
+}
+
+view Storm(torn: Int) {
+  <rect class="gloom" width={plate_width} height={scenery.water_level + 16}/>
+  <path class="rain" d={scenery.rain()}/>
+  <path class="breakers" d={scenery.breakers()}/>
+  <text class="torn" x={plate_width / 2} y={scenery.water_level + 85}>
+    "{tonnes(torn)} torn away"
+  </text>
 }
 
 view Weed(seed: Int, stand: Stand, top: Int) {

@@ -5,10 +5,18 @@
   background: var(--plate);
 }
 
-label { position: relative; display: block; padding: 0.25rem 0; font-size: 1.05rem; text-align: center; cursor: pointer }
-label + label { border-left: 1px solid var(--rule) }
-label:has(:checked) { background: var(--ink); color: var(--plate) }
+.year { display: flex }
+.year + .year { border-left: 1px solid var(--ink) }
+.year.shown { background: var(--ink); color: var(--plate) }
 
-@media (max-width: 40rem) {
-  label { padding: 0.6rem 0; font-size: 0.8rem }
+label { position: relative; display: block; flex: 1; padding: 0.35rem 0; color: inherit; font-size: 1.1rem; text-align: center }
+
+button { display: grid; place-items: center; min-width: 2rem; color: inherit; opacity: 0.6 }
+button:is(:hover, :focus-visible) { opacity: 1 }
+button[aria-pressed="true"] { background: var(--sea); color: var(--plate); opacity: 1 }
+
+@media (max-width: 52rem) {
+  .year { flex-direction: column }
+  label { padding: 0.5rem 0; font-size: 0.85rem }
+  button { width: 100%; min-width: 0; height: 2rem }
 }
