@@ -45,6 +45,25 @@ h2, h3 { font-size: 1.08rem; font-weight: 600; font-variant-caps: small-caps; le
 .almanac { max-width: 96rem; margin: 0 auto; padding: 0.9rem clamp(0.9rem, 2.5vw, 2.5rem) 3rem; background: none }
 .hatching { position: absolute; width: 0; height: 0 }
 
+button:not(.plain, [role="tab"]) {
+  height: 2rem;
+  min-height: 0;
+  padding: 0 0.7rem;
+  border: 1px solid var(--ink);
+  background: var(--plate);
+  box-shadow: 2px 2px var(--rule);
+  color: var(--ink);
+  font-size: 0.95rem;
+}
+
+button:not(.plain, [role="tab"]):hover:enabled { background: var(--stone) }
+
+/* Tables are ruled as a printer would rule them, with no boxes or shading. */
+.almanac div:has(> table) { border: 0; background: none; box-shadow: none }
+.almanac table { border-block: 1px solid var(--ink); background: none; --row-background: transparent }
+.almanac :where(th, td) { height: auto; padding: 0.25rem 0.6rem; color: var(--ink); font-size: 1rem }
+.almanac thead th { border-bottom: 1px solid var(--ink); background: none; font-style: italic; font-weight: 400 }
+
 /* What she writes in herself is in blue ink, on a ruled blank. */
 input[type="number"] {
   width: 4.75rem;
@@ -77,6 +96,7 @@ label:has(.covering:focus-visible) { z-index: 1; outline: 2px solid var(--sea); 
 
 .masthead h1 { font-size: clamp(1.9rem, 3vw, 2.6rem); font-weight: 400; font-variant-caps: small-caps; letter-spacing: 0.06em }
 .masthead > p { max-width: 24rem; color: var(--faded-ink); font-size: 0.95rem; font-style: italic; line-height: 1.15 }
+.masthead .tools { margin-left: auto; --gap: 0.5rem }
 
 /* Each part of the page is a leaf, with its matter in the body and its notes in the margin. */
 .leaf {

@@ -2,7 +2,7 @@
 import storage
 import ./rules/bed { tenths_a_tonne }
 import ./rules/coves { Cove }
-import ./rules/decade { forecast }
+import ./rules/decade { Season, forecast }
 import ./rules/notebook { Notebook, Promise }
 import ./rules/outcome { outcome_of }
 import ./rules/plan { Cut, YearIndex }
@@ -19,6 +19,16 @@ pub live current = @saved.value.plan
 pub live seasons = forecast(@current, @shore)
 pub live totals = outcome_of(@seasons)
 pub live season = @seasons[@year]
+
+pub live pinned = @saved.value.compared()
+pub live shares_storm = @saved.value.shares_storm
+
+// This is empty while nothing is pinned.
+pub live pinned_seasons = if @pinned is some(other) {
+  forecast(other, @shore)
+} else {
+  List<Season>()
+}
 
 pub fn calendar_year(index: Int) -> Int { @shore.first_year + index }
 
@@ -39,3 +49,8 @@ pub fn toggle_storm(index: YearIndex) {
   write(book => book.plan.storm = if book.plan.storm == index { none } else { index })
   point_at(index)
 }
+
+pub fn pin() { write(book => book.pinned = book.plan) }
+pub fn unpin() { write(book => book.pinned = none) }
+pub fn swap() { write(book => book.swap()) }
+pub fn share_storm(is_shared: Bool) { write(book => book.shares_storm = is_shared) }

@@ -2,6 +2,7 @@ import widgets/tooltips
 import ./almanac
 import ./rules/plan { year_count }
 import ./views/charts { Charts }
+import ./views/comparison { Comparison, PinButton }
 import ./views/hatching { Hatching }
 import ./views/shore { Shore }
 import ./views/storm { StormNote }
@@ -17,6 +18,7 @@ view Page() {
         "A rockweed cutter’s almanac for the years {almanac.calendar_year(0)} to {almanac.calendar_year(year_count - 1)}, "
         "showing what the weed and the tides will allow"
       </p>
+      <div class="row tools"><PinButton/></div>
     </header>
     <div class="leaf">
       <div class="body">
@@ -24,8 +26,9 @@ view Page() {
         <YearRule/>
         <Charts/>
       </div>
-      <aside class="margin" aria-label="Notes on the plan">
+      <aside class="margin" aria-label="Notes on the plan" tabindex="-1">
         <Verdict/>
+        if almanac.pinned is some(pinned) { <Comparison pinned={pinned}/> }
         <WeedNote/>
         <TideNote/>
         <StormNote/>

@@ -6,5 +6,28 @@ import ./plan { Plan }
 // The wet tonnes that she owes her buyer each year.
 pub type Promise = Int where 1 <= it <= 500, "Promise from 1 to 500 whole tonnes."
 
-pub data Notebook { promise: Promise = 35, plan: Plan = Plan {}, guesses: Guesses = Guesses {} }
+pub data Notebook {
+  promise: Promise = 35,
+  plan: Plan = Plan {},
+  pinned: Plan? = none,
+  // Whether the pinned plan gets the present plan's weather in place of its own.
+  shares_storm: Bool = false,
+  // Both plans always run on these, so that they're compared on the same shore.
+  guesses: Guesses = Guesses {},
+}
+
 pub Notebook is Json
+
+// The pinned plan, in the weather that it's compared in.
+pub fn Notebook.compared(self) -> Plan? {
+  pinned = try @pinned
+  if @shares_storm { Plan { ..pinned, storm: @plan.storm } } else { pinned }
+}
+
+pub fn Notebook.swap(edit self) {
+  // The two plans that she sees trade places, and neither is changed.
+  claim if old @compared() is some(other) { @plan == other and @compared() == old @plan }
+
+  other = @compared() else return
+  @pinned = replace(edit @plan, other)
+}

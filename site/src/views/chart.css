@@ -14,3 +14,7 @@ text { fill: var(--faded-ink); font-size: 12px; text-anchor: middle }
 .tick { text-anchor: end }
 .figure { fill: var(--ink); font-size: 11.5px }
 .figure.amiss { fill: var(--rust); font-weight: 700 }
+
+.pinned polyline { fill: none; stroke: var(--pinned); stroke-width: 1.3; stroke-dasharray: 3 3 }
+.pinned path { fill: var(--pinned); stroke: var(--plate) }
+.pinned-reading { color: var(--pinned); font-size: 0.9rem; font-style: italic }

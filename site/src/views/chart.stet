@@ -4,18 +4,30 @@ import ../drawing/axes {
   Axis, chart_height, chart_width, plot_bottom, plot_left, plot_right, plot_top, year_at, year_left,
   year_middle, year_width,
 }
+import ../rules/bed { tenths_a_tonne }
 import ../rules/plan { year_count }
+import ../words { tonnes }
 
 const bar_width = 20.0
 
-// The axis is labelled in units that are each worth `unit` of the amounts that are drawn.
+// What an axis is labelled in. The amounts that are drawn are counted in its parts.
+pub table Unit | parts: Int {
+  tonne        | tenths_a_tonne
+  hour         | 1
+}
+
+fn Unit.print(self, amount: Int) -> Text {
+  if self == :tonne { tonnes(amount) } else { "{amount} h" }
+}
+
 pub view Chart(
   name: Literal,
   title: Str,
   legend: Str,
   reading: Str,
   axis: Axis,
-  unit: Int,
+  unit: Unit,
+  pinned: [Int],
   children: view(),
 ) {
   fn follow(pointer: PointerEvent) {
@@ -50,12 +62,16 @@ pub view Chart(
       }
       <Scales axis={axis} unit={unit}/>
       children()
+      if not pinned.is_empty() { <PinnedLine axis={axis} amounts={pinned}/> }
     </svg>
     <p class="reading"><b>"{almanac.calendar_year(almanac.year)}:"</b>" {reading}"</p>
+    if pinned.get(almanac.year) is some(amount) {
+      <p class="pinned-reading">"◆ {unit.print(amount)} in the pinned plan"</p>
+    }
   </figure>
 }
 
-view Scales(axis: Axis, unit: Int) {
+view Scales(axis: Axis, unit: Unit) {
   for step in 0..=axis.top / axis.step {
     amount = step * axis.step
     <line
@@ -65,13 +81,22 @@ view Scales(axis: Axis, unit: Int) {
       y1={axis.y(amount)}
       y2={axis.y(amount)}
     />
-    <text class="tick" x={plot_left - 5.0} y={axis.y(amount) + 4.0}>"{amount / unit}"</text>
+    <text class="tick" x={plot_left - 5.0} y={axis.y(amount) + 4.0}>"{amount / unit.parts}"</text>
   }
   for year in 0..year_count {
     <text class="year" x={year_middle(year)} y={plot_bottom + 14.0}>
       "’{(almanac.calendar_year(year) % 100).zero_pad(2)}"
     </text>
   }
+}
+
+view PinnedLine(axis: Axis, amounts: [Int]) {
+  <g class="pinned">
+    <polyline points={axis.line(amounts)}/>
+    for year, amount in amounts key year {
+      <path d="M{year_middle(year)} {axis.y(amount)}m0 -5l5 5l-5 5l-5 -5z"/>
+    }
+  </g>
 }
 
 // A year's bar, or one part of it. Nothing is drawn unless `to` is above `from`.

@@ -1,7 +1,7 @@
 // The three charts. They're drawn from one forecast, and share the year that's pointed at.
 import ../almanac
 import ../drawing/axes { axis_for }
-import ../rules/bed { BedYear, tenths_a_tonne }
+import ../rules/bed { BedYear }
 import ../rules/coves { Cove }
 import ../rules/decade { Season }
 import ../rules/plan { year_count }
@@ -23,7 +23,8 @@ fn stacked(season: Season, coves: Int, amount: fn(BedYear) -> Int) -> Int {
 
 view StandingChart() {
   live standing = almanac.seasons.map(it => it.standing())
-  live axis = axis_for(@standing + [almanac.seasons[0].before()])
+  live pinned = almanac.pinned_seasons.map(it => it.standing())
+  live axis = axis_for(@standing + @pinned + [almanac.seasons[0].before()])
 
   <Chart
     name="standing"
@@ -31,7 +32,8 @@ view StandingChart() {
     legend="wet tonnes standing after each season, cove upon cove"
     reading="{tonnes(almanac.season.standing())} left standing"
     axis={@axis}
-    unit={tenths_a_tonne}
+    unit={:tonne}
+    pinned={@pinned}
   >
     // Each layer reaches down to the floor, and the nearer coves are drawn over it.
     for cove in Cove.all.reversed() {
@@ -53,7 +55,8 @@ fn landed_reading(landed: Int, promised: Int) -> Text {
 
 view LandedChart() {
   live landed = almanac.seasons.map(it => it.landed())
-  live axis = axis_for(@landed + [almanac.promised])
+  live pinned = almanac.pinned_seasons.map(it => it.landed())
+  live axis = axis_for(@landed + @pinned + [almanac.promised])
 
   <Chart
     name="landed"
@@ -61,7 +64,8 @@ view LandedChart() {
     legend="wet tonnes, against the red line of your promise"
     reading={landed_reading(almanac.season.landed(), almanac.promised)}
     axis={@axis}
-    unit={tenths_a_tonne}
+    unit={:tonne}
+    pinned={@pinned}
   >
     for year, season in almanac.seasons key year {
       <g data-year={year}>
@@ -94,7 +98,8 @@ view LandedChart() {
 view HoursChart() {
   live needed = almanac.seasons.map(it => it.hours_needed())
   live given = almanac.seasons.map(it => Int(it.tide_hours))
-  live axis = axis_for(@needed + @given)
+  live pinned = almanac.pinned_seasons.map(it => it.hours_needed())
+  live axis = axis_for(@needed + @pinned + @given)
 
   <Chart
     name="hours"
@@ -102,7 +107,8 @@ view HoursChart() {
     legend="those you need, against the blue line of those you have"
     reading="{almanac.season.hours_needed()} h needed, and the tides give {almanac.season.tide_hours} h"
     axis={@axis}
-    unit={1}
+    unit={:hour}
+    pinned={@pinned}
   >
     for year, hours in @needed key year {
       <g data-year={year}>

@@ -34,6 +34,7 @@ input::-moz-range-thumb { width: 11px; height: 11px; border: 2px solid var(--pla
 .rotation label:hover { background: var(--stone) }
 .rotation label.due { background: var(--rust); color: var(--plate) }
 .rotation label.shown { box-shadow: 0 3px var(--ink) }
+.was { color: var(--pinned); font-size: 0.85rem; font-style: italic }
 
 @media (pointer: coarse) {
   .slider input { height: 2.25rem }

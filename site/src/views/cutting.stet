@@ -33,6 +33,12 @@ pub view Cutting(cove: Cove) {
   </label>
   <p class="hint">"Years cut (choose the first)"</p>
   <Rotation cove={cove} cut={@cut}/>
+  if almanac.pinned is some(pinned) and pinned.cuts[Int(cove)] != @cut {
+    was = pinned.cuts[Int(cove)]
+    <p class="was" data-tip="How the pinned plan cuts it">
+      "◆ {was.knife} cm, rest {was.rest}, from {almanac.calendar_year(was.first)}"
+    </p>
+  }
 }
 
 // Marks the years in which the cove is cut. Choosing a year moves the first cut there.

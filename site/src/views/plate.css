@@ -40,3 +40,6 @@ text {
 .rain { stroke: var(--sea); stroke-width: 3 }
 .breakers { fill: var(--plate); stroke: var(--ink); stroke-width: 4 }
 .torn { fill: var(--sea); font-size: 58px; font-style: italic; text-anchor: middle }
+
+.pinned-height line { stroke: var(--pinned); stroke-width: 5; stroke-dasharray: 8 10 }
+.pinned-height path { fill: var(--pinned); stroke: var(--plate); stroke-width: 4 }

@@ -24,6 +24,9 @@ pub view Plate(cove: Cove, top: Int) {
     <Weed seed={Int(cove)} stand={Stand { grown: F64(@grown), left: F64(@left) }} top={top}/>
     if almanac.current.storm == almanac.year { <Storm torn={@year.torn}/> }
     <Staff top={top}/>
+    if almanac.pinned_seasons.get(almanac.year) is some(pinned) {
+      <PinnedHeight height={height_at(@guess, pinned.beds[Int(cove)].standing)} top={top}/>
+    }
     <KnifeLine height={almanac.current.cuts[Int(cove)].knife} top={top}/>
   </svg>
 }
@@ -98,5 +101,13 @@ view KnifeLine(height: Int, top: Int) {
   <g class="knife">
     <line x1="76" x2={plate_width} y1={@level} y2={@level}/>
     <path d="M{plate_width} {@level - 24}l-40 24l40 24z"/>
+  </g>
+}
+
+// Marks how tall the fronds would be this year under the pinned plan.
+view PinnedHeight(height: Int, top: Int) {
+  <g class="pinned-height" transform="translate(0 {level_of(F64(height), top)})">
+    <line x1="110" x2={plate_width}/>
+    <path d="M110 -22l22 22l-22 22l-22 -22z"/>
   </g>
 }

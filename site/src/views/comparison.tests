@@ -1,0 +1,61 @@
+import test_tabs { css }
+import ../trying { open_plain_shore }
+import ./charts { line_amounts }
+
+with test_tabs
+
+test "a pinned plan stays on the charts and the coves while another is tried" {
+  tab = open_plain_shore()
+  tab.click("Pin this plan")
+  tab.type("Cutting height at Home Strand", "20")
+  expect tab.texts(css(".chart-landed .figure"))[0] == "40.0"
+  expect line_amounts(tab, "landed", ".pinned polyline")[..3] == ["30", "40", "48"]
+  expect line_amounts(tab, "standing", ".pinned polyline")[..2] == ["270", "277"]
+  expect line_amounts(tab, "hours", ".pinned polyline")[..3] == ["130", "169", "203"]
+  expect tab.texts(css(".pinned-reading"))
+    == ["270.0 t", "30.0 t", "130 h"].map(it => "◆ {it} in the pinned plan")
+  expect tab.texts(css(".was")) == ["◆ 30 cm, rest 4, from 2027"]
+  expect tab.attribute(css(".cove-strand .pinned-height"), "transform") == "translate(0 561)"
+
+  tab.click("Unpin")
+  expect tab.count(css(".pinned, .was, .pinned-height, .comparison")) == 0
+}
+
+// Pinned: 30.0, 39.6, 48.1, 54.9 and 57.5, then four cuts of 46.4, and 78.8 less 30 at the point.
+// Home Strand cut only in 2036 gives 57.5 and takes all that year's hours, which spares the point.
+// The beds then end at 41.6, 57.9, 47.9, 38.4 and 78.8.
+test "the table sets the two decades side by side" {
+  tab = open_plain_shore()
+  tab.click("Pin this plan")
+  tab.click("Cut Home Strand first in 2036")
+  expect tab.texts(css(".comparison tbody tr > :nth-child(2)"))
+    == ["396.8", "0.0", "264.6", "1,670", "2"]
+  expect tab.texts(css(".comparison tbody tr > :nth-child(3)"))
+    == ["464.5", "30.0", "241.9", "1,962", "1"]
+}
+
+test "the pinned plan keeps its own weather, unless she shares the storm" {
+  tab = open_plain_shore()
+  tab.click("Pin this plan")
+  tab.click("Storm in 2027")
+  expect tab.is_visible("The pinned plan has no storm.")
+  expect line_amounts(tab, "landed", ".pinned polyline")[0] == "30"
+
+  tab.click("Same weather for both")
+  expect not tab.is_visible("The pinned plan has no storm.")
+  expect line_amounts(tab, "landed", ".pinned polyline")[0] == "14"
+  tab.click("Swap")
+  expect tab.attribute("Storm in 2027", "aria-pressed") == "true"
+}
+
+test "swapping trades the two plans, and loses neither" {
+  tab = open_plain_shore()
+  tab.click("Pin this plan")
+  tab.type("Cutting height at Home Strand", "20")
+  tab.click("Storm in 2030")
+  tab.click("Swap")
+  expect tab.value("Cutting height at Home Strand") == "30"
+  expect tab.is_visible("The pinned plan has its storm in 2030.")
+  tab.click("Swap")
+  expect tab.value("Cutting height at Home Strand") == "20"
+}
