@@ -3,6 +3,7 @@ import storage
 import ./rules/bed { tenths_a_tonne }
 import ./rules/coves { Cove }
 import ./rules/decade { Season, forecast }
+import ./rules/lower { try_lower }
 import ./rules/notebook { Notebook, Promise }
 import ./rules/outcome { outcome_of }
 import ./rules/plan { Cut, YearIndex }
@@ -18,6 +19,7 @@ pub live shore = @saved.value.guesses
 pub live current = @saved.value.plan
 pub live seasons = forecast(@current, @shore)
 pub live totals = outcome_of(@seasons)
+pub live lower_cuts = Cove.all.map(cove => try_lower(@current, @shore, cove))
 pub live season = @seasons[@year]
 
 pub live pinned = @saved.value.compared()

@@ -7,6 +7,7 @@ import ./views/hatching { Hatching }
 import ./views/shore { Shore }
 import ./views/storm { StormNote }
 import ./views/verdict { TideNote, Verdict, WeedNote }
+import ./views/worth { KnifeNote }
 import ./views/years { YearRule }
 
 view Page() {
@@ -29,6 +30,7 @@ view Page() {
       <aside class="margin" aria-label="Notes on the plan" tabindex="-1">
         <Verdict/>
         if almanac.pinned is some(pinned) { <Comparison pinned={pinned}/> }
+        <KnifeNote/>
         <WeedNote/>
         <TideNote/>
         <StormNote/>

@@ -13,6 +13,15 @@ pub fn more_or_less(tenths: Int) -> Text {
   if tenths > 0 { "{tonnes(tenths)} more" } else { "{tonnes(-tenths)} less" }
 }
 
+pub fn gain(tenths: Int) -> Text {
+  if tenths > 0 { "+{tonnes(tenths)}" } else { tonnes(tenths) }
+}
+
+pub fn list(take parts: List<Text>) -> Text {
+  last = parts.pop() else return ""
+  if parts.is_empty() { last } else { "{parts.join(", ")} and {last}" }
+}
+
 // Names years that are counted from `first_year`. Three or more in a row are written as a span.
 pub fn list_years(years: [Int], first_year: Int) -> Text {
   var parts = List<Text>()
@@ -26,8 +35,7 @@ pub fn list_years(years: [Int], first_year: Int) -> Text {
     }
   }
 
-  last = parts.pop() else return "no year"
-  if parts.is_empty() { last } else { "{parts.join(", ")} and {last}" }
+  list(parts)
 }
 
 expect list_years([3], 2027) == "2030"

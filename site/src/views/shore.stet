@@ -7,6 +7,7 @@ import ../rules/guesses { Bed, Guesses }
 import ../words { tonnes }
 import ./cutting { Cutting }
 import ./plate { Plate }
+import ./worth { LowerCutHint }
 
 // All the plates share one scale, which is a metre unless some weed outgrows that.
 fn scale_top(seasons: [Season], shore: Guesses) -> Int {
@@ -53,5 +54,6 @@ view CoveColumn(cove: Cove, top: Int) {
       {caption(almanac.shore.beds[Int(cove)], almanac.season.beds[Int(cove)], @is_due)}
     </p>
     <Cutting cove={cove}/>
+    <LowerCutHint cove={cove}/>
   </article>
 }

@@ -1,0 +1,39 @@
+// What a lower knife would win at once, and what it would cost later.
+import ../almanac
+import ../rules/coves { Cove }
+import ../words { gain, list }
+import ./note { Note }
+
+pub view LowerCutHint(cove: Cove) {
+  <p class="lower">
+    if almanac.lower_cuts[Int(cove)] is some(trial) {
+      "{trial.depth} cm lower? "
+      <Gain tenths={trial.gain_at_first}/>" the first year, "
+      <Gain tenths={trial.gain_in_all}/>" in all, "
+      <Gain tenths={trial.gain_standing}/>" left standing."
+    } else {
+      "The knife can go no lower."
+    }
+  </p>
+}
+
+view Gain(tenths: Int) {
+  <b class.loss={tenths < 0}>{gain(tenths)}</b>
+}
+
+fn pays(cove: Cove) -> Bool {
+  almanac.lower_cuts[Int(cove)] is some(trial) and trial.gain_in_all > 0
+}
+
+pub view KnifeNote() {
+  live paying = Cove.all.filter(cove => pays(cove)).map(cove => "{cove.title}")
+
+  <Note heading="Worth cutting lower?" id="knife-note">
+    if @paying.is_empty() {
+      "No. In no one cove does a slightly lower knife land more over the decade."
+    } else {
+      "Taking one cove at a time, a slightly lower knife lands more over the decade at {list(@paying)}. "
+      "Mind what it leaves for the decade after."
+    }
+  </Note>
+}

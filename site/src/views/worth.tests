@@ -1,0 +1,37 @@
+import test_tabs { css }
+import ../rules/plan { Cut, Plan }
+import ../trying { open_plain_shore }
+
+with test_tabs
+
+// From 25 cm the bed grows to 32.5, 41.3, 51.0, 61.0 and 70.5, so its second cut is 45.5 t and
+// not 46.4. It ends the decade at 61.0 and not 67.7. The two far coves run out of hours.
+test "each cove says what a lower knife wins now and costs later" {
+  tab = open_plain_shore()
+  expect tab.texts(css(".cove-strand .lower"))
+    == ["5 cm lower? +5.0 t the first year, +4.1 t in all, −6.7 t left standing."]
+  expect tab.has_text(css(".cove-skerry .lower"), "? +2.6 t the first year")
+  expect tab.has_text(css(".cove-point .lower"), "? 0.0 t the first year")
+  expect tab.has_text(css("#knife-note"), "over the decade at Home Strand, Heron Pool")
+}
+
+// In five years, 12 cm grows to 45.8 and 10 cm to 40.4, so the second cut is 3.4 t lighter.
+test "the note leaves out a cove where lower cutting doesn't pay" {
+  tab = open_plain_shore()
+  tab.type("Cutting height at Home Strand", "12")
+  expect tab.has_text(
+    css(".cove-strand .lower"),
+    "2 cm lower? +2.0 t the first year, −1.4 t in all, −4.8 t",
+  )
+  expect tab.has_text(css("#knife-note"), "over the decade at Heron Pool")
+
+  // Now it shares its later years with the far coves, which get the hours that a thinner bed saves.
+  tab.type("Years of rest at Home Strand", "2")
+  expect tab.has_text(css("#knife-note"), "over the decade at Home Strand")
+}
+
+test "a knife that's on the rock has nothing lower to try" {
+  tab = open_plain_shore(chosen: Plan { cuts: [Cut { knife: 10, rest: 0, first: 0 }; 5] })
+  expect tab.texts(css(".lower")) == List.filled(5, "The knife can go no lower.")
+  expect tab.has_text(css("#knife-note"), "No. In no one cove")
+}
