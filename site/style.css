@@ -108,6 +108,8 @@ label:has(.covering:focus-visible) { z-index: 1; outline: 2px solid var(--sea); 
 }
 
 .leaf > .body { display: flex; flex-direction: column; gap: 0.75rem }
+.leaf-title { font-size: 1.55rem; font-weight: 400 }
+.leaf-title small { display: inline-block; margin-left: 0.75rem; font-size: 0.95rem; font-style: italic; font-variant-caps: normal; letter-spacing: 0 }
 .margin { display: grid; align-content: start; gap: 0.8rem 1.5rem; padding-left: 1rem; border-left: 1px solid #96391b80 }
 
 @media (max-width: 75rem) {

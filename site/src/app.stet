@@ -4,6 +4,7 @@ import ./rules/plan { year_count }
 import ./views/charts { Charts }
 import ./views/comparison { Comparison, PinButton }
 import ./views/hatching { Hatching }
+import ./views/ledger { Ledger }
 import ./views/shore { Shore }
 import ./views/storm { StormNote }
 import ./views/verdict { TideNote, Verdict, WeedNote }
@@ -36,6 +37,7 @@ view Page() {
         <StormNote/>
       </aside>
     </div>
+    <Ledger/>
     <tooltips.Tooltips/>
   </main>
 }
