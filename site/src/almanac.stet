@@ -3,6 +3,8 @@ import storage
 import ./rules/bed { tenths_a_tonne }
 import ./rules/coves { Cove }
 import ./rules/decade { Season, forecast }
+import ./rules/guesses { Guesses }
+import ./rules/revising { BedGuess, ShoreGuess }
 import ./rules/lower { try_lower }
 import ./rules/notebook { Notebook, Promise }
 import ./rules/outcome { outcome_of }
@@ -56,3 +58,13 @@ pub fn pin() { write(book => book.pinned = book.plan) }
 pub fn unpin() { write(book => book.pinned = none) }
 pub fn swap() { write(book => book.swap()) }
 pub fn share_storm(is_shared: Bool) { write(book => book.shares_storm = is_shared) }
+
+pub fn revise_bed(cove: Cove, guess: BedGuess, number: Int) {
+  write(book => guess.write(edit book.guesses.beds[Int(cove)], number))
+}
+
+pub fn revise_shore(guess: ShoreGuess, number: Int) {
+  write(book => guess.write(edit book.guesses, number))
+}
+
+pub fn restore_guesses() { write(book => book.guesses = Guesses {}) }

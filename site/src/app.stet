@@ -1,8 +1,10 @@
+import widgets/toasts
 import widgets/tooltips
 import ./almanac
 import ./rules/plan { year_count }
 import ./views/charts { Charts }
 import ./views/comparison { Comparison, PinButton }
+import ./views/guessing { Guessing }
 import ./views/hatching { Hatching }
 import ./views/ledger { Ledger }
 import ./views/shore { Shore }
@@ -38,6 +40,8 @@ view Page() {
       </aside>
     </div>
     <Ledger/>
+    <Guessing/>
+    <toasts.ToastList/>
     <tooltips.Tooltips/>
   </main>
 }
