@@ -1,5 +1,6 @@
 // The page's state, and the only ways to change it.
 import storage
+import extra/undo
 import ./rules/bed { tenths_a_tonne }
 import ./rules/coves { Cove }
 import ./rules/decade { Season, forecast }
@@ -10,7 +11,14 @@ import ./rules/notebook { Notebook, Promise }
 import ./rules/outcome { outcome_of }
 import ./rules/plan { Cut, YearIndex }
 
-live saved = storage.slot("notebook", Notebook {})
+live saved = storage.slot("notebook", Notebook {}, on.outside_change: forget_history())
+
+var history = undo.History<Notebook>.new()
+pub live can_undo = @history.can_undo()
+pub live can_redo = @history.can_redo()
+
+// The cove whose slider is being dragged. All the moves of one drag are undone together.
+var sliding: Cove? = none
 
 // The year that she's pointing at.
 pub var year: YearIndex = 0
@@ -38,11 +46,38 @@ pub fn calendar_year(index: Int) -> Int { @shore.first_year + index }
 
 pub fn point_at(index: YearIndex) { @year = index }
 
-fn write(change: fn(edit Notebook)) {
+fn write(change: fn(edit Notebook), slid: Cove? = none) {
   var book = copy @saved.value
   change(edit book)
+  if book == @saved.value { return }
+  if slid is none or slid != @sliding { @history.record(@saved.value) }
+  @sliding = slid
   @saved.set(book)
 }
+
+// Once another tab has written, undoing would erase its work.
+fn forget_history() {
+  @history.clear()
+  let_go()
+}
+
+pub fn step_back() {
+  var book = copy @saved.value
+  if @history.undo(edit book) { @saved.set(book) }
+  let_go()
+}
+
+pub fn step_forward() {
+  var book = copy @saved.value
+  if @history.redo(edit book) { @saved.set(book) }
+  let_go()
+}
+
+pub fn slide_cut(cove: Cove, cut: Cut) {
+  write(book => book.plan.cuts[Int(cove)] = cut, slid: cove)
+}
+
+pub fn let_go() { @sliding = none }
 
 pub fn set_cut(cove: Cove, cut: Cut) { write(book => book.plan.cuts[Int(cove)] = cut) }
 

@@ -15,7 +15,8 @@ pub view Cutting(cove: Cove) {
       aria-label="Cutting height at {cove.title}"
       aria-valuetext="{@cut.knife} cm"
       value={@cut.knife}
-      on.input={almanac.set_cut(cove, Cut { ..@cut, knife: value })}
+      on.input={almanac.slide_cut(cove, Cut { ..@cut, knife: value })}
+      on.change={almanac.let_go()}
     />
     <b>"{@cut.knife} cm"</b>
   </label>
@@ -27,7 +28,8 @@ pub view Cutting(cove: Cove) {
       max="6"
       aria-label="Years of rest at {cove.title}"
       value={@cut.rest}
-      on.input={almanac.set_cut(cove, Cut { ..@cut, rest: value })}
+      on.input={almanac.slide_cut(cove, Cut { ..@cut, rest: value })}
+      on.change={almanac.let_go()}
     />
     <b>{@cut.rest.with_noun("year", "years")}</b>
   </label>

@@ -1,0 +1,55 @@
+import test_tabs { css, open_tab }
+import ../trying { open_plain_shore }
+
+with test_tabs
+
+const knife = "Cutting height at Home Strand"
+
+test "each change can be undone and redone, by button or by key" {
+  tab = open_plain_shore()
+  tab.type(knife, "40")
+  tab.type(knife, "50")
+  tab.click("Storm in 2030")
+  tab.click("Undo")
+  expect tab.attribute("Storm in 2030", "aria-pressed") == "false" and tab.value(knife) == "50"
+  tab.press("ctrl+z")
+  expect tab.value(knife) == "40"
+  tab.press("ctrl+shift+z")
+  tab.click("Redo")
+  expect tab.attribute("Storm in 2030", "aria-pressed") == "true" and tab.is_disabled("Redo")
+}
+
+test "a whole drag is one step, and can be undone before it's let go" {
+  tab = open_plain_shore()
+  width = tab.bounding_box(knife).width
+  tab.point_at(knife, width * 0.5, 12.0)
+  tab.pointer_down()
+  for share in [0.6, 0.8, 0.99] { tab.point_at(knife, width * share, 12.0) }
+  expect tab.value(knife) == "80"
+  tab.press("ctrl+z")
+  expect tab.value(knife) == "30" and tab.is_disabled("Undo")
+
+  tab.point_at(knife, 1.0, 12.0)
+  tab.pointer_up()
+  tab.click("Pin this plan")
+  tab.click("Undo")
+  expect tab.value(knife) == "10"
+  tab.click("Undo")
+  expect tab.value(knife) == "30"
+}
+
+test "pinning the same plan twice is one step" {
+  tab = open_plain_shore()
+  tab.double_click("Pin this plan")
+  expect tab.count(css(".comparison")) == 1
+  tab.click("Undo")
+  expect tab.count(css(".comparison")) == 0
+}
+
+test "Undo can't erase what was done in another tab" {
+  (first, second) = (open_tab("/"), open_tab("/"))
+  first.type(knife, "40")
+  second.type("Cutting height at Kiln Bay", "50")
+  expect first.value("Cutting height at Kiln Bay") == "50" and second.value(knife) == "40"
+  expect first.is_disabled("Undo")
+}
