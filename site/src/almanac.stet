@@ -9,7 +9,7 @@ import ./rules/revising { BedGuess, ShoreGuess }
 import ./rules/lower { try_lower }
 import ./rules/notebook { Notebook, Promise }
 import ./rules/outcome { outcome_of }
-import ./rules/plan { Cut, YearIndex }
+import ./rules/plan { Cut, Plan, YearIndex }
 
 live saved = storage.slot("notebook", Notebook {}, on.outside_change: forget_history())
 
@@ -93,6 +93,14 @@ pub fn pin() { write(book => book.pinned = book.plan) }
 pub fn unpin() { write(book => book.pinned = none) }
 pub fn swap() { write(book => book.swap()) }
 pub fn share_storm(is_shared: Bool) { write(book => book.shares_storm = is_shared) }
+
+// Takes up a suggested plan. Her own is pinned beside it, unless she has pinned one already.
+pub fn adopt(suggested: Plan) {
+  write(book => {
+    if book.pinned is none { book.pinned = book.plan }
+    book.plan = suggested
+  })
+}
 
 pub fn revise_bed(cove: Cove, guess: BedGuess, number: Int) {
   write(book => guess.write(edit book.guesses.beds[Int(cove)], number))

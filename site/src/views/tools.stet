@@ -3,6 +3,7 @@ import icons { Icon }
 import widgets/shortcuts
 import ../almanac
 import ./comparison { PinButton }
+import ./suggestion { SuggestButton }
 
 type Step = back | forward
 
@@ -39,6 +40,7 @@ pub view Tools() {
     >
       <Icon name={icons.redo_2}/>
     </button>
+    <SuggestButton/>
     <PinButton/>
   </div>
 }

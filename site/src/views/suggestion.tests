@@ -1,0 +1,55 @@
+import test_tabs { css, open_tab, wait }
+import ../trying { write_in }
+
+with test_tabs
+
+test "a suggested plan keeps the promise and spares the shore, and hers is pinned beside it" {
+  set_time_limit(120s)
+  tab = open_tab("/")
+  expect not tab.is_visible("Kept in all ten years.")
+  tab.click("Suggest a plan")
+  wait(2s)
+  expect tab.is_visible("Kept in all ten years.")
+  expect tab.has_text(css("#weed-note"), "no poorer")
+  tab.click("Swap")
+  expect tab.value("Cutting height at Home Strand") == "20"
+}
+
+test "a suggestion leaves alone a plan that she has pinned" {
+  set_time_limit(120s)
+  tab = open_tab("/")
+  tab.click("Pin this plan")
+  tab.type("Cutting height at Home Strand", "11")
+  tab.click("Suggest a plan")
+  wait(2s)
+  expect tab.texts(css(".cove-strand .was")) == ["◆ 20 cm, rest 3, from 2027"]
+  tab.click("Undo")
+  expect tab.value("Cutting height at Home Strand") == "11"
+}
+
+test "a change that's made during the search isn't overwritten" {
+  tab = open_tab("/")
+  tab.click("Suggest a plan")
+  tab.type("Cutting height at Home Strand", "11")
+  wait(2s)
+  expect tab.value("Cutting height at Home Strand") == "11"
+  expect tab.is_visible("You made a change meanwhile, so the almanac stopped looking.")
+}
+
+test "with no tides at all, there's nothing better to suggest" {
+  set_time_limit(120s)
+  tab = open_tab("/")
+  write_in(tab, "In a season you can work", "0")
+  tab.click("Suggest a plan")
+  wait(2s)
+  expect tab.is_visible("The almanac found no better plan than yours.")
+}
+
+test "on a shore that dwindles by itself, the almanac says that it can't be spared" {
+  set_time_limit(120s)
+  tab = open_tab("/")
+  write_in(tab, "An ordinary winter wears away", "30")
+  tab.click("Suggest a plan")
+  wait(2s)
+  expect tab.has_text(css(".toast"), "No plan was found")
+}
