@@ -9,6 +9,9 @@ pub const kilos_a_tenth = 100
 
 pub type Knife = Int where 10 <= it <= 80
 
+// How a bed goes into the winter.
+pub data Autumn { weight: Weight, was_cut: Bool = false }
+
 pub data BedYear {
   before: Weight,
   worn: Weight,
@@ -86,13 +89,13 @@ pub spec fn is_earned(year: BedYear, bed: Bed, pace: Pace) -> Bool {
 pub fn pass_year(
   bed: Bed,
   guesses: Guesses,
-  before: Weight,
+  autumn: Autumn,
   knife: Knife?,
   is_stormy: Bool,
   hours_left: Size,
 ) -> BedYear {
-  require before <= full_weight(bed)
-  claim result.before == before and result.standing <= full_weight(bed)
+  require autumn.weight <= full_weight(bed)
+  claim result.before == autumn.weight and result.standing <= full_weight(bed)
   claim is_balanced(result)
   claim spares_stubble(result, bed, knife)
   claim is_earned(result, bed, guesses.kilos_an_hour)
@@ -107,10 +110,13 @@ pub fn pass_year(
 
   claim is_stormy or result.torn == 0
 
+  before = autumn.weight
   worn = nearest(before * guesses.winter_wear, 100)
   torn = if is_stormy { storm_loss(bed, guesses, before - worn) } else { 0 }
   in_spring = before - worn - torn
-  grown = growth(bed, in_spring)
+  full_growth = growth(bed, in_spring)
+  grown =
+    full_growth - (if autumn.was_cut { nearest(full_growth * guesses.setback, 100) } else { 0 })
   in_summer = in_spring + grown
 
   ready = if knife is some(height) { max(0, in_summer - weight_below(bed, height)) } else { 0 }

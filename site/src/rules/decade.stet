@@ -1,6 +1,6 @@
 // Runs a plan for ten years. Every chart, drawing and note on the page is read from this result.
 import ./bed {
-  BedYear, Weight, full_weight, is_balanced, is_earned, pass_year, spares_stubble, weight_below,
+  Autumn, BedYear, full_weight, is_balanced, is_earned, pass_year, spares_stubble, weight_below,
 }
 import ./coves { cove_count }
 import ./guesses { Guesses }
@@ -41,12 +41,16 @@ spec fn is_fairly_cut(season: Season, plan: Plan, guesses: Guesses, year: Int) -
   }
 }
 
-fn pass_season(plan: Plan, guesses: Guesses, year: Int, weights: [Weight]) -> Season {
-  proved require weights.size == cove_count
-  proved require every cove in 0..cove_count { weights[cove] <= full_weight(guesses.beds[cove]) }
+fn pass_season(plan: Plan, guesses: Guesses, year: Int, autumns: [Autumn]) -> Season {
+  proved require autumns.size == cove_count
+  proved require every cove in 0..cove_count {
+    autumns[cove].weight <= full_weight(guesses.beds[cove])
+  }
+
   claim is_fairly_cut(result, plan, guesses, year)
+  claim result.tide_hours == tides.hours_in(guesses, year, plan.storm == year)
   claim every cove in 0..cove_count {
-    result.beds[cove].before == weights[cove]
+    result.beds[cove].before == autumns[cove].weight
       and result.beds[cove].standing <= full_weight(guesses.beds[cove])
   }
 
@@ -56,7 +60,7 @@ fn pass_season(plan: Plan, guesses: Guesses, year: Int, weights: [Weight]) -> Se
   var hours_left: Size = tide_hours
   for cove in 0..cove_count {
     knife = plan.cuts[cove].knife_in(year)
-    passed = pass_year(guesses.beds[cove], guesses, weights[cove], knife, is_stormy, hours_left)
+    passed = pass_year(guesses.beds[cove], guesses, autumns[cove], knife, is_stormy, hours_left)
     hours_left -= passed.hours_worked
     beds.push(passed)
   }
@@ -68,6 +72,10 @@ pub fn forecast(plan: Plan, guesses: Guesses) -> List<Season> {
   claim result.size == year_count
   claim every year in 0..year_count { is_fairly_cut(result[year], plan, guesses, year) }
 
+  claim every year in 0..year_count {
+    result[year].tide_hours == tides.hours_in(guesses, year, plan.storm == year)
+  }
+
   // Each year begins with just the weed that the last one left.
   claim every year in 1..year_count {
     every cove in 0..cove_count {
@@ -76,10 +84,11 @@ pub fn forecast(plan: Plan, guesses: Guesses) -> List<Season> {
   }
 
   var seasons = List<Season>()
-  var weights: List<Weight> = guesses.beds.map(it => weight_below(it, it.start_height))
+  var autumns: List<Autumn> =
+    guesses.beds.map(it => Autumn { weight: weight_below(it, it.start_height) })
   for year in 0..year_count {
-    season = pass_season(plan, guesses, year, weights)
-    weights = season.beds.map(it => it.standing)
+    season = pass_season(plan, guesses, year, autumns)
+    autumns = season.beds.map(it => Autumn { weight: it.standing, was_cut: it.landed > 0 })
     seasons.push(season)
   }
 

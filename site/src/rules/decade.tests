@@ -13,6 +13,12 @@ test "a cut bed grows back until its next turn" {
   expect standing == [300, 384, 479, 579, 677, 300, 384, 479, 579, 677]
 }
 
+test "a cut sets a bed back for one spring, and only if she really got to it" {
+  seasons = forecast(all_at_once, Guesses { ..plain_shore, setback: 50 })
+  expect seasons[..3].map(it => it.beds[0].grown) == [100, 42, 90]
+  expect seasons[..3].map(it => it.beds[4].grown) == [100, 96, 85]
+}
+
 test "a storm strikes in its own year, and changes nothing before it" {
   calm = forecast(in_turn, plain_shore)
   stormy = forecast(Plan { ..in_turn, storm: 1 }, plain_shore)

@@ -30,6 +30,8 @@ pub data Bed {
 pub data Guesses {
   beds: [Bed; cove_count] = usual_beds,
   winter_wear: Percent = 7,
+  // The share of its growth that a bed misses in the spring after a cut, while it sprouts new tips.
+  setback: Percent = 40,
   storm_proof_height: Height = 20,
   kilos_an_hour: Pace = 250,
   tides_a_season: TideCount = 80,

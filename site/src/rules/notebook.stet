@@ -7,7 +7,7 @@ import ./plan { Plan }
 pub type Promise = Int where 1 <= it <= 500, "Promise from 1 to 500 whole tonnes."
 
 pub data Notebook {
-  promise: Promise = 35,
+  promise: Promise = 30,
   plan: Plan = Plan {},
   pinned: Plan? = none,
   // Whether the pinned plan gets the present plan's weather in place of its own.

@@ -13,15 +13,16 @@ pub table BedGuess | label: Str        | unit: Str {
   access_hours     | "Fetch and carry" | "h"
 }
 
-pub table ShoreGuess  | label: Str                      | unit: Str | low: Int | high: Int {
-  winter_wear         | "An ordinary winter wears away" | "%"       | 0        | 100
-  storm_proof_height  | "A storm spares all below"      | "cm"      | 10       | 200
-  kilos_an_hour       | "In an hour you cut"            | "kg"      | 50       | 1000
-  first_year          | "The decade begins in"          | ""        | 2000     | 2100
-  tides_a_season      | "In a season you can work"      | "tides"   | 0        | 400
-  minutes_a_tide      | "Each low water lasts"          | "min"     | 30       | 360
-  moon_swing          | "The moon swings your hours by" | "%"       | 0        | 30
-  tides_lost_to_storm | "A storm keeps you home for"    | "tides"   | 0        | 400
+pub table ShoreGuess  | label: Str                            | unit: Str | low: Int | high: Int {
+  winter_wear         | "An ordinary winter wears away"       | "%"       | 0        | 100
+  setback             | "A cut slows next spring’s growth by" | "%"       | 0        | 100
+  storm_proof_height  | "A storm spares all below"            | "cm"      | 10       | 200
+  kilos_an_hour       | "In an hour you cut"                  | "kg"      | 50       | 1000
+  first_year          | "The decade begins in"                | ""        | 2000     | 2100
+  tides_a_season      | "In a season you can work"            | "tides"   | 0        | 400
+  minutes_a_tide      | "Each low water lasts"                | "min"     | 30       | 360
+  moon_swing          | "The moon swings your hours by"       | "%"       | 0        | 30
+  tides_lost_to_storm | "A storm keeps you home for"          | "tides"   | 0        | 400
 }
 
 pub fn BedGuess.read(self, bed: Bed) -> Int {
@@ -65,6 +66,7 @@ pub fn BedGuess.write(self, edit bed: Bed, number: Int) {
 pub fn ShoreGuess.read(self, shore: Guesses) -> Int {
   match self {
     :winter_wear => shore.winter_wear
+    :setback => shore.setback
     :storm_proof_height => shore.storm_proof_height
     :kilos_an_hour => shore.kilos_an_hour
     :first_year => shore.first_year
@@ -83,6 +85,7 @@ pub fn ShoreGuess.write(self, edit shore: Guesses, number: Int) {
 
   match self {
     :winter_wear => shore.winter_wear = number
+    :setback => shore.setback = number
     :storm_proof_height => shore.storm_proof_height = number
     :kilos_an_hour => shore.kilos_an_hour = number
     :first_year => shore.first_year = number

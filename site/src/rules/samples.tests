@@ -15,7 +15,7 @@ const plain_bed = Bed {
 
 // A centimetre of each bed weighs a tonne, and each grows from 50 cm to 60 in the first spring.
 // She has 240 hours a season, and cuts a tonne in four.
-pub const plain_shore = Guesses { beds: [plain_bed; 5], winter_wear: 0, moon_swing: 0 }
+pub const plain_shore = Guesses { beds: [plain_bed; 5], winter_wear: 0, setback: 0, moon_swing: 0 }
 
 // One cove is cut to 30 cm each year, so each is cut twice.
 pub const in_turn = Plan {

@@ -4,7 +4,7 @@ import ../drawing/fronds { highest_level }
 with test_tabs
 
 // Home Strand starts at 45.0 t, wears to 41.8 and grows to 50.6. Its 20 cm of stubble is 12.0 t.
-// The next year that wears to 11.2 and grows to 15.9, which is 27 cm.
+// The next year that wears to 11.2 and, set back by the cut, grows to 14.0, which is 23 cm.
 test "pointing at a year redraws the fronds at that year's height" {
   tab = open_tab("/")
   stems = css(".cove-strand .living .stems.ink")
@@ -13,6 +13,6 @@ test "pointing at a year redraws the fronds at that year's height" {
 
   tab.hover("2028")
   wait(1s)
-  expect tab.texts(css(".cove-strand .caption")) == ["Resting, at 27 cm"]
-  expect highest_level(tab.attribute(stems, "d") else "") == 720 - 143
+  expect tab.texts(css(".cove-strand .caption")) == ["Resting, at 23 cm"]
+  expect highest_level(tab.attribute(stems, "d") else "") == 720 - 122
 }
