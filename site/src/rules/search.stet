@@ -5,12 +5,15 @@ import ./coves { cove_count }
 import ./decade { forecast }
 import ./guesses { Guesses }
 import ./outcome { Outcome, outcome_of }
-import ./plan { Cut, Plan }
+import ./plan { Cut, Plan, RestYears }
 
-const trial_count = 12_000
+// Small changes seldom lead from one rotation to another. So only the first round starts from her
+// plan, and the others start from plain rotations with longer and longer rests.
+const round_count = 5
+const trials_a_round = 4000
 
 // At first the search will often step to a plan that's worse by about this much.
-const first_heat = 25.0
+const first_heat = 15.0
 
 // Sparing the shore comes first, then the leanest year, and then the decade's total.
 pub fn merit(outcome: Outcome) -> (Int, Int, Int) {
@@ -29,37 +32,53 @@ fn appeal(outcome: Outcome) -> F64 {
 
 data Candidate { plan: Plan, outcome: Outcome }
 
+fn weigh(plan: Plan, guesses: Guesses) -> Candidate {
+  Candidate { plan, outcome: outcome_of(forecast(plan, guesses)) }
+}
+
 // A search can be run a little at a time, which keeps the page awake.
 pub type Search {
   guesses: Guesses,
   rng: random.Rng,
-  trials_left: Int,
+  trials_done: Int,
   present: Candidate,
   best: Candidate,
-}
-
-fn weigh(plan: Plan, guesses: Guesses) -> Candidate {
-  Candidate { plan, outcome: outcome_of(forecast(plan, guesses)) }
 }
 
 // The seed is fixed, so the same question always gets the same answer.
 pub fn Search.new(start: Plan, guesses: Guesses) -> Search {
   first = weigh(start, guesses)
-  Search { guesses, rng: random.new(1), trials_left: trial_count, present: first, best: first }
+  Search { guesses, rng: random.new(1), trials_done: 0, present: first, best: first }
 }
 
-pub fn Search.is_done(self) -> Bool { @trials_left == 0 }
+pub fn Search.is_done(self) -> Bool { @trials_done == round_count * trials_a_round }
 pub fn Search.best_plan(self) -> Plan { @best.plan }
 
 pub fn Search.advance(edit self, trials: Int) {
-  for _ in 0..min(trials, @trials_left) {
-    tried = weigh(vary(@present.plan, edit @rng), @guesses)
-    heat = first_heat * F64(@trials_left) / F64(trial_count)
-    chance = ((appeal(tried.outcome) - appeal(@present.outcome)) / heat).exp()
-    if merit(tried.outcome) > merit(@best.outcome) { @best = tried }
-    if @rng.float() < chance { @present = tried }
-    @trials_left -= 1
+  for _ in 0..trials {
+    if not @is_done() { @try_another() }
   }
+}
+
+fn Search.try_another(edit self) {
+  (round, trial) = (@trials_done / trials_a_round, @trials_done % trials_a_round)
+  if trial == 0 and round > 0 { @present = weigh(staggered(@best.plan, round - 1), @guesses) }
+
+  tried = weigh(vary(@present.plan, edit @rng), @guesses)
+  heat = first_heat * F64(trials_a_round - trial) / F64(trials_a_round)
+  chance = ((appeal(tried.outcome) - appeal(@present.outcome)) / heat).exp()
+  if merit(tried.outcome) > merit(@best.outcome) { @best = tried }
+  if @rng.float() < chance { @present = tried }
+  @trials_done += 1
+}
+
+// Gives every cove the same rest, and has them take turns.
+fn staggered(take plan: Plan, rest: RestYears) -> Plan {
+  for cove in 0..cove_count {
+    plan.cuts[cove] = Cut { ..plan.cuts[cove], rest, first: cove % (rest + 1) }
+  }
+
+  plan
 }
 
 // Changes one cove or two, since a year that one cove gives up has to be filled by another.

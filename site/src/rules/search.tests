@@ -8,3 +8,11 @@ test "a search keeps the storm, and never ends with a worse plan than it began w
   expect found.storm == book.plan.storm
   expect merit(weigh(found, book.guesses).outcome) >= merit(weigh(book.plan, book.guesses).outcome)
 }
+
+test "even from a ruinous plan, it finds one that's good for 30 t a year" {
+  set_time_limit(120s)
+  var search = Search(Plan { cuts: [Cut { knife: 10, rest: each(0, 6), first: 0 }; 5] }, Guesses {})
+  while not search.is_done() { search.advance(700) }
+  found = weigh(search.best_plan(), Guesses {}).outcome
+  expect found.leanest_landing >= 300 and found.standing_at_end >= found.standing_today
+}
