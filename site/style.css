@@ -45,7 +45,7 @@ h2, h3 { font-size: 1.08rem; font-weight: 600; font-variant-caps: small-caps; le
 .almanac { max-width: 96rem; margin: 0 auto; padding: 0.9rem clamp(0.9rem, 2.5vw, 2.5rem) 3rem; background: none }
 .hatching { position: absolute; width: 0; height: 0 }
 
-button:not(.plain, [role="tab"]) {
+.row > button {
   height: 2rem;
   min-height: 0;
   padding: 0 0.7rem;
@@ -56,13 +56,14 @@ button:not(.plain, [role="tab"]) {
   font-size: 0.95rem;
 }
 
-button:not(.plain, [role="tab"]):hover:enabled { background: var(--stone) }
+.row > button:hover:enabled { background: var(--stone) }
 
 /* Tables are ruled as a printer would rule them, with no boxes or shading. */
 .almanac div:has(> table) { border: 0; background: none; box-shadow: none }
 .almanac table { border-block: 1px solid var(--ink); background: none; --row-background: transparent }
-.almanac :where(th, td) { height: auto; padding: 0.25rem 0.6rem; color: var(--ink); font-size: 1rem }
-.almanac thead th { border-bottom: 1px solid var(--ink); background: none; font-style: italic; font-weight: 400 }
+.almanac :where(th, td) { height: auto; padding-block: 0.25rem; color: var(--ink); font-size: 1rem }
+.almanac thead th { border-bottom: 1px solid var(--ink); background: none; box-shadow: none; font-style: italic; font-weight: 400 }
+.almanac th button { color: inherit; font: inherit }
 
 /* What she writes in herself is in blue ink, on a ruled blank. */
 input[type="number"] {
@@ -113,7 +114,8 @@ label:has(.covering:focus-visible) { z-index: 1; outline: 2px solid var(--sea); 
 .margin { display: grid; align-content: start; gap: 0.8rem 1.5rem; padding-left: 1rem; border-left: 1px solid #96391b80 }
 
 @media (max-width: 75rem) {
-  .margin { grid-template-columns: repeat(auto-fit, minmax(15rem, 1fr)) }
+  .margin { display: block; columns: 16rem }
+  .margin > * { margin-bottom: 0.8rem; break-inside: avoid }
   .leaf { grid-template-columns: minmax(0, 1fr) }
 }
 

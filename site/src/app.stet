@@ -7,7 +7,8 @@ import ./views/comparison { Comparison }
 import ./views/guessing { Guessing }
 import ./views/hatching { Hatching }
 import ./views/ledger { Ledger }
-import ./views/shore { Shore }
+import ./views/note { Note }
+import ./views/shore { Miniatures, Shore }
 import ./views/storm { StormNote }
 import ./views/tools { Tools, hear_key }
 import ./views/verdict { TideNote, Verdict, WeedNote }
@@ -17,32 +18,51 @@ import ./views/years { YearRule }
 view Page() {
   <main class="almanac light" on.keydown={hear_key(event)}>
     <Hatching/>
-    <header class="masthead">
-      <h1>"The Resting Shore"</h1>
-      <p>
-        "A rockweed cutter’s almanac for the years {almanac.calendar_year(0)} to {almanac.calendar_year(year_count - 1)}, "
-        "showing what the weed and the tides will allow"
-      </p>
-      <Tools/>
-    </header>
+    <Masthead/>
     <div class="leaf">
       <div class="body">
         <Shore/>
         <YearRule/>
+        <Miniatures/>
         <Charts/>
       </div>
-      <aside class="margin" aria-label="Notes on the plan" tabindex="-1">
-        <Verdict/>
-        if almanac.pinned is some(pinned) { <Comparison pinned={pinned}/> }
-        <KnifeNote/>
-        <WeedNote/>
-        <TideNote/>
-        <StormNote/>
-      </aside>
+      <Margin/>
     </div>
     <Ledger/>
     <Guessing/>
     <toasts.ToastList/>
     <tooltips.Tooltips/>
   </main>
+}
+
+view Masthead() {
+  live years = "{almanac.calendar_year(0)} to {almanac.calendar_year(year_count - 1)}"
+
+  <header class="masthead">
+    <h1>"The Resting Shore"</h1>
+    <p>
+      "A rockweed cutter’s almanac for the years {@years}, "
+      "showing what the weed and the tides will allow"
+    </p>
+    <Tools/>
+  </header>
+}
+
+view Margin() {
+  <aside class="margin" aria-label="Notes on the plan" tabindex="-1">
+    <Verdict/>
+    if almanac.pinned is some(pinned) {
+      <Comparison pinned={pinned}/>
+    } else {
+      <Note heading="To the reader.">
+        "Set how high the knife passes in each cove, and how long the bed then rests. Point at any "
+        "year to see its fronds: the red line is your knife, and the pale weed is what you took. "
+        "Pin a plan to try another against it."
+      </Note>
+    }
+    <KnifeNote/>
+    <WeedNote/>
+    <TideNote/>
+    <StormNote/>
+  </aside>
 }

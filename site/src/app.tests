@@ -21,3 +21,18 @@ test "a saved notebook that breaks the limits gives way to a fresh one" {
   tab.reload()
   expect tab.texts(css(".cove-strand .caption")) == ["Cut to 20 cm, for 38.6 t"]
 }
+
+test "the page fits a phone and a tablet, where small coves stay over the charts" {
+  tab = open_tab("/")
+  tab.click("Pin this plan")
+  for (width, miniatures) in [(1280, 0), (820, 5), (360, 5)] {
+    tab.resize(width, 800)
+    expect not tab.overflows_horizontally(css("html"))
+    expect tab.count(css(".miniatures .plate")) == miniatures
+  }
+}
+
+test "clicking and typing at random breaks nothing" {
+  set_time_limit(120s)
+  open_tab("/").run_random_steps(60)
+}

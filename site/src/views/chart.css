@@ -13,6 +13,7 @@ svg { display: block; width: 100%; overflow: visible; cursor: crosshair; touch-a
 text { fill: var(--faded-ink); font-size: 12px; text-anchor: middle }
 .tick { text-anchor: end }
 .figure { fill: var(--ink); font-size: 11.5px }
+.figure.long { font-size: 9.5px }
 .figure.amiss { fill: var(--rust); font-weight: 700 }
 
 .pinned polyline { fill: none; stroke: var(--pinned); stroke-width: 1.3; stroke-dasharray: 3 3 }

@@ -114,5 +114,13 @@ pub view Bar(axis: Axis, year: Int, from: Int, to: Int, ...rect) {
 
 // A year's amount in print, in the row above the chart.
 pub view Figure(year: Int, text: Str, is_amiss: Bool = false) {
-  <text class="figure" class.amiss={is_amiss} x={year_middle(year)} y={plot_top - 5.0}>{text}</text>
+  <text
+    class="figure"
+    class.amiss={is_amiss}
+    class.long={text.size > 5}
+    x={year_middle(year)}
+    y={plot_top - 5.0}
+  >
+    {text}
+  </text>
 }

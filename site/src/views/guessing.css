@@ -1,3 +1,4 @@
+b { white-space: nowrap }
 .sentences { columns: 2 22rem; column-gap: 3rem }
 
 label { display: flex; flex-flow: row nowrap; align-items: baseline; gap: 0.4rem; padding: 0.25rem 0; font-size: 1rem; break-inside: avoid }

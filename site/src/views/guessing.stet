@@ -6,6 +6,7 @@ import ../almanac
 import ../rules/coves { Cove }
 import ../rules/guesses { Guesses }
 import ../rules/revising { BedGuess, ShoreGuess }
+import ../words { tonnes }
 import ./note { Note }
 
 pub data BedRow { cove: Cove }
@@ -35,6 +36,13 @@ pub view Guessing() {
           "Restore the guesses"
         </button>
       </header>
+      <p class="effect">
+        "On these guesses your plan lands " <b>{tonnes(almanac.totals.total_landed)}</b>
+        " in all and " <b>{tonnes(almanac.totals.leanest_landing)}</b>
+        " in its leanest year, and leaves "
+        <b>{tonnes(almanac.totals.standing_at_end)}</b>
+        " standing."
+      </p>
       <BedGuesses/>
       <ShoreGuesses/>
     </div>
@@ -45,7 +53,7 @@ pub view Guessing() {
 view BedGuesses() {
   live table = data_table.table(rows, row => row.cove.name, columns)
 
-  <data_table.Table table={@table} label="Guesses for each cove" cards={false}>
+  <data_table.Table table={@table} label="Guesses for each cove">
     view cell(row, field) {
       bed = almanac.shore.beds[Int(row.cove)]
       if BedGuess.from_name(field) is some(guess) {
@@ -117,7 +125,8 @@ view ModelNotes() {
   </Note>
   <Note heading="Of growth.">
     "A bed has one height, and weighs in proportion. It makes its best growth when half grown, "
-    "three quarters of that when a quarter grown, and none when full."
+    "three quarters of that when a quarter grown, and none when full. "
+    "Cut fronds must sprout new tips, and so lose part of the next spring."
   </Note>
   <Note heading="Of the moon.">
     "The tides swell and shrink over 18.6 years, and are greatest in about 2034."

@@ -11,6 +11,10 @@ test "a guess about one bed changes that bed, in the pinned plan too" {
   expect tab.texts(css(".pinned-reading"))[0] == "◆ 280.0 t in the pinned plan"
 }
 
+test "the plan's totals are repeated beside the guesses" {
+  expect open_plain_shore().texts(css(".effect b")) == ["464.5 t", "30.0 t", "241.9 t"]
+}
+
 test "fewer tides mean fewer hours, and a lighter landing" {
   tab = open_plain_shore()
   write_in(tab, "In a season you can work", "10")

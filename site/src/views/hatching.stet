@@ -7,7 +7,7 @@ pub view Hatching() {
       <Hatch id="hatch-pool" wash="#e0cb78" ink="#65573d" angle={90}/>
       <Hatch id="hatch-bay" wash="#a9bb9c" ink="#36452c" angle={-45}/>
       <Hatch id="hatch-skerry" wash="#c79f62" ink="#4b3617" angle={0}/>
-      <Hatch id="hatch-point" wash="#efe8c8" ink="#65573d" angle={65}/>
+      <Hatch id="hatch-point" wash="#b7b0a0" ink="#4a4436" angle={65}/>
       <Hatch id="hatch-sea" wash="#d5dfd6" ink="#2c5a6b" angle={90}/>
       <Hatch id="hatch-rain" wash="#2c5a6b1f" ink="#2c5a6b99" angle={22} spacing={5}/>
       <Hatch id="hatch-wanting" wash="#faf4e2" ink="#c9714f" angle={45} spacing={4}/>

@@ -1,5 +1,11 @@
 .ledger :global([role="tab"]) { font-size: 1rem }
-.ledger :global(tr.shown > *) { background: #e6d5a8 }
+.ledger :global(:is(tr.shown, tr.shown > *)) { background: #e6d5a8 }
 .ledger :global(tbody tr > :nth-child(6)) { font-weight: 700 }
-.ledger :global(tr > :nth-child(7)) { border-left: 1px solid var(--ink) }
 i { color: var(--sea) }
+
+/* On a phone, the whole sum should show before any scrolling. */
+@media (max-width: 40rem) {
+  .ledger :global(:is(th, td)) { padding-inline: 0.2rem; font-size: 0.8rem }
+  .ledger :global(th button) { gap: 0; margin: 0; padding: 0 }
+  .ledger :global(th svg) { width: 0.5rem }
+}

@@ -123,8 +123,8 @@ view Entries(account: Account) {
       >
         view cell(entry, field) {
           if field == "year" {
+            if almanac.current.storm == entry.year { <i class="wide-only">"storm of "</i> }
             "{almanac.calendar_year(entry.year)}"
-            if almanac.current.storm == entry.year { <i>" storm"</i> }
           } else {
             {entry.print(field)}
           }

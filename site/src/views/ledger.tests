@@ -17,7 +17,7 @@ test "the ledger has a line for the whole shore, or for one cove" {
   tab = open_plain_shore()
   tab.click("Storm in 2027")
   expect tab.texts(css(".ledger tr.shown > *"))
-    == ["2027 storm", "250.0", "45.5", "75.0", "14.1", "206.4", "14.1", "67"]
+    == ["storm of 2027", "250.0", "45.5", "75.0", "14.1", "206.4", "14.1", "67"]
 
   tab.click("Storm in 2027")
   tab.click(role(:tab, "Widow’s Point"))

@@ -13,6 +13,24 @@
 .caption { margin: 0.25rem 0; font-size: 0.92rem; font-style: italic }
 .caption.due { color: var(--rust) }
 
+.miniatures {
+  position: sticky;
+  top: 0;
+  z-index: 1;
+  display: grid;
+  grid-template-columns: repeat(5, minmax(0, 1fr));
+  gap: 0.3rem;
+  padding: 0.4rem 1px 0.2rem;
+  border-bottom: 1px solid var(--rule);
+  background: var(--paper);
+  font-size: 0.66rem;
+  line-height: 1.6;
+  text-align: center;
+  white-space: nowrap;
+}
+
+.miniatures :global(text) { display: none }
+
 @media (max-width: 40rem) {
   .coves { grid-template-columns: repeat(5, 15rem) }
 }

@@ -9,6 +9,10 @@ import ./cutting { Cutting }
 import ./plate { Plate }
 import ./worth { LowerCutHint }
 
+const wide_screen = 920
+
+live top = scale_top(almanac.seasons + almanac.pinned_seasons, almanac.shore)
+
 // All the plates share one scale, which is a metre unless some weed outgrows that.
 fn scale_top(seasons: [Season], shore: Guesses) -> Int {
   var tallest = 100
@@ -31,14 +35,32 @@ fn caption(guess: Bed, year: BedYear, is_due: Bool) -> Text {
 }
 
 pub view Shore() {
-  live top = scale_top(almanac.seasons, almanac.shore)
-
   <section class="coves" aria-label="The coves">
-    for cove in Cove.all { <CoveColumn cove={cove} top={@top}/> }
+    for cove in Cove.all { <CoveColumn cove={cove}/> }
   </section>
 }
 
-view CoveColumn(cove: Cove, top: Int) {
+// On a narrow screen the charts are far below the coves, so small copies stay in sight over them.
+pub view Miniatures() {
+  var window_width = Window.size().0
+
+  task follow_width {
+    loop {
+      await Window.wait_for(["resize"])
+      @window_width = Window.size().0
+    }
+  }
+
+  if @window_width < wide_screen {
+    <div class="miniatures" aria-hidden="true">
+      for cove in Cove.all {
+        <div><Plate cove={cove} top={@top}/>{cove.title}</div>
+      }
+    </div>
+  }
+}
+
+view CoveColumn(cove: Cove) {
   live is_due = almanac.current.cuts[Int(cove)].is_due(almanac.year)
 
   <article class="cove cove-{cove.name}" aria-label={cove.title}>
@@ -49,7 +71,7 @@ view CoveColumn(cove: Cove, top: Int) {
       {cove.title}
     </h2>
     <p class="character">{cove.character}</p>
-    <Plate cove={cove} top={top}/>
+    <Plate cove={cove} top={@top}/>
     <p class="caption" class.due={@is_due}>
       {caption(almanac.shore.beds[Int(cove)], almanac.season.beds[Int(cove)], @is_due)}
     </p>

@@ -16,3 +16,16 @@ test "pointing at a year redraws the fronds at that year's height" {
   expect tab.texts(css(".cove-strand .caption")) == ["Resting, at 23 cm"]
   expect highest_level(tab.attribute(stems, "d") else "") == 720 - 122
 }
+
+test "fronds settle at the right height after a quick sweep along the years" {
+  tab = open_tab("/")
+  for year in reverse 2028..=2036 {
+    tab.hover("{year}")
+    wait(100ms)
+  }
+
+  wait(1s)
+  expect highest_level(tab.attribute(css(".cove-strand .living .stems.ink"), "d") else "")
+    == 720 - 122
+  expect tab.count(css(".cove-strand .taken")) == 0 and tab.count(css(".cove-pool .taken")) == 1
+}

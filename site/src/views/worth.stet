@@ -8,9 +8,9 @@ pub view LowerCutHint(cove: Cove) {
   <p class="lower">
     if almanac.lower_cuts[Int(cove)] is some(trial) {
       "{trial.depth} cm lower? "
-      <Gain tenths={trial.gain_at_first}/>" the first year, "
+      <Gain tenths={trial.gain_at_first}/>" at first, "<br/>
       <Gain tenths={trial.gain_in_all}/>" in all, "
-      <Gain tenths={trial.gain_standing}/>" left standing."
+      <Gain tenths={trial.gain_standing}/>" standing."
     } else {
       "The knife can go no lower."
     }

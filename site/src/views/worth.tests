@@ -9,9 +9,9 @@ with test_tabs
 test "each cove says what a lower knife wins now and costs later" {
   tab = open_plain_shore()
   expect tab.texts(css(".cove-strand .lower"))
-    == ["5 cm lower? +5.0 t the first year, +4.1 t in all, −6.7 t left standing."]
-  expect tab.has_text(css(".cove-skerry .lower"), "? +2.6 t the first year")
-  expect tab.has_text(css(".cove-point .lower"), "? 0.0 t the first year")
+    == ["5 cm lower? +5.0 t at first, +4.1 t in all, −6.7 t standing."]
+  expect tab.has_text(css(".cove-skerry .lower"), "? +2.6 t at first")
+  expect tab.has_text(css(".cove-point .lower"), "? 0.0 t at first")
   expect tab.has_text(css("#knife-note"), "over the decade at Home Strand, Heron Pool")
 }
 
@@ -19,10 +19,8 @@ test "each cove says what a lower knife wins now and costs later" {
 test "the note leaves out a cove where lower cutting doesn't pay" {
   tab = open_plain_shore()
   tab.type("Cutting height at Home Strand", "12")
-  expect tab.has_text(
-    css(".cove-strand .lower"),
-    "2 cm lower? +2.0 t the first year, −1.4 t in all, −4.8 t",
-  )
+  expect tab.texts(css(".cove-strand .lower"))
+    == ["2 cm lower? +2.0 t at first, −1.4 t in all, −4.8 t standing."]
   expect tab.has_text(css("#knife-note"), "over the decade at Heron Pool")
 
   // Now it shares its later years with the far coves, which get the hours that a thinner bed saves.
