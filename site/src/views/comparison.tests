@@ -17,6 +17,10 @@ test "a pinned plan stays on the charts and the coves while another is tried" {
   expect tab.texts(css(".was")) == ["◆ 30 cm, rest 4, from 2027"]
   expect tab.attribute(css(".cove-strand .pinned-height"), "transform") == "translate(0 561)"
 
+  tab.hover("2028")
+  expect tab.texts(css(".chart-landed .pinned-reading")) == ["◆ 39.6 t in the pinned plan"]
+  expect tab.attribute(css(".cove-strand .pinned-height"), "transform") == "translate(0 519)"
+
   tab.click("Unpin")
   expect tab.count(css(".pinned, .was, .pinned-height, .comparison")) == 0
 }

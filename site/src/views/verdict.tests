@@ -48,3 +48,10 @@ test "a plan with an empty year can promise nothing" {
     "The leanest year lands 0.0 t, so this plan can promise nothing.",
   ]
 }
+
+// With 17 tides she has 51 hours, and the 41 that are left for cutting land 10.2 t.
+test "the safe promise is rounded down" {
+  tab = open_plain_shore()
+  write_in(tab, "In a season you can work", "17")
+  expect tab.is_visible("The leanest year lands 10.2 t, so this plan is good for 10 t a year.")
+}
