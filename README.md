@@ -30,7 +30,7 @@ These are **proved** of the forecast, for every plan and every set of guesses. T
 - **She never lands more than her tide hours allow.** Her hours in each cove cover getting there and cutting every kilo at her pace, and together they fit in that season's hours. Working out a season's hours from the tides, the moon and the storm is only tested.
 - **Each year's standing weed is the last year's plus growth, less harvest and losses,** in each cove and for the whole shore. How much grows or is lost is only tested.
 
-It's also proved that a bed is cut right down to the knife if the hours left for it are enough, that the leanest year and the years short of the promise are the right ones, that Swap changes neither of the plans that she sees, and that writing over a guess leaves the others in its group alone.
+It's also proved that a bed is cut right down to the knife if the hours left for it are enough (that each cove is offered all that are left is only tested), that the leanest year and the years short of the promise are the right ones, that Swap changes neither of the plans that she sees, and that writing over a guess leaves the others in its group alone.
 
 These are **only tested:**
 

@@ -5,11 +5,11 @@ import ./rules/bed { tenths_a_tonne }
 import ./rules/coves { Cove }
 import ./rules/decade { Season, forecast }
 import ./rules/guesses { Guesses }
-import ./rules/revising { BedGuess, ShoreGuess }
 import ./rules/lower { try_lower }
 import ./rules/notebook { Notebook, Promise }
 import ./rules/outcome { outcome_of }
 import ./rules/plan { Cut, Plan, YearIndex }
+import ./rules/revising { BedGuess, ShoreGuess }
 
 live saved = storage.slot("notebook", Notebook {}, on.outside_change: forget_history())
 

@@ -24,6 +24,9 @@ pub fn Cut.is_due(self, year: Int) -> Bool { year >= @first and (year - @first) 
 
 // This is none in a year when the cove rests.
 pub fn Cut.knife_in(self, year: Int) -> Knife? {
+  claim (result is none) == (not @is_due(year))
+  claim result is none or result == @knife
+
   if @is_due(year) { @knife } else { none }
 }
 
