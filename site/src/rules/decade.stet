@@ -4,7 +4,7 @@ import ./bed {
 }
 import ./coves { cove_count }
 import ./guesses { Guesses }
-import ./plan { Plan, year_count }
+import ./plan { Plan, YearIndex, year_count }
 import ./tides
 
 pub type Season { pub readonly beds: List<BedYear>, pub readonly tide_hours: Size }
@@ -34,14 +34,14 @@ pub fn Season.standing(self) -> Int {
 }
 
 // No cove gave more than stood above its knife, or more than her hours there could cut.
-spec fn is_fairly_cut(season: Season, plan: Plan, guesses: Guesses, year: Int) -> Bool {
+spec fn is_fairly_cut(season: Season, plan: Plan, guesses: Guesses, year: YearIndex) -> Bool {
   every cove in 0..cove_count {
     spares_stubble(season.beds[cove], guesses.beds[cove], plan.cuts[cove].knife_in(year))
       and is_earned(season.beds[cove], guesses.beds[cove], guesses.kilos_an_hour)
   }
 }
 
-fn pass_season(plan: Plan, guesses: Guesses, year: Int, autumns: [Autumn]) -> Season {
+fn pass_season(plan: Plan, guesses: Guesses, year: YearIndex, autumns: [Autumn]) -> Season {
   proved require autumns.size == cove_count
   proved require every cove in 0..cove_count {
     autumns[cove].weight <= full_weight(guesses.beds[cove])

@@ -1,5 +1,6 @@
 // The hours of low water that each season gives her.
 import ./guesses { Guesses }
+import ./plan { YearIndex }
 
 // The tilt of the moon's orbit goes round in 18.6 years, and twice-daily tides swell and shrink
 // with it. They next reach their greatest range in about 2034.
@@ -7,24 +8,29 @@ const moon_cycle_years = 18.6
 const greatest_tides_year = 2034
 
 // How this year's low waters compare with those of an average year, which is 100.
-fn moon_percent(guesses: Guesses, year: Int) -> Int {
+fn moon_percent(guesses: Guesses, year: YearIndex) -> Int {
+  claim 100 - guesses.moon_swing <= result <= 100 + guesses.moon_swing
+
   turns = F64(guesses.first_year + year - greatest_tides_year) / moon_cycle_years
   swing = F64(guesses.moon_swing) * (turns * 360.0).to_radians().cos()
   100 + swing.round().to_int_clamped(-guesses.moon_swing, guesses.moon_swing)
 }
 
-pub fn hours_in(guesses: Guesses, year: Int, is_stormy: Bool) -> Size {
+pub fn hours_in(guesses: Guesses, year: YearIndex, is_stormy: Bool) -> Size {
+  // She has the whole hours in the tides that a storm leaves her, as the moon stretches them.
+  spec missed = if is_stormy { min(guesses.tides_lost_to_storm, guesses.tides_a_season) } else { 0 }
+  spec low_water = (guesses.tides_a_season - missed) * guesses.minutes_a_tide
+  claim result * 6000 <= low_water * moon_percent(guesses, year) < (result + 1) * 6000
+
+  // No year gives her more than all her tides would under the kindest moon.
+  claim result * 6000
+    <= guesses.tides_a_season * guesses.minutes_a_tide * (100 + guesses.moon_swing)
+
   lost = if is_stormy { guesses.tides_lost_to_storm } else { 0 }
   minutes = max(0, guesses.tides_a_season - lost) * guesses.minutes_a_tide
   minutes * moon_percent(guesses, year) / (100 * 60)
 }
 
-test "her hours rise with the moon's cycle until 2034" {
-  hours = List.filled_by(10, year => hours_in(Guesses {}, year, false))
-  expect hours == [230, 235, 237, 242, 247, 249, 252, 252, 252, 249]
-}
-
-test "a storm costs her tides, but can't take more than there are" {
-  expect hours_in(Guesses { moon_swing: 0 }, 0, true) == 68 * 3
-  expect hours_in(Guesses { tides_a_season: 5 }, 0, true) == 0
+pub proof fn storms_give_no_hours(guesses: Guesses, year: YearIndex) {
+  claim hours_in(guesses, year, true) <= hours_in(guesses, year, false)
 }
