@@ -31,7 +31,7 @@ pub fn full_weight(bed: Bed) -> Weight { bed.full_tonnes * tenths_a_tonne }
 
 // The weight of the weed below a height. It's rounded up, so that no cut dips under the knife.
 pub fn weight_below(bed: Bed, height: Size) -> Weight {
-  claim result <= full_weight(bed)
+  claim result == weight_when(bed, height) and result <= full_weight(bed)
 
   if height >= bed.full_height { return full_weight(bed) }
   (full_weight(bed) * height).ceil_div(bed.full_height)
@@ -42,7 +42,12 @@ pub fn height_at(bed: Bed, weight: Size) -> Int {
   nearest(weight * bed.full_height, full_weight(bed))
 }
 
-fn nearest(dividend: Size, divisor: Size) -> Size { (dividend + divisor / 2) / divisor }
+fn nearest(dividend: Size, divisor: Size) -> Size {
+  proved require divisor > 0
+  claim result == rounded(dividend, divisor)
+
+  (dividend + divisor / 2) / divisor
+}
 
 // Growth is logistic. Stubble has few tips to grow from, and a tall bed shades itself.
 fn growth(bed: Bed, weight: Weight) -> Weight {
@@ -68,7 +73,7 @@ fn most_landed_in(bed: Bed, pace: Pace, hours: Size) -> Int {
   max(0, hours - bed.access_hours) * pace / kilos_a_tenth
 }
 
-// The three rules are stated without the helpers above, so that a slip in one of those can't hide.
+// The rules are stated without the helpers above, so that a slip in one of those can't hide.
 pub spec fn is_balanced(year: BedYear) -> Bool {
   year.standing == year.before + year.grown - year.landed - year.worn - year.torn
 }
@@ -84,6 +89,42 @@ pub spec fn is_earned(year: BedYear, bed: Bed, pace: Pace) -> Bool {
   year.landed == 0 or year.landed * 100 <= (year.hours_worked - bed.access_hours) * pace
 }
 
+// A fraction to the nearest whole number, with a half going up.
+spec fn rounded(above: Int, below: Int) -> Int {
+  opaque
+
+  require above >= 0 and below > 0
+  claim (2 * result - 1) * below <= 2 * above < (2 * result + 1) * below
+
+  (2 * above + below) / (2 * below)
+}
+
+// The least weight at which a bed is this tall, or its full weight if it never is.
+pub spec fn weight_when(bed: Bed, height: Int) -> Int {
+  opaque
+  (min(height, bed.full_height) * bed.full_tonnes * 10).ceil_div(bed.full_height)
+}
+
+// Winter wears its share of all the weed. A storm then tears its share of what's long enough.
+pub spec fn loses_as_guessed(year: BedYear, bed: Bed, guesses: Guesses, is_stormy: Bool) -> Bool {
+  opaque
+  exposed = year.before - year.worn - weight_when(bed, guesses.storm_proof_height)
+  year.worn == rounded(year.before * guesses.winter_wear, 100)
+    and year.torn
+      == (if is_stormy and exposed > 0 { rounded(exposed * bed.exposure, 100) } else { 0 })
+}
+
+// A bed that winter leaves at a share s of its full height gains 4s(1 − s) of its best growth, or
+// as much of that as it has room for. After a cut it misses the setback's share of this.
+pub spec fn grows_as_guessed(year: BedYear, bed: Bed, guesses: Guesses, was_cut: Bool) -> Bool {
+  opaque
+  (left, full) = (year.before - year.worn - year.torn, bed.full_tonnes * 10)
+  if not (0 <= left <= full) { return false }
+  gain =
+    min(full - left, rounded(4 * bed.best_growth * left * (full - left), bed.full_height * full))
+  year.grown == gain - (if was_cut { rounded(gain * guesses.setback, 100) } else { 0 })
+}
+
 // `knife` is none in a year of rest. If her hours won't cover the whole cut, she takes the tops
 // evenly and leaves the rest growing.
 pub fn pass_year(
@@ -95,7 +136,7 @@ pub fn pass_year(
   hours_left: Size,
 ) -> BedYear {
   require autumn.weight <= full_weight(bed)
-  claim result.before == autumn.weight and result.standing <= full_weight(bed)
+  claim result.before == autumn.weight and result.standing + result.landed <= full_weight(bed)
   claim is_balanced(result)
   claim spares_stubble(result, bed, knife)
   claim is_earned(result, bed, guesses.kilos_an_hour)
@@ -109,6 +150,8 @@ pub fn pass_year(
   }
 
   claim is_stormy or result.torn == 0
+  claim loses_as_guessed(result, bed, guesses, is_stormy)
+  claim grows_as_guessed(result, bed, guesses, autumn.was_cut)
 
   before = autumn.weight
   worn = nearest(before * guesses.winter_wear, 100)

@@ -1,6 +1,7 @@
 // Runs a plan for ten years. Every chart, drawing and note on the page is read from this result.
 import ./bed {
   Autumn, BedYear, full_weight, is_balanced, is_earned, pass_year, spares_stubble, weight_below,
+  grows_as_guessed, loses_as_guessed, weight_when,
 }
 import ./coves { cove_count }
 import ./guesses { Guesses }
@@ -51,7 +52,13 @@ fn pass_season(plan: Plan, guesses: Guesses, year: YearIndex, autumns: [Autumn])
   claim result.tide_hours == tides.hours_in(guesses, year, plan.storm == year)
   claim every cove in 0..cove_count {
     result.beds[cove].before == autumns[cove].weight
-      and result.beds[cove].standing <= full_weight(guesses.beds[cove])
+      and result.beds[cove].standing + result.beds[cove].landed <= full_weight(guesses.beds[cove])
+      and (plan.storm == year or result.beds[cove].torn == 0)
+  }
+
+  claim every cove in 0..cove_count {
+    loses_as_guessed(result.beds[cove], guesses.beds[cove], guesses, plan.storm == year)
+      and grows_as_guessed(result.beds[cove], guesses.beds[cove], guesses, autumns[cove].was_cut)
   }
 
   is_stormy = plan.storm == year
@@ -76,6 +83,11 @@ pub fn forecast(plan: Plan, guesses: Guesses) -> List<Season> {
     result[year].tide_hours == tides.hours_in(guesses, year, plan.storm == year)
   }
 
+  // The decade begins with the weed that she guesses is there today.
+  claim every cove, guess in guesses.beds {
+    result[0].beds[cove].before == weight_when(guess, guess.start_height)
+  }
+
   // Each year begins with just the weed that the last one left.
   claim every year in 1..year_count {
     every cove in 0..cove_count {
@@ -83,10 +95,38 @@ pub fn forecast(plan: Plan, guesses: Guesses) -> List<Season> {
     }
   }
 
+  // Losses and growth follow the guesses. A bed is set back only if it gave something last year.
+  claim every year in 0..year_count {
+    every cove in 0..cove_count {
+      was_cut = year > 0 and result[year - 1].beds[cove].landed > 0
+      loses_as_guessed(result[year].beds[cove], guesses.beds[cove], guesses, plan.storm == year)
+        and grows_as_guessed(result[year].beds[cove], guesses.beds[cove], guesses, was_cut)
+    }
+  }
+
+  // Fair weather tears nothing away, and no bed ever holds more than its rocks can bear.
+  claim every year in 0..year_count {
+    every cove, passed in result[year].beds {
+      (plan.storm == year or passed.torn == 0)
+        and passed.standing + passed.landed <= guesses.beds[cove].full_tonnes * 10
+    }
+  }
+
   var seasons = List<Season>()
   var autumns: List<Autumn> =
     guesses.beds.map(it => Autumn { weight: weight_below(it, it.start_height) })
   for year in 0..year_count {
+    invariant seasons.size == year and autumns.size == cove_count
+    invariant every cove in 0..cove_count {
+      if year == 0 {
+        autumns[cove].weight == weight_when(guesses.beds[cove], guesses.beds[cove].start_height)
+          and not autumns[cove].was_cut
+      } else {
+        autumns[cove].weight == seasons[year - 1].beds[cove].standing
+          and autumns[cove].was_cut == (seasons[year - 1].beds[cove].landed > 0)
+      }
+    }
+
     season = pass_season(plan, guesses, year, autumns)
     autumns = season.beds.map(it => Autumn { weight: it.standing, was_cut: it.landed > 0 })
     seasons.push(season)
