@@ -125,6 +125,36 @@ pub spec fn grows_as_guessed(year: BedYear, bed: Bed, guesses: Guesses, was_cut:
   year.grown == gain - (if was_cut { rounded(gain * guesses.setback, 100) } else { 0 })
 }
 
+// All that's above the knife is due, and she lands it all unless one more tenth of a tonne would
+// take longer than the hours that she has left.
+pub spec fn takes_all_she_can(
+  year: BedYear,
+  bed: Bed,
+  pace: Pace,
+  knife: Knife?,
+  hours_left: Int,
+) -> Bool {
+  opaque
+  in_summer = year.standing + year.landed
+  year.ready
+      == (if knife is some(height) { max(0, in_summer - weight_when(bed, height)) } else { 0 })
+    and (year.landed == year.ready
+      or (year.landed + 1) * 100 > (hours_left - bed.access_hours) * pace)
+}
+
+// She could reach the cove and cut this weight in these hours, but not in one fewer.
+spec fn is_just_long_enough(hours: Int, weight: Int, bed: Bed, pace: Pace) -> Bool {
+  cutting = hours - bed.access_hours
+  if weight == 0 { hours == 0 } else { (cutting - 1) * pace < weight * 100 <= cutting * pace }
+}
+
+// The hours needed are those for all that's due, and the hours worked are those for what's landed.
+pub spec fn wastes_no_hour(year: BedYear, bed: Bed, pace: Pace) -> Bool {
+  opaque
+  is_just_long_enough(year.hours_needed, year.ready, bed, pace)
+    and is_just_long_enough(year.hours_worked, year.landed, bed, pace)
+}
+
 // `knife` is none in a year of rest. If her hours won't cover the whole cut, she takes the tops
 // evenly and leaves the rest growing.
 pub fn pass_year(
@@ -148,6 +178,9 @@ pub fn pass_year(
   claim if knife is some(height) and result.landed == result.ready {
     (result.standing - 1) * bed.full_height < height * bed.full_tonnes * 10
   }
+
+  claim takes_all_she_can(result, bed, guesses.kilos_an_hour, knife, hours_left)
+  claim wastes_no_hour(result, bed, guesses.kilos_an_hour)
 
   claim is_stormy or result.torn == 0
   claim loses_as_guessed(result, bed, guesses, is_stormy)

@@ -1,7 +1,7 @@
 // Runs a plan for ten years. Every chart, drawing and note on the page is read from this result.
 import ./bed {
   Autumn, BedYear, full_weight, is_balanced, is_earned, pass_year, spares_stubble, weight_below,
-  grows_as_guessed, loses_as_guessed, weight_when,
+  grows_as_guessed, loses_as_guessed, weight_when, takes_all_she_can, wastes_no_hour,
 }
 import ./coves { cove_count }
 import ./guesses { Guesses }
@@ -42,6 +42,24 @@ spec fn is_fairly_cut(season: Season, plan: Plan, guesses: Guesses, year: YearIn
   }
 }
 
+// Each cove gave all that it could in the hours that the nearer coves had left her.
+spec fn is_fully_cut(
+  beds: [BedYear],
+  tide_hours: Int,
+  plan: Plan,
+  guesses: Guesses,
+  year: YearIndex,
+) -> Bool {
+  require beds.size <= cove_count
+
+  every cove, passed in beds {
+    (guess, knife) = (guesses.beds[cove], plan.cuts[cove].knife_in(year))
+    hours_left = tide_hours - beds[..cove].sum(it => it.hours_worked)
+    takes_all_she_can(passed, guess, guesses.kilos_an_hour, knife, hours_left)
+      and wastes_no_hour(passed, guess, guesses.kilos_an_hour)
+  }
+}
+
 fn pass_season(plan: Plan, guesses: Guesses, year: YearIndex, autumns: [Autumn]) -> Season {
   proved require autumns.size == cove_count
   proved require every cove in 0..cove_count {
@@ -49,6 +67,7 @@ fn pass_season(plan: Plan, guesses: Guesses, year: YearIndex, autumns: [Autumn])
   }
 
   claim is_fairly_cut(result, plan, guesses, year)
+  claim is_fully_cut(result.beds, result.tide_hours, plan, guesses, year)
   claim result.tide_hours == tides.hours_in(guesses, year, plan.storm == year)
   claim every cove in 0..cove_count {
     result.beds[cove].before == autumns[cove].weight
@@ -78,6 +97,9 @@ fn pass_season(plan: Plan, guesses: Guesses, year: YearIndex, autumns: [Autumn])
 pub fn forecast(plan: Plan, guesses: Guesses) -> List<Season> {
   claim result.size == year_count
   claim every year in 0..year_count { is_fairly_cut(result[year], plan, guesses, year) }
+  claim every year in 0..year_count {
+    is_fully_cut(result[year].beds, result[year].tide_hours, plan, guesses, year)
+  }
 
   claim every year in 0..year_count {
     result[year].tide_hours == tides.hours_in(guesses, year, plan.storm == year)
