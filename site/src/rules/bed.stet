@@ -174,7 +174,8 @@ pub fn pass_year(
   claim result.landed <= result.ready
 
   // Only a want of hours makes her leave weed above the knife.
-  claim if result.hours_needed <= hours_left { result.landed == result.ready }
+  claim (result.hours_needed <= hours_left) == (result.landed == result.ready)
+  claim if result.landed == result.ready { result.hours_worked == result.hours_needed }
   claim if knife is some(height) and result.landed == result.ready {
     (result.standing - 1) * bed.full_height < height * bed.full_tonnes * 10
   }

@@ -1,7 +1,7 @@
 // Runs a plan for ten years. Every chart, drawing and note on the page is read from this result.
 import ./bed {
-  Autumn, BedYear, full_weight, is_balanced, is_earned, pass_year, spares_stubble, weight_below,
-  grows_as_guessed, loses_as_guessed, weight_when, takes_all_she_can, wastes_no_hour,
+  Autumn, BedYear, full_weight, grows_as_guessed, is_balanced, is_earned, loses_as_guessed,
+  pass_year, spares_stubble, takes_all_she_can, wastes_no_hour, weight_below, weight_when,
 }
 import ./coves { cove_count }
 import ./guesses { Guesses }
@@ -13,6 +13,10 @@ pub type Season { pub readonly beds: List<BedYear>, pub readonly tide_hours: Siz
   // In all the coves together, she never works more hours than the tides give.
   claim @beds.sum(it => it.hours_worked) <= @tide_hours
   claim every year in @beds { is_balanced(year) }
+  claim every year in @beds { year.landed <= year.ready }
+  // The hours and the landings tell one story: weed that's due is left just when the tide runs out.
+  claim (@beds.sum(it => it.landed) < @beds.sum(it => it.ready))
+    == (@beds.sum(it => it.hours_needed) > @tide_hours)
 
 pub fn Season.before(self) -> Int { @beds.sum(it => Int(it.before)) }
 pub fn Season.grown(self) -> Int { @beds.sum(it => Int(it.grown)) }
@@ -67,6 +71,7 @@ fn pass_season(plan: Plan, guesses: Guesses, year: YearIndex, autumns: [Autumn])
   }
 
   claim is_fairly_cut(result, plan, guesses, year)
+  claim result.landed() * 100 <= result.tide_hours * guesses.kilos_an_hour
   claim is_fully_cut(result.beds, result.tide_hours, plan, guesses, year)
   claim result.tide_hours == tides.hours_in(guesses, year, plan.storm == year)
   claim every cove in 0..cove_count {
@@ -85,6 +90,13 @@ fn pass_season(plan: Plan, guesses: Guesses, year: YearIndex, autumns: [Autumn])
   var beds = List<BedYear>()
   var hours_left: Size = tide_hours
   for cove in 0..cove_count {
+    invariant beds.size == cove and beds.sum(it => it.hours_worked) + hours_left == tide_hours
+    invariant if beds.sum(it => it.landed) < beds.sum(it => it.ready) {
+      beds.sum(it => it.hours_needed) > tide_hours
+    } else {
+      beds.sum(it => it.hours_needed) + hours_left == tide_hours
+    }
+
     knife = plan.cuts[cove].knife_in(year)
     passed = pass_year(guesses.beds[cove], guesses, autumns[cove], knife, is_stormy, hours_left)
     hours_left -= passed.hours_worked
@@ -95,6 +107,8 @@ fn pass_season(plan: Plan, guesses: Guesses, year: YearIndex, autumns: [Autumn])
 }
 
 pub fn forecast(plan: Plan, guesses: Guesses) -> List<Season> {
+  claim never panics
+  claim terminates
   claim result.size == year_count
   claim every year in 0..year_count { is_fairly_cut(result[year], plan, guesses, year) }
   claim every year in 0..year_count {
@@ -103,6 +117,11 @@ pub fn forecast(plan: Plan, guesses: Guesses) -> List<Season> {
 
   claim every year in 0..year_count {
     result[year].tide_hours == tides.hours_in(guesses, year, plan.storm == year)
+  }
+
+  // However the coves share them, a year's landing is never more than its hours could cut.
+  claim every season in result {
+    season.landed() * 100 <= season.tide_hours * guesses.kilos_an_hour
   }
 
   // The decade begins with the weed that she guesses is there today.

@@ -34,6 +34,11 @@ pub fn years_short_of(seasons: [Season], promised: Int) -> List<Int> {
 }
 
 pub fn years_out_of_tide(seasons: [Season]) -> List<Int> {
+  // These are just the years in which she leaves weed that was due above the knife.
+  claim every year in 0..seasons.size {
+    result.has(year) == (seasons[year].landed() < seasons[year].ready())
+  }
+
   years_when(seasons, season => season.hours_needed() > season.tide_hours)
 }
 
