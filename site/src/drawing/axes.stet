@@ -15,6 +15,9 @@ pub data Axis { step: Int, top: Int }
 
 // An axis that rises in round steps, to a little above the largest amount.
 pub fn axis_for(amounts: [Int]) -> Axis {
+  // Nothing that it's given can run off the chart.
+  claim every amount in amounts { amount < result.top }
+
   needed = max(40, (amounts.max() else 0) * 104 / 100)
   var magnitude = 10
   loop {

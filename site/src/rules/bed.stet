@@ -39,6 +39,8 @@ pub fn weight_below(bed: Bed, height: Size) -> Weight {
 
 // The height of the fronds, to the nearest centimetre, when the bed has this weight.
 pub fn height_at(bed: Bed, weight: Size) -> Int {
+  claim result == rounded(weight * bed.full_height, bed.full_tonnes * 10)
+
   nearest(weight * bed.full_height, full_weight(bed))
 }
 

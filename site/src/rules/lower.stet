@@ -4,7 +4,7 @@ import ./coves { Cove }
 import ./decade { forecast }
 import ./guesses { Guesses }
 import ./outcome { outcome_of }
-import ./plan { Plan }
+import ./plan { Cut, Plan }
 
 const trial_depth = 5
 const lowest_knife = 10
@@ -12,14 +12,36 @@ const lowest_knife = 10
 // The gains are for the whole shore, since a longer day in one cove can rob another of its hours.
 pub data LowerCut { depth: Int, gain_at_first: Int, gain_in_all: Int, gain_standing: Int }
 
+fn with_knife(plan: Plan, cove: Cove, knife: Knife) -> Plan {
+  claim result.storm == plan.storm
+  claim every other, cut in plan.cuts {
+    result.cuts[other] == (if other == Int(cove) { Cut { ..cut, knife } } else { cut })
+  }
+
+  var changed = plan
+  changed.cuts[Int(cove)].knife = knife
+  changed
+}
+
 // Returns none if the knife is already as low as it goes.
 pub fn try_lower(plan: Plan, guesses: Guesses, cove: Cove) -> LowerCut? {
+  spec height = plan.cuts[Int(cove)].knife
+  claim (result is none) == (height == 10)
+  claim if result is some(trial) {
+    (ours, theirs) =
+      (forecast(plan, guesses), forecast(with_knife(plan, cove, max(10, height - 5)), guesses))
+    first = plan.cuts[Int(cove)].first
+    trial.depth == min(5, height - 10)
+      and trial.gain_at_first == theirs[first].landed() - ours[first].landed()
+      and trial.gain_in_all == theirs.sum(it => it.landed()) - ours.sum(it => it.landed())
+      and trial.gain_standing == theirs[9].standing() - ours[9].standing()
+  }
+
   cut = plan.cuts[Int(cove)]
   knife: Knife = max(lowest_knife, cut.knife - trial_depth)
   if knife == cut.knife { return none }
 
-  var lowered = plan
-  lowered.cuts[Int(cove)].knife = knife
+  lowered = with_knife(plan, cove, knife)
   (before, after) = (forecast(plan, guesses), forecast(lowered, guesses))
   LowerCut {
     depth: cut.knife - knife,

@@ -20,6 +20,12 @@ pub Notebook is Json
 
 // The pinned plan, in the weather that it's compared in.
 pub fn Notebook.compared(self) -> Plan? {
+  claim (result is none) == (@pinned is none)
+  claim if result is some(shown) and @pinned is some(kept) {
+    shown.cuts == kept.cuts
+      and shown.storm == (if @shares_storm { @plan.storm } else { kept.storm })
+  }
+
   pinned = try @pinned
   if @shares_storm { Plan { ..pinned, storm: @plan.storm } } else { pinned }
 }
@@ -27,6 +33,8 @@ pub fn Notebook.compared(self) -> Plan? {
 pub fn Notebook.swap(edit self) {
   // The two plans that she sees trade places, and neither is changed.
   claim if old @compared() is some(other) { @plan == other and @compared() == old @plan }
+  claim if old @pinned is none { self == old self }
+  claim self == Notebook { ..old self, plan: @plan, pinned: @pinned }
 
   other = @compared() else return
   @pinned = replace(edit @plan, other)

@@ -17,6 +17,12 @@ pub fn outcome_of(seasons: [Season]) -> Outcome {
   claim every season in seasons { season.landed() >= result.leanest_landing }
   claim any season in seasons { season.landed() == result.leanest_landing }
 
+  // The totals are those of the years on the charts.
+  claim result.total_landed == seasons.sum(it => it.landed())
+  claim result.hours_worked == seasons.sum(it => it.hours_worked())
+  claim result.standing_today == seasons[0].before()
+  claim result.standing_at_end == seasons[9].standing()
+
   landings = seasons.map(it => it.landed())
   Outcome {
     total_landed: landings.sum(),

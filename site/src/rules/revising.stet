@@ -79,6 +79,7 @@ pub fn ShoreGuess.read(self, shore: Guesses) -> Int {
 
 pub fn ShoreGuess.write(self, edit shore: Guesses, number: Int) {
   require @low <= number <= @high
+  claim shore.beds == old shore.beds
   claim every other: ShoreGuess {
     other.read(shore) == (if other == self { number } else { other.read(old shore) })
   }
