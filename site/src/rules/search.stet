@@ -44,9 +44,27 @@ pub type Search {
   present: Candidate,
   best: Candidate,
 }
+  // The best plan is judged by its own forecast, and no plan that's tried escapes her storm.
+  claim @best.outcome == outcome_of(forecast(@best.plan, @guesses))
+  claim @present.plan.storm == @best.plan.storm
+
+// The shore and the weather are the same. If the earlier plan spared the shore, so does this one,
+// and its leanest year is no leaner. If it didn't, this one does no more harm.
+spec fn Search.is_no_worse_than(self, earlier: Search) -> Bool {
+  (now, then) = (@best.outcome, earlier.best.outcome)
+  @guesses == earlier.guesses
+    and @best.plan.storm == earlier.best.plan.storm
+    and if then.standing_at_end >= then.standing_today {
+      now.standing_at_end >= now.standing_today and now.leanest_landing >= then.leanest_landing
+    } else {
+      now.standing_today - now.standing_at_end <= then.standing_today - then.standing_at_end
+    }
+}
 
 // The seed is fixed, so the same question always gets the same answer.
 pub fn Search.new(start: Plan, guesses: Guesses) -> Search {
+  claim result.best_plan() == start and result.guesses == guesses
+
   first = weigh(start, guesses)
   Search { guesses, rng: random.new(1), trials_done: 0, present: first, best: first }
 }
@@ -55,12 +73,16 @@ pub fn Search.is_done(self) -> Bool { @trials_done == round_count * trials_a_rou
 pub fn Search.best_plan(self) -> Plan { @best.plan }
 
 pub fn Search.advance(edit self, trials: Int) {
+  claim @is_no_worse_than(old self)
+
   for _ in 0..trials {
     if not @is_done() { @try_another() }
   }
 }
 
 fn Search.try_another(edit self) {
+  claim @is_no_worse_than(old self)
+
   (round, trial) = (@trials_done / trials_a_round, @trials_done % trials_a_round)
   if trial == 0 and round > 0 { @present = weigh(staggered(@best.plan, round - 1), @guesses) }
 
