@@ -3,6 +3,7 @@ import random
 import ./guesses { Bed, Guesses }
 import ./notebook { Notebook }
 import ./plan { Cut, Plan }
+import ./revising { BedGuess, ShoreGuess }
 
 const plain_bed = Bed {
   start_height: 50,
@@ -59,4 +60,81 @@ pub fn odd_notebook(seed: Int) -> Notebook {
   }
 
   book
+}
+
+fn busy_plan(edit rng: random.Rng) -> Plan {
+  var chosen = Plan {}
+  if rng.chance(0.6) { chosen.storm = pick(edit rng, 0, 9) }
+  for edit cut in chosen.cuts {
+    cut = Cut { knife: 10 + rng.below(50), rest: rng.below(7), first: rng.below(6) }
+  }
+
+  chosen
+}
+
+// Most odd shores soon die. This one keeps most of the usual guesses, and so stays worth cutting,
+// though any guess may be written over.
+fn lively_notebook(seed: Int) -> Notebook {
+  var rng = random.new(seed)
+  var book = Notebook { promise: 1 + rng.below(70), shares_storm: rng.chance(0.5) }
+  book.plan = busy_plan(edit rng)
+  if rng.chance(0.7) { book.pinned = busy_plan(edit rng) }
+  for guess in ShoreGuess.all {
+    if rng.chance(0.3) {
+      guess.write(edit book.guesses, pick(edit rng, guess.low, guess.high))
+    }
+  }
+
+  for edit bed in book.guesses.beds {
+    for guess in BedGuess.all {
+      (low, high) = guess.limits(bed)
+      if rng.chance(0.3) { guess.write(edit bed, pick(edit rng, low, high)) }
+    }
+  }
+
+  book
+}
+
+const idle = Plan { cuts: [Cut { knife: 80, rest: 6, first: 9 }; 5] }
+const greedy = Plan { cuts: [Cut { knife: 10, rest: 0, first: 0 }; 5] }
+
+const largest_bed = Bed { ..plain_bed, start_height: 200, full_height: 200, full_tonnes: 500 }
+const smallest_bed = Bed { ..plain_bed, start_height: 10, full_height: 200, full_tonnes: 10 }
+
+// What chance would seldom hit on.
+const edge_notebooks = [
+  // In 2027 she needs just the 130 hours that she has, and lands just the 30 t that she promised.
+  Notebook {
+    plan: in_turn,
+    guesses: Guesses { ..plain_shore, tides_a_season: 130, minutes_a_tide: 60 },
+  },
+  // The storm leaves only 30 hours, so one year's tides can't pass for another's.
+  Notebook {
+    plan: Plan { ..in_turn, storm: 0 },
+    guesses: Guesses { ..plain_shore, tides_lost_to_storm: 70 },
+  },
+  Notebook {
+    plan: Plan { ..in_turn, storm: 1 },
+    guesses: Guesses { ..plain_shore, tides_lost_to_storm: 70 },
+  },
+  // The pinned plan towers over hers, first in landings and hours, and then in standing weed.
+  Notebook { plan: idle, pinned: greedy, guesses: Guesses { tides_a_season: 200 } },
+  Notebook { plan: greedy, pinned: idle },
+  // Today's weed is far more than any season leaves.
+  Notebook { plan: greedy, guesses: Guesses { kilos_an_hour: 1000, tides_a_season: 400 } },
+  // The most hours that she could need, and then a shore with almost nothing to draw.
+  Notebook {
+    promise: 500,
+    plan: greedy,
+    guesses: Guesses { beds: [largest_bed; 5], kilos_an_hour: 50 },
+  },
+  Notebook { promise: 1, guesses: Guesses { beds: [smallest_bed; 5], tides_a_season: 0 } },
+  // The century turns, and the moon's swing falls on a half percent in 2096.
+  Notebook { guesses: Guesses { first_year: 2095, moon_swing: 29 } },
+]
+
+pub fn varied_notebooks() -> List<Notebook> {
+  List.filled_by(40, seed => odd_notebook(seed))
+    + List.filled_by(30, seed => lively_notebook(seed))
+    + edge_notebooks
 }

@@ -1,0 +1,101 @@
+// Measures what's drawn on a chart as a person would, by the figures that are printed on its axis.
+import test_tabs { BrowserTab, css }
+
+// An amount, at so many years from the chart's left edge. The middle of the first year is 0.5.
+pub data Mark { years: F64, amount: Int }
+
+// A bar, or one part of a stacked one.
+pub data Span { shade: Text, from: Int, to: Int }
+
+pub fn through_middles(amounts: [Int]) -> List<Mark> {
+  List.filled_by(amounts.size, year => Mark { years: F64(year) + 0.5, amount: amounts[year] })
+}
+
+pub fn level_across(amounts: [Int]) -> List<Mark> {
+  through_middles(amounts)
+    .flat_map(it => [Mark { ..it, years: it.years - 0.5 }, Mark { ..it, years: it.years + 0.5 }])
+}
+
+pub type Ruler { tab: BrowserTab, chart: Text, top: Int }
+
+// `parts` is how many of the amounts that are drawn make 1 on the axis.
+pub fn Ruler.new(tab: BrowserTab, name: Str, parts: Int) -> Ruler {
+  chart = ".chart-{name}"
+  ticks = tab.texts(css("{chart} .tick")).map(it => (it.to_int() else panic("no figure")) * parts)
+  ruler = Ruler { tab, chart, top: ticks.last() else panic("no axis") }
+  for index, amount in ticks {
+    expect ruler.is_level_with(ruler.number("line:nth-of-type({index + 1})", "y1"), amount)
+  }
+
+  ruler
+}
+
+pub fn Ruler.texts(self, part: Str) -> List<Text> { @tab.texts(css("{@chart} {part}")) }
+pub fn Ruler.count(self, part: Str) -> Int { @tab.count(css("{@chart} {part}")) }
+
+fn Ruler.attribute(self, part: Str, name: Str) -> Text {
+  @tab.attribute(css("{@chart} {part}"), name) else panic("{part} has no {name}")
+}
+
+fn Ruler.number(self, part: Str, name: Str) -> F64 { to_number(@attribute(part, name)) }
+
+fn to_number(text: Str) -> F64 { text.to_float() else panic("not a number") }
+
+// Lines are written to a tenth of a unit. An amount that's above the axis is never in its place.
+fn Ruler.is_level_with(self, y: F64, amount: Int) -> Bool {
+  0 <= amount <= @top and (218.0 - 200.0 * F64(amount) / F64(@top) - y).abs() < 0.051
+}
+
+fn across(years: F64) -> F64 { 30.0 + 32.0 * years }
+
+fn Ruler.is_at(self, point: [Str], mark: Mark) -> Bool {
+  to_number(point[0]) == across(mark.years) and @is_level_with(to_number(point[1]), mark.amount)
+}
+
+pub fn Ruler.expect_line(self, part: Str, marks: [Mark]) {
+  line = @attribute(part, "points")
+  points = line.words().list()
+  expect points.size == marks.size
+  for index, mark in marks { expect @is_at(points[index].split(',').list(), mark) }
+}
+
+pub fn Ruler.expect_pinned(self, amounts: [Int]) {
+  expect @count(".pinned") == (if amounts.is_empty() { 0 } else { 1 })
+  if amounts.is_empty() { return }
+
+  marks = through_middles(amounts)
+  @expect_line(".pinned polyline", marks)
+  for year, mark in marks {
+    diamond = @attribute(".pinned path:nth-of-type({year + 1})", "d")
+    expect @is_at(diamond[1..].cut('m').0.words().list(), mark)
+  }
+}
+
+// The year has these bars, apart from the empty ones, and no others.
+pub fn Ruler.expect_bars(self, year: Int, spans: [Span]) {
+  drawn = spans.filter(it => it.from < it.to)
+  expect @count("[data-year='{year}'] rect") == drawn.size
+  for span in drawn {
+    bar = "[data-year='{year}'] .shade-{span.shade}"
+    y = @number(bar, "y")
+    expect @number(bar, "x") + @number(bar, "width") / 2.0 == across(F64(year) + 0.5)
+    expect @is_level_with(y, span.to) and @is_level_with(y + @number(bar, "height"), span.from)
+  }
+}
+
+// A band covers just this year, or isn't there at all.
+pub fn Ruler.expect_band(self, part: Str, year: Int?) {
+  expect @count(part) == (if year is none { 0 } else { 1 })
+  if year is some(index) {
+    expect (@number(part, "x"), @number(part, "width")) == (across(F64(index)), 32.0)
+  }
+}
+
+// The figures over the chart, of which just these years' are in red.
+pub fn Ruler.expect_figures(self, figures: [Text], is_red: fn(Int) -> Bool) {
+  expect @texts(".figure") == figures
+  for year, figure in figures {
+    red = @texts(".figure.amiss[x='{across(F64(year) + 0.5).to_fixed(0)}']")
+    expect if is_red(year) { red == [figure] } else { red.is_empty() }
+  }
+}

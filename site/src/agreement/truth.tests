@@ -1,0 +1,37 @@
+// "All charts agree." Each test in this folder reads one part of the page, and compares it with
+// the proved forecast. They add up the coves for themselves, and use none of the views' helpers.
+import json
+import test_tabs { BrowserTab, open_tab }
+import ../rules/bed { BedYear }
+import ../rules/decade { Season, forecast }
+import ../rules/notebook { Notebook }
+import ../rules/samples { varied_notebooks }
+
+// What the page ought to show. `pinned` is empty while nothing is pinned.
+pub data Truth { book: Notebook, seasons: List<Season>, pinned: List<Season> }
+
+pub fn Truth.new(book: Notebook) -> Truth {
+  pinned = if book.compared() is some(other) {
+    forecast(other, book.guesses)
+  } else {
+    List<Season>()
+  }
+
+  Truth { book, seasons: forecast(book.plan, book.guesses), pinned }
+}
+
+// An amount for the whole shore, year by year.
+pub fn yearly(seasons: [Season], amount: fn(BedYear) -> Int) -> List<Int> {
+  seasons.map(season => season.beds.sum(amount))
+}
+
+pub fn in_tonnes(tenths: Int) -> Text { (F64(tenths) / 10.0).to_fixed(1) }
+
+// The notebooks share a tab, which is quicker, and shows up anything that isn't drawn afresh.
+pub fn on_every_notebook(look: fn(BrowserTab, Truth)) {
+  tab = open_tab("/")
+  for book in varied_notebooks() {
+    tab.store(:local, "notebook", json.encode(book))
+    look(tab, Truth(book))
+  }
+}
