@@ -1,0 +1,89 @@
+import test_tabs { BrowserTab, css }
+import ../rules/decade { Season, forecast }
+import ../rules/plan { Plan }
+import ../words { list_years, more_or_less }
+import ./truth { Truth, in_tonnes, on_every_notebook, yearly }
+
+with test_tabs
+
+test "the margin sums up the forecast, whatever she has written" {
+  set_time_limit(5m)
+  on_every_notebook(expect_margin)
+}
+
+pub fn expect_margin(tab: BrowserTab, wanted: Truth) {
+  expect_verdict(tab, wanted)
+  expect_weed_note(tab, wanted)
+  expect_tide_note(tab, wanted)
+  expect_storm_note(tab, wanted)
+  expect_comparison(tab, wanted)
+}
+
+fn name_years(wanted: Truth, holds: fn(Int) -> Bool) -> Text {
+  list_years(List.filled_by(10, year => year).filter(holds), wanted.book.guesses.first_year)
+}
+
+fn expect_verdict(tab: BrowserTab, wanted: Truth) {
+  landed = yearly(wanted.seasons, it => it.landed)
+  short = name_years(wanted, year => landed[year] < wanted.book.promise * 10)
+  leanest = landed.sorted()[0]
+  worth = if leanest < 10 { "can promise nothing" } else { "is good for {leanest / 10} t a year" }
+  expect tab.texts(css(".verdict p")) == [
+    if short.is_empty() { "Kept in all ten years." } else { "Broken in {short}." },
+    "The leanest year lands {in_tonnes(leanest)} t, so this plan {worth}.",
+  ]
+  expect tab.is_visible(css(".verdict .broken")) != short.is_empty()
+}
+
+fn expect_weed_note(tab: BrowserTab, wanted: Truth) {
+  today = yearly(wanted.seasons, it => it.before)[0]
+  at_end = yearly(wanted.seasons, it => it.standing)[9]
+  state = if at_end < today { "poorer" } else { "no poorer" }
+  weights = "{in_tonnes(today)} t today, and {in_tonnes(at_end)} t after ten years"
+  expect tab.texts(css("#weed-note p"))
+    == ["The rocks bear {weights}. You leave the shore {state}."]
+  expect tab.is_visible(css("#weed-note.amiss")) == (at_end < today)
+}
+
+fn expect_tide_note(tab: BrowserTab, wanted: Truth) {
+  years = name_years(wanted, year => wanted.seasons[year].beds.any(it => it.landed < it.ready))
+  note = if years.is_empty() {
+    "There is low water enough for every cut."
+  } else {
+    "Your hours run out in {years}, with weed still above the knife."
+  }
+
+  expect tab.texts(css("#tide-note p")) == [note]
+  expect tab.is_visible(css("#tide-note.amiss")) != years.is_empty()
+}
+
+fn expect_storm_note(tab: BrowserTab, wanted: Truth) {
+  book = wanted.book
+  expect tab.has_text(css("#storm-note"), "The storm of") == (book.plan.storm is not none)
+  year = book.plan.storm else return
+  calm = forecast(Plan { ..book.plan, storm: none }, book.guesses)
+  change = yearly(wanted.seasons, it => it.landed).sum() - yearly(calm, it => it.landed).sum()
+  torn = in_tonnes(yearly(wanted.seasons, it => it.torn).sum())
+  tearing = "The storm of {book.guesses.first_year + year} tears away {torn} t"
+  expect tab.texts(css("#storm-note p"))
+    == ["{tearing}, and over the decade you land {more_or_less(change)}."]
+}
+
+fn expect_comparison(tab: BrowserTab, wanted: Truth) {
+  expect tab.is_visible(css(".comparison")) != wanted.pinned.is_empty()
+  if wanted.pinned.is_empty() { return }
+  promised = wanted.book.promise * 10
+  expect tab.texts(css(".comparison tbody tr > :nth-child(2)")) == column(wanted.seasons, promised)
+  expect tab.texts(css(".comparison tbody tr > :nth-child(3)")) == column(wanted.pinned, promised)
+}
+
+fn column(seasons: [Season], promised: Int) -> List<Text> {
+  landed = yearly(seasons, it => it.landed)
+  [
+    in_tonnes(landed.sum()),
+    in_tonnes(landed.sorted()[0]),
+    in_tonnes(yearly(seasons, it => it.standing)[9]),
+    yearly(seasons, it => it.hours_worked).sum().with_commas(),
+    "{landed.count(it => it < promised)}",
+  ]
+}
