@@ -47,3 +47,10 @@ test "each cove is drawn by its own measures, with the weed that was taken behin
 
   expect drawn_rise(tab, ".cove-strand .taken") == 445
 }
+
+test "with reduced motion, the fronds are at the year's height at once" {
+  tab = open_tab("/")
+  tab.set_reduced_motion(true)
+  tab.hover("2028")
+  expect drawn_rise(tab, ".cove-strand .living") == 122
+}

@@ -1,0 +1,122 @@
+import test_tabs { BrowserTab, css, wait }
+import ../drawing/fronds { highest_level }
+import ../rules/coves { Cove }
+import ../rules/guesses { Bed }
+import ./truth { Truth, in_tonnes, on_every_notebook, yearly }
+
+with test_tabs
+
+// Each notebook is read in its storm's year and one other.
+test "the coves and the readings show the year pointed at, whatever she has written" {
+  set_time_limit(5m)
+  var turn = 0
+  on_every_notebook((tab, wanted) => {
+    expect_year(tab, wanted, wanted.book.plan.storm else (turn + 5) % 10)
+    expect_year(tab, wanted, turn % 10)
+    turn += 1
+  })
+}
+
+pub fn expect_year(tab: BrowserTab, wanted: Truth, year: Int) {
+  tab.set_frame_rate(3)
+  tab.hover(css(".years .year:nth-child({year + 1}) input"))
+  wait(1s)
+  expect_readings(tab, wanted, year)
+  for cove in Cove.all {
+    expect_plate(tab, wanted, year, cove)
+    expect tab.texts(css(".cove-{cove.name} .caption")) == [caption(wanted, year, Int(cove))]
+  }
+}
+
+fn expect_readings(tab: BrowserTab, wanted: Truth, year: Int) {
+  standing = yearly(wanted.seasons, it => it.standing)[year]
+  landed = yearly(wanted.seasons, it => it.landed)[year]
+  needed = yearly(wanted.seasons, it => it.hours_needed)[year]
+  against_promise = match landed - wanted.book.promise * 10 {
+    0 => "just as promised"
+    over if over > 0 => "{in_tonnes(over)} t over the promise"
+    under => "{in_tonnes(-under)} t short of the promise"
+  }
+
+  name = wanted.book.guesses.first_year + year
+  expect tab.count(css(".chart .pointed[x='{30 + 32 * year}']")) == 3
+  expect tab.texts(css(".reading")) == [
+    "{name}: {in_tonnes(standing)} t left standing",
+    "{name}: {in_tonnes(landed)} t landed, {against_promise}",
+    "{name}: {needed} h needed, and the tides give {wanted.seasons[year].tide_hours} h",
+  ]
+
+  pinned: List<Text> = if wanted.pinned.is_empty() {
+    []
+  } else {
+    [
+      "{in_tonnes(yearly(wanted.pinned, it => it.standing)[year])} t",
+      "{in_tonnes(yearly(wanted.pinned, it => it.landed)[year])} t",
+      "{yearly(wanted.pinned, it => it.hours_needed)[year]} h",
+    ]
+  }
+
+  expect tab.texts(css(".pinned-reading")) == pinned.map(it => "◆ {it} in the pinned plan")
+}
+
+fn centimetres(bed: Bed, weight: Int) -> Int {
+  (F64(weight * bed.full_height) / F64(bed.full_tonnes * 10)).round().to_int_clamped()
+}
+
+fn caption(wanted: Truth, year: Int, cove: Int) -> Text {
+  passed = wanted.seasons[year].beds[cove]
+  height = centimetres(wanted.book.guesses.beds[cove], passed.standing)
+  is_due = wanted.book.plan.cuts[cove].is_due(year)
+  match (passed.landed > 0, passed.landed < passed.ready) {
+    (true, false) => "Cut to {height} cm, for {in_tonnes(passed.landed)} t"
+    (true, true) => "Part cut to {height} cm, for {in_tonnes(passed.landed)} t"
+    (false, true) => "No tide left to cut it, at {height} cm"
+    (false, false) if is_due => "Too short to cut, at {height} cm"
+    (false, false) => "Resting, at {height} cm"
+  }
+}
+
+// Where a height belongs, on a plate whose staff goes up to `top`. Nothing may be drawn above that.
+fn level(height: Int, top: Int) -> Int {
+  expect height <= top
+  720 - (2 * 530 * height + top) / (2 * top)
+}
+
+fn tallest_stem(tab: BrowserTab, weed: Str) -> Int? {
+  highest_level(tab.attribute(css("{weed} .stems.ink"), "d") else panic("no stems"))
+}
+
+fn expect_plate(tab: BrowserTab, wanted: Truth, year: Int, cove: Cove) {
+  plate = ".cove-{cove.name} .plate"
+  (bed, passed) = (wanted.book.guesses.beds[Int(cove)], wanted.seasons[year].beds[Int(cove)])
+  top = tab.texts(css("{plate} .staff text")).last()?.to_int() else panic("no staff")
+  expect tab.attribute(css("{plate} .staff path:last-of-type"), "d") == "M0 {level(top, top)}h16"
+
+  left = centimetres(bed, passed.standing)
+  expect tallest_stem(tab, "{plate} .living")
+    == (if left > 0 { some(level(left, top)) } else { none })
+
+  grown = centimetres(bed, passed.standing + passed.landed)
+  expect tab.is_visible(css("{plate} .taken")) == (grown > left)
+  if grown > left {
+    expect tallest_stem(tab, "{plate} .taken") == level(grown, top)
+  }
+
+  knife = wanted.book.plan.cuts[Int(cove)].knife
+  expect tab.attribute(css("{plate} .knife line"), "y1") == "{level(knife, top)}"
+
+  torn = tab.texts(css("{plate} .torn"))
+  expect if wanted.book.plan.storm == year {
+    torn == ["{in_tonnes(passed.torn)} t torn away"]
+  } else {
+    torn.is_empty()
+  }
+
+  mark = css("{plate} .pinned-height")
+  if wanted.pinned.get(year) is some(pinned) {
+    height = centimetres(bed, pinned.beds[Int(cove)].standing)
+    expect tab.attribute(mark, "transform") == "translate(0 {level(height, top)})"
+  } else {
+    expect tab.count(mark) == 0
+  }
+}
