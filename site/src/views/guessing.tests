@@ -1,4 +1,7 @@
+import json
 import test_tabs { css, open_tab }
+import ../rules/guesses { Bed, Guesses }
+import ../rules/notebook { Notebook }
 import ../trying { open_plain_shore, write_in }
 
 with test_tabs
@@ -55,4 +58,51 @@ test "the plates' scale grows to hold a tall bed" {
   write_in(tab, "Full height at Kiln Bay", "200")
   write_in(tab, "Height today at Kiln Bay", "200")
   expect tab.texts(css(".cove-strand .staff text")).last() == "200"
+}
+
+test "each blank fills in the guess that its words name" {
+  tab = open_tab("/")
+  for (words, number) in [
+    ("An ordinary winter wears away", 3),
+    ("A cut slows next spring’s growth by", 55),
+    ("A storm spares all below", 24),
+    ("In an hour you cut", 310),
+    ("The decade begins in", 2031),
+    ("In a season you can work", 95),
+    ("Each low water lasts", 140),
+    ("The moon swings your hours by", 8),
+    ("A storm keeps you home for", 17),
+    ("Height today at Long Skerry", 41),
+    ("Full height at Long Skerry", 133),
+    ("Full weight at Long Skerry", 77),
+    ("Best growth at Long Skerry", 21),
+    ("Storm takes at Long Skerry", 66),
+    ("Fetch and carry at Long Skerry", 9),
+  ] {
+    write_in(tab, words, "{number}")
+  }
+
+  var written = Guesses {
+    winter_wear: 3,
+    setback: 55,
+    storm_proof_height: 24,
+    kilos_an_hour: 310,
+    first_year: 2031,
+    tides_a_season: 95,
+    minutes_a_tide: 140,
+    moon_swing: 8,
+    tides_lost_to_storm: 17,
+  }
+
+  written.beds[3] = Bed {
+    start_height: 41,
+    full_height: 133,
+    full_tonnes: 77,
+    best_growth: 21,
+    exposure: 66,
+    access_hours: 9,
+  }
+
+  saved = tab.stored(:local, "notebook") else panic("nothing was saved")
+  expect json.decode<Notebook>(saved).guesses == written
 }
