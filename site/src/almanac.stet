@@ -46,7 +46,16 @@ pub fn calendar_year(index: Int) -> Int { @shore.first_year + index }
 
 pub fn point_at(index: YearIndex) { @year = index }
 
+// Takes in any work of another tab's that this one hasn't yet heard of, and says if there was some.
+// A step that she took on the older page is then dropped, since saving it would erase that work.
+fn catch_up() -> Bool {
+  shown = copy @saved.value
+  @saved.read_again()
+  @saved.value != shown
+}
+
 fn write(change: fn(edit Notebook), slid: Cove? = none) {
+  if catch_up() { return }
   var book = copy @saved.value
   change(edit book)
   if book == @saved.value { return }
@@ -62,12 +71,14 @@ fn forget_history() {
 }
 
 pub fn step_back() {
+  if catch_up() { return }
   var book = copy @saved.value
   if @history.undo(edit book) { @saved.set(book) }
   let_go()
 }
 
 pub fn step_forward() {
+  if catch_up() { return }
   var book = copy @saved.value
   if @history.redo(edit book) { @saved.set(book) }
   let_go()

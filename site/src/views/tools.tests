@@ -1,5 +1,5 @@
 import test_tabs { css, open_tab }
-import ../trying { open_plain_shore }
+import ../trying { open_plain_shore, promise_field }
 
 with test_tabs
 
@@ -52,4 +52,30 @@ test "Undo can't erase what was done in another tab" {
   second.type("Cutting height at Kiln Bay", "50")
   expect first.value("Cutting height at Kiln Bay") == "50" and second.value(knife) == "40"
   expect first.is_disabled("Undo")
+}
+
+const other_tabs_notebook = `{"promise":77}`
+
+// A tab hears of another's writes a little later, or not until it wakes.
+test "neither a change nor Undo erases what this tab hasn't yet heard of" {
+  tab = open_tab("/")
+  tab.type(knife, "40")
+  tab.type(knife, "50")
+  tab.click("Undo")
+  tab.store(:local, "notebook", other_tabs_notebook, is_heard: false)
+  tab.click(each("Pin this plan", "Undo", "Redo"))
+  expect tab.value(promise_field) == "77" and tab.is_disabled("Undo") and tab.is_disabled("Redo")
+  tab.reload()
+  expect tab.value(promise_field) == "77"
+}
+
+test "when nothing can be saved, she's told, and can still work and undo" {
+  tab = open_plain_shore()
+  tab.set_storage_full(true)
+  tab.type(knife, "40")
+  tab.click("Storm in 2030")
+  expect tab.value(knife) == "40" and tab.attribute("Storm in 2030", "aria-pressed") == "true"
+  expect tab.has_text(css("body"), "Your changes couldn't be saved on this device.")
+  tab.click("Undo")
+  expect tab.value(knife) == "40" and tab.attribute("Storm in 2030", "aria-pressed") == "false"
 }
