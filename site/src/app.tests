@@ -1,4 +1,6 @@
+import json
 import test_tabs { css, open_tab }
+import ./rules/notebook { Notebook }
 
 with test_tabs
 
@@ -17,9 +19,19 @@ test "the plan is still there after a reload" {
 
 test "a saved notebook that breaks the limits gives way to a fresh one" {
   tab = open_tab("/")
-  tab.store(:local, "notebook", `{"guesses":{"kilos_an_hour":0}}`)
+  tab.store(
+    :local,
+    "notebook",
+    each(
+      `{"guesses":{"kilos_an_hour":0}}`,
+      `{"plan":{"cuts":[]}}`,
+      `{"plan":{"storm":10}}`,
+      json.encode(Notebook {}).replace(`"start_height":75`, `"start_height":121`),
+    ),
+  )
   tab.reload()
   expect tab.texts(css(".cove-strand .caption")) == ["Cut to 20 cm, for 38.6 t"]
+  expect tab.has_text(css("#storm-note"), "Ten fair years")
 }
 
 test "the page fits a phone and a tablet, where small coves stay over the charts" {

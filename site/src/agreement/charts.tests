@@ -22,7 +22,7 @@ test "the hours chart draws the forecast, whatever she has written" {
 
 fn expect_years(chart: Ruler, wanted: Truth) {
   first_year = wanted.book.guesses.first_year
-  expect chart.texts(".year") == List.filled_by(10, year => "’" + "{first_year + year}"[2..])
+  chart.expect_row(".year", List.filled_by(10, year => "’" + "{first_year + year}"[2..]))
   chart.expect_band(".storm", wanted.book.plan.storm)
 }
 

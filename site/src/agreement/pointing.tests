@@ -92,7 +92,13 @@ fn expect_plate(tab: BrowserTab, wanted: Truth, year: Int, cove: Cove) {
   top = tab.texts(css("{plate} .staff text")).last()?.to_int() else panic("no staff")
   expect tab.attribute(css("{plate} .staff path:last-of-type"), "d") == "M0 {level(top, top)}h16"
 
+  // The scale has to hold every year of both plans, and not only this one.
+  summers = (wanted.seasons + wanted.pinned).map(season => season.beds[Int(cove)])
+  expect summers.all(it => centimetres(bed, it.standing + it.landed) <= top)
+
   left = centimetres(bed, passed.standing)
+  expect tab.attribute(css(plate), "aria-label")
+    == "{cove.title} in {wanted.book.guesses.first_year + year}, with fronds {left} cm tall"
   expect tallest_stem(tab, "{plate} .living")
     == (if left > 0 { some(level(left, top)) } else { none })
 

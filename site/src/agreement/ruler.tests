@@ -25,6 +25,7 @@ pub fn Ruler.new(tab: BrowserTab, name: Str, parts: Int) -> Ruler {
   ruler = Ruler { tab, chart, top: ticks.last() else panic("no axis") }
   for index, amount in ticks {
     expect ruler.is_level_with(ruler.number("line:nth-of-type({index + 1})", "y1"), amount)
+    expect ruler.is_level_with(ruler.number(".tick:nth-of-type({index + 1})", "y") - 4.0, amount)
   }
 
   ruler
@@ -91,11 +92,21 @@ pub fn Ruler.expect_band(self, part: Str, year: Int?) {
   }
 }
 
+fn Ruler.texts_in_column(self, part: Str, year: Int) -> List<Text> {
+  @texts("{part}[x='{across(F64(year) + 0.5).to_fixed(0)}']")
+}
+
+// Each year's text is in that year's column.
+pub fn Ruler.expect_row(self, part: Str, texts: [Text]) {
+  expect @count(part) == texts.size
+  for year, text in texts { expect @texts_in_column(part, year) == [text] }
+}
+
 // The figures over the chart, of which just these years' are in red.
 pub fn Ruler.expect_figures(self, figures: [Text], is_red: fn(Int) -> Bool) {
-  expect @texts(".figure") == figures
+  @expect_row(".figure", figures)
   for year, figure in figures {
-    red = @texts(".figure.amiss[x='{across(F64(year) + 0.5).to_fixed(0)}']")
+    red = @texts_in_column(".figure.amiss", year)
     expect if is_red(year) { red == [figure] } else { red.is_empty() }
   }
 }

@@ -129,6 +129,11 @@ const edge_notebooks = [
     guesses: Guesses { beds: [largest_bed; 5], kilos_an_hour: 50 },
   },
   Notebook { promise: 1, guesses: Guesses { beds: [smallest_bed; 5], tides_a_season: 0 } },
+  // Nothing grows, wears or is cut, so the shore ends just as it began.
+  Notebook {
+    plan: idle,
+    guesses: Guesses { ..plain_shore, beds: [Bed { ..plain_bed, best_growth: 0 }; 5] },
+  },
   // The century turns, and the moon's swing falls on a half percent in 2096.
   Notebook { guesses: Guesses { first_year: 2095, moon_swing: 29 } },
 ]

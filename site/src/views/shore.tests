@@ -1,5 +1,6 @@
 import test_tabs { BrowserTab, css, open_tab, wait }
 import ../drawing/fronds { highest_level }
+import ../rules/coves { Cove }
 
 with test_tabs
 
@@ -53,4 +54,15 @@ test "with reduced motion, the fronds are at the year's height at once" {
   tab.set_reduced_motion(true)
   tab.hover("2028")
   expect drawn_rise(tab, ".cove-strand .living") == 122
+}
+
+test "on a narrow screen, the small coves show the same weed as the large ones" {
+  tab = open_tab("/")
+  tab.resize(820, 800)
+  tab.hover("2030")
+  wait(1s)
+  for index, cove in Cove.all {
+    rise = drawn_rise(tab, ".miniatures > :nth-child({index + 1}) .living")
+    expect rise is not none and rise == drawn_rise(tab, ".cove-{cove.name} .living")
+  }
 }
