@@ -32,6 +32,11 @@ pub fn full_weight(bed: Bed) -> Weight { bed.full_tonnes * tenths_a_tonne }
 // The weight of the weed below a height. It's rounded up, so that no cut dips under the knife.
 pub fn weight_below(bed: Bed, height: Size) -> Weight {
   claim result == weight_when(bed, height) and result <= full_weight(bed)
+  claim if height >= bed.full_height {
+    result == full_weight(bed)
+  } else {
+    (result - 1) * bed.full_height < height * bed.full_tonnes * 10 <= result * bed.full_height
+  }
 
   if height >= bed.full_height { return full_weight(bed) }
   (full_weight(bed) * height).ceil_div(bed.full_height)

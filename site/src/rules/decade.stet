@@ -91,6 +91,7 @@ fn pass_season(plan: Plan, guesses: Guesses, year: YearIndex, autumns: [Autumn])
   var hours_left: Size = tide_hours
   for cove in 0..cove_count {
     invariant beds.size == cove and beds.sum(it => it.hours_worked) + hours_left == tide_hours
+    invariant beds.sum(it => it.landed) * 100 <= (tide_hours - hours_left) * guesses.kilos_an_hour
     invariant if beds.sum(it => it.landed) < beds.sum(it => it.ready) {
       beds.sum(it => it.hours_needed) > tide_hours
     } else {
