@@ -16,7 +16,7 @@ An almanac for a woman who cuts rockweed by hand in five coves, and has to decid
 - **Suggest a plan** looks for the best leanest year that leaves the shore, as a whole, no poorer. It knows where your storm is, and finds a good plan but not always the best.
 - Below are a **ledger** of the figures, and the **guesses**, which you can write over.
 
-Your work is kept in the browser. Undo (Ctrl+Z) takes back any change since the page was opened, or since another tab last changed it.
+Your work is kept in the browser. Undo (Ctrl+Z) takes back any change since the page was opened, or since another tab last changed it. If you make a change before this tab has heard of another's, it shows that newer work in place of your change.
 
 ## The model
 
@@ -24,21 +24,41 @@ The coves and their numbers are invented. A bed has one height, and weighs in pr
 
 ## The rules
 
-These are **proved** of the forecast, for every plan and every set of guesses. The proofs cover calls that return, and don't rule out a panic.
+### Proved of the forecast
+
+These hold for every plan and every set of guesses, and a forecast always finishes without a panic.
 
 - **She never lands more than grows above the knife.** A bed that gives anything is left at least as tall as the knife, and a resting bed gives nothing. After a cut is due, the cove rests for just the years that she chose.
-- **She never lands more than her tide hours allow.** Her hours in each cove cover getting there and cutting every kilo at her pace, and together they fit in that season's hours. Working out a season's hours from the tides, the moon and the storm is only tested.
-- **Each year's standing weed is the last year's plus growth, less harvest and losses,** in each cove and for the whole shore. How much grows or is lost is only tested.
+- **She never lands more than her tide hours allow.** Her hours in each cove cover getting there and cutting every kilo at her pace, and together they fit in that season's hours. Those are the whole hours in her tides, less any that a storm costs, changed by the moon by no more than its swing. Where the moon stands within that swing is only tested.
+- **She lands all that she can.** Each cove is offered all the hours that the nearer ones left, and is cut to the knife or until those hours run out. The hours needed and the hours worked are the fewest whole hours that would do.
+- **Each year's standing weed is the last year's plus growth, less harvest and losses,** in each cove and for the whole shore. The first year begins with the weed that the guesses give for today.
+- **Growth and losses are just what the guesses give,** by the model above. Weed is torn only in the storm's year, a bed is set back only after it gave something, and no bed passes its full weight.
+- **The landings and the hours agree.** She leaves weed that was due in just the years that need more hours than she has.
 
-It's also proved that a bed is cut right down to the knife if the hours left for it are enough (that each cove is offered all that are left is only tested), that the leanest year and the years short of the promise are the right ones, that Swap changes neither of the plans that she sees, and that writing over a guess leaves the others in its group alone.
+### Also proved
 
-These are **only tested:**
+These cover calls that return, and don't rule out a panic. They stop at the figures, and don't say that the page prints or draws them rightly.
 
-- **All the charts agree.** They're drawn from one forecast, and page tests read the bars, lines, fronds, notes and ledger back against sums done by hand. On 40 odd notebooks, the printed ledger has to add up and match the weights printed on the charts.
-- The advice on cutting lower, the suggested plan, the comparison, saving, Undo, and fitting a phone.
+- The decade's totals, the leanest year, the years short of the promise and the years when the tide runs out are those of the forecast.
+- A frond's height is its bed's, to the nearest centimetre.
+- "5 cm lower?" is the difference between two forecasts whose plans differ only in that knife.
+- The search for a plan keeps her storm. If her plan left the shore no poorer, so does the one that it finds, and its leanest year is no leaner. If hers didn't, the one that it finds does no more harm. That it ever finds a better plan is only tested.
+- The pinned plan is compared with its own cuts, in the weather that she chose. Swap changes neither of the plans that she sees, nor anything else. Writing over a guess leaves the rest of that bed's guesses alone, or for a guess about the whole shore, all the others.
+- An axis rises above every amount that it's given. That each chart gives it all that's drawn is only tested.
+
+### Checked as the page runs
+
+The proofs rely on the limits of the plan and the guesses. A number that she types outside them is refused, and a saved notebook that breaks them gives way to a fresh one.
+
+### Only tested
+
+- **All the charts agree.** No claim can say what a view draws. So the tests in site/src/agreement read the page on 80 odd, lively and extreme notebooks, and compare it with the proved forecast. They measure every bar, layer, line and label of the three charts, with the pinned plan's, and read the margin's verdicts and every cove's ledger. They read the fronds, captions and readings in one or two years of each notebook. They go by the page's markup, and wouldn't notice a wrong colour. Other tests compare the page with sums done by hand.
+- **The controls change what they say they do.** A plain model of the notebook follows 150 changes, undos and redos in two tabs, and each kind of blank is filled in.
+- **The moon's share of her hours,** in every year and with every swing that she can write.
+- The wording of the advice on cutting lower, saving, and fitting a phone.
 
 ## The code
 
-In site/src, rules/ has the model and its claims, drawing/ has the geometry, almanac.stet has the state, and views/ has the page.
+In site/src, rules/ has the model and its claims, drawing/ has the geometry, almanac.stet has the state, views/ has the page, and agreement/ has the tests that compare the page with the forecast. The `spec` functions in rules/ restate the model on purpose, so don't merge them with the code.
 
 The page uses Stet's look, data_table, tabs, toasts, tooltips, shortcuts, undo and icons, restyled in site/style.css. The rule of years is radio buttons and not the tabs widget, since it has no one panel and each year holds a storm button. The charts are drawn here, as this copy of Stet has no part for them.
