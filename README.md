@@ -40,7 +40,7 @@ These hold for every plan and every set of guesses, and a forecast always finish
 These cover calls that return, and don't rule out a panic. They stop at the figures, and don't say that the page prints or draws them rightly.
 
 - The decade's totals, the leanest year, the years short of the promise and the years when the tide runs out are those of the forecast.
-- A frond's height is its bed's, to the nearest centimetre.
+- A bed's height is the one that its weight gives, to the nearest centimetre.
 - "5 cm lower?" is the difference between two forecasts whose plans differ only in that knife.
 - The search for a plan keeps her storm. If her plan left the shore no poorer, so does the one that it finds, and its leanest year is no leaner. If hers didn't, the one that it finds does no more harm. That it ever finds a better plan is only tested.
 - The pinned plan is compared with its own cuts, in the weather that she chose. Swap changes neither of the plans that she sees, nor anything else. Writing over a guess leaves the rest of that bed's guesses alone, or for a guess about the whole shore, all the others.
