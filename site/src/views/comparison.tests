@@ -63,3 +63,15 @@ test "swapping trades the two plans, and loses neither" {
   tab.click("Swap")
   expect tab.value("Cutting height at Home Strand") == "20"
 }
+
+test "swapping there and back in shared weather keeps the pinned plan's own storm" {
+  tab = open_plain_shore()
+  tab.click("Storm in 2030")
+  tab.click("Pin this plan")
+  tab.click("Storm in 2033")
+  for control in ["Same weather for both", "Swap", "Swap", "Same weather for both"] {
+    tab.click(control)
+  }
+
+  expect tab.texts(css(".weather")) == ["The pinned plan has its storm in 2030."]
+}
