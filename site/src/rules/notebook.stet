@@ -39,3 +39,14 @@ pub fn Notebook.swap(edit self) {
   other = @compared() else return
   @pinned = replace(edit @plan, other)
 }
+
+spec fn swapped(book: Notebook) -> Notebook {
+  var changed = book
+  changed.swap()
+  changed
+}
+
+// Swapping loses nothing, even what isn't being shown.
+pub proof fn swaps_back(book: Notebook) {
+  claim swapped(swapped(book)) == book
+}
