@@ -12,7 +12,7 @@ An almanac for a woman who cuts rockweed by hand in five coves, and has to decid
 - Under each cove, set the **knife** height, the years of **rest** and the first year to cut. A line there says what cutting 5 cm lower would win or lose.
 - Three charts show the weed standing, the tonnes landed against your **promise**, and the low-water hours needed against those you have. **Point at a year** on any of them to redraw the fronds.
 - Press the cloud beside a year to drop a **storm** on it, and again to lift it.
-- **Pin** a plan to keep it on the charts, in violet. It keeps its own weather unless you tick "Same weather for both". The two plans always share the guesses and the promise.
+- **Pin** a plan to keep it on the charts, in violet. It keeps its own weather unless you tick "Same weather for both", and while that's ticked, Swap trades only the cuts. The two plans always share the guesses and the promise.
 - **Suggest a plan** looks for the best leanest year that leaves the shore, as a whole, no poorer. It knows where your storm is, and finds a good plan but not always the best.
 - Below are a **ledger** of the figures, and the **guesses**, which you can write over.
 
@@ -43,7 +43,7 @@ These cover calls that return, and don't rule out a panic. They stop at the figu
 - A bed's height is the one that its weight gives, to the nearest centimetre.
 - "5 cm lower?" is the difference between two forecasts whose plans differ only in that knife.
 - The search for a plan keeps her storm. If her plan left the shore no poorer, so does the one that it finds, and its leanest year is no leaner. If hers didn't, the one that it finds does no more harm. That it ever finds a better plan is only tested.
-- The pinned plan is compared with its own cuts, in the weather that she chose. Swap changes neither of the plans that she sees, nor anything else. Writing over a guess leaves the rest of that bed's guesses alone, or for a guess about the whole shore, all the others.
+- The pinned plan is compared with its own cuts, in the weather that she chose. Swap changes neither of the plans that she sees, and swapping twice gives back the whole notebook. Writing over a guess leaves the rest of that bed's guesses alone, or for a guess about the whole shore, all the others.
 - An axis rises above every amount that it's given. That each chart gives it all that's drawn is only tested.
 
 ### Checked as the page runs

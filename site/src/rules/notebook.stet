@@ -36,8 +36,10 @@ pub fn Notebook.swap(edit self) {
   claim if old @pinned is none { self == old self }
   claim self == Notebook { ..old self, plan: @plan, pinned: @pinned }
 
-  other = @compared() else return
-  @pinned = replace(edit @plan, other)
+  if edit @pinned is some(pinned) {
+    (@plan.cuts, pinned.cuts) = (pinned.cuts, @plan.cuts)
+    if not @shares_storm { (@plan.storm, pinned.storm) = (pinned.storm, @plan.storm) }
+  }
 }
 
 spec fn swapped(book: Notebook) -> Notebook {
