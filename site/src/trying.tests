@@ -19,6 +19,9 @@ pub fn open_plain_shore(chosen: Plan = in_turn) -> BrowserTab {
 
 pub const promise_field = "Promised to the buyer, in wet tonnes a year"
 
+pub const dropped_step_notice =
+  "Another tab had changed the almanac, so that wasn’t done. Here is the newer work."
+
 // Types in a field, and then leaves it.
 pub fn write_in(tab: BrowserTab, field: Str, text: Str) {
   tab.type(field, text)

@@ -1,5 +1,5 @@
-import test_tabs { css, open_tab }
-import ../trying { open_plain_shore, promise_field }
+import test_tabs { css, open_tab, wait }
+import ../trying { dropped_step_notice, open_plain_shore, promise_field }
 
 with test_tabs
 
@@ -67,6 +67,15 @@ test "neither a change nor Undo erases what this tab hasn't yet heard of" {
   expect tab.value(promise_field) == "77" and tab.is_disabled("Undo") and tab.is_disabled("Redo")
   tab.reload()
   expect tab.value(promise_field) == "77"
+}
+
+test "a suggestion that gives way to another tab's work says so, and describes no plan" {
+  set_time_limit(120s)
+  tab = open_tab("/")
+  tab.store(:local, "notebook", other_tabs_notebook, is_heard: false)
+  tab.click("Suggest a plan")
+  wait(2s)
+  expect tab.texts(css(".toast")) == ["{dropped_step_notice} ×"]
 }
 
 test "when nothing can be saved, she's told, and can still work and undo" {
