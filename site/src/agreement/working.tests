@@ -5,7 +5,8 @@ import test_tabs { BrowserTab, open_tab }
 import ../rules/coves { Cove }
 import ../rules/guesses { Guesses }
 import ../rules/notebook { Notebook }
-import ../trying { promise_field, write_in }
+import ../rules/samples { in_turn }
+import ../trying { dropped_step_notice, promise_field, write_in }
 import ./charts { expect_hours_chart, expect_landed_chart, expect_standing_chart }
 import ./ledger { expect_ledgers }
 import ./margin { expect_margin }
@@ -110,6 +111,21 @@ test "after any changes, undone or redone, both tabs show the notebook that's sa
   }
 
   expect tried.size == Change.all.size
+}
+
+test "any change in a tab that's behind is either added to the newer work, or she's told" {
+  set_time_limit(120s)
+  shown = Notebook { pinned: in_turn, guesses: Guesses { setback: 9 } }
+  newer = Notebook { ..shown, guesses: Guesses { setback: 77 } }
+  tab = open_tab("/")
+  tab.store(:local, "notebook", json.encode(shown))
+  tab.store(:local, "notebook", json.encode(newer), is_heard: false)
+
+  var rng = random.new(1)
+  changed = make(each(Change.all), tab, newer, edit rng)
+  expect changed != newer
+  expect json.decode<Notebook>(tab.stored(:local, "notebook") else `{}`)
+    == (if tab.is_visible(dropped_step_notice) { newer } else { changed })
 }
 
 fn expect_page(tab: BrowserTab, wanted: Truth, year: Int) {
