@@ -1,6 +1,7 @@
 // The page's state, and the only ways to change it.
 import storage
 import extra/undo
+import widgets/toasts
 import ./rules/bed { tenths_a_tonne }
 import ./rules/coves { Cove }
 import ./rules/decade { Season, forecast }
@@ -51,7 +52,14 @@ pub fn point_at(index: YearIndex) { @year = index }
 fn catch_up() -> Bool {
   shown = copy @saved.value
   @saved.read_again()
-  @saved.value != shown
+  if @saved.value == shown { return false }
+  toasts.show(
+    "Another tab had changed the almanac, so that wasn’t done. Here is the newer work.",
+    kind: :warning,
+    duration: 9s,
+  )
+
+  true
 }
 
 fn write(change: fn(edit Notebook), slid: Cove? = none) {
@@ -106,11 +114,14 @@ pub fn swap() { write(book => book.swap()) }
 pub fn share_storm(is_shared: Bool) { write(book => book.shares_storm = is_shared) }
 
 // Takes up a suggested plan. Her own is pinned beside it, unless she has pinned one already.
-pub fn adopt(suggested: Plan) {
+// Returns false if it gave way to another tab's work.
+pub fn adopt(suggested: Plan) -> Bool {
   write(book => {
     if book.pinned is none { book.pinned = book.plan }
     book.plan = suggested
   })
+
+  @current == suggested
 }
 
 pub fn revise_bed(cove: Cove, guess: BedGuess, number: Int) {

@@ -25,8 +25,7 @@ action suggest() {
     return toasts.show("The almanac found no better plan than yours.")
   }
 
-  almanac.adopt(hunt.best_plan())
-  toasts.show(summary(almanac.totals), duration: 9s)
+  if almanac.adopt(hunt.best_plan()) { toasts.show(summary(almanac.totals), duration: 9s) }
 }
 
 fn summary(found: Outcome) -> Text {
