@@ -15,11 +15,13 @@ import ./rules/revising { BedGuess, ShoreGuess }
 live saved = storage.slot("notebook", Notebook {}, on.outside_change: forget_history())
 
 var history = undo.History<Notebook>.new()
-pub live can_undo = @history.can_undo()
-pub live can_redo = @history.can_redo()
 
-// The cove whose slider is being dragged. All the moves of one drag are undone together.
-var sliding: Cove? = none
+// The notebook before the drag or the typing that's under way, which is undone as one step.
+var step_start: Notebook? = none
+live is_mid_step = @step_start is some(start) and start != @saved.value
+
+pub live can_undo = @history.can_undo() or @is_mid_step
+pub live can_redo = @history.can_redo() and not @is_mid_step
 
 // The year that she's pointing at.
 pub var year: YearIndex = 0
@@ -47,11 +49,14 @@ pub fn calendar_year(index: Int) -> Int { @shore.first_year + index }
 
 pub fn point_at(index: YearIndex) { @year = index }
 
-// Takes in any work of another tab's that this one hasn't yet heard of, and says if there was some.
-// A step that she took on the older page is then dropped, since saving it would erase that work.
+// Takes in any work of another tab's that this one hasn't yet heard of.
+pub fn read_again() { @saved.read_again() }
+
+// Returns true if there was such work. A step that she took on the older page is then dropped,
+// since saving it would erase that work.
 fn catch_up() -> Bool {
   shown = copy @saved.value
-  @saved.read_again()
+  read_again()
   if @saved.value == shown { return false }
   toasts.show(
     "Another tab had changed the almanac, so that wasn’t done. Here is the newer work.",
@@ -62,45 +67,50 @@ fn catch_up() -> Bool {
   true
 }
 
-fn write(change: fn(edit Notebook), slid: Cove? = none) {
+// Makes a change that's part of a step, such as one move of a drag or one key of a number.
+fn write_part(change: fn(edit Notebook)) {
   if catch_up() { return }
   var book = copy @saved.value
   change(edit book)
   if book == @saved.value { return }
-  if slid is none or slid != @sliding { @history.record(@saved.value) }
-  @sliding = slid
+  if @step_start is none { @step_start = @saved.value }
   @saved.set(book)
+}
+
+pub fn finish_step() {
+  if @step_start.take() is some(start) and start != @saved.value { @history.record(start) }
+}
+
+fn write(change: fn(edit Notebook)) {
+  finish_step()
+  write_part(change)
+  finish_step()
 }
 
 // Once another tab has written, undoing would erase its work.
 fn forget_history() {
   @history.clear()
-  let_go()
+  @step_start = none
 }
 
 pub fn step_back() {
   if catch_up() { return }
+  finish_step()
   var book = copy @saved.value
   if @history.undo(edit book) { @saved.set(book) }
-  let_go()
 }
 
 pub fn step_forward() {
   if catch_up() { return }
+  finish_step()
   var book = copy @saved.value
   if @history.redo(edit book) { @saved.set(book) }
-  let_go()
 }
 
-pub fn slide_cut(cove: Cove, cut: Cut) {
-  write(book => book.plan.cuts[Int(cove)] = cut, slid: cove)
-}
-
-pub fn let_go() { @sliding = none }
-
+pub fn slide_cut(cove: Cove, cut: Cut) { write_part(book => book.plan.cuts[Int(cove)] = cut) }
 pub fn set_cut(cove: Cove, cut: Cut) { write(book => book.plan.cuts[Int(cove)] = cut) }
 
-pub fn set_promise(tonnes: Promise) { write(book => book.promise = tonnes) }
+pub fn set_promise(tonnes: Promise) { write_part(book => book.promise = tonnes) }
 
 // Drops the storm on a year, or lifts it if it's there already.
 pub fn toggle_storm(index: YearIndex) {
@@ -125,11 +135,11 @@ pub fn adopt(suggested: Plan) -> Bool {
 }
 
 pub fn revise_bed(cove: Cove, guess: BedGuess, number: Int) {
-  write(book => guess.write(edit book.guesses.beds[Int(cove)], number))
+  write_part(book => guess.write(edit book.guesses.beds[Int(cove)], number))
 }
 
 pub fn revise_shore(guess: ShoreGuess, number: Int) {
-  write(book => guess.write(edit book.guesses, number))
+  write_part(book => guess.write(edit book.guesses, number))
 }
 
 pub fn restore_guesses() { write(book => book.guesses = Guesses {}) }

@@ -49,6 +49,4 @@ spec fn swapped(book: Notebook) -> Notebook {
 }
 
 // Swapping loses nothing, even what isn't being shown.
-pub proof fn swaps_back(book: Notebook) {
-  claim swapped(swapped(book)) == book
-}
+pub proof fn swaps_back(book: Notebook) { claim swapped(swapped(book)) == book }

@@ -16,7 +16,7 @@ pub view Cutting(cove: Cove) {
       aria-valuetext="{@cut.knife} cm"
       value={@cut.knife}
       on.input={almanac.slide_cut(cove, Cut { ..@cut, knife: value })}
-      on.change={almanac.let_go()}
+      on.change={almanac.finish_step()}
     />
     <b>"{@cut.knife} cm"</b>
   </label>
@@ -29,7 +29,7 @@ pub view Cutting(cove: Cove) {
       aria-label="Years of rest at {cove.title}"
       value={@cut.rest}
       on.input={almanac.slide_cut(cove, Cut { ..@cut, rest: value })}
-      on.change={almanac.let_go()}
+      on.change={almanac.finish_step()}
     />
     <b>{@cut.rest.with_noun("year", "years")}</b>
   </label>

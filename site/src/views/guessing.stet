@@ -1,13 +1,13 @@
 // The model's assumptions, laid out as blanks that she can write over.
 import fields
 import extra/data_table
-import widgets/toasts
 import ../almanac
 import ../rules/coves { Cove }
 import ../rules/guesses { Guesses }
 import ../rules/revising { BedGuess, ShoreGuess }
 import ../words { tonnes }
 import ./note { Note }
+import ./number_field { NumberField }
 
 pub data BedRow { cove: Cove }
 pub BedRow is fields.Fields
@@ -90,25 +90,13 @@ view ShoreGuesses() {
 }
 
 view Blank(label: Str, number: Int, unit: Str, limits: (Int, Int), on.fill: Int) {
-  fn offer(entry: Int) {
-    if limits.0 <= entry <= limits.1 {
-      on.fill(entry)
-    } else {
-      toasts.show(
-        "That guess must be from {limits.0} to {limits.1}, so it stays at {number}.",
-        kind: :warning,
-      )
-    }
-  }
-
   <span class="blank">
-    <input
-      type="number"
+    <NumberField
       aria-label={label}
-      min={limits.0}
-      max={limits.1}
-      value={number}
-      on.change={offer(value)}
+      noun="guess"
+      number={number}
+      limits={limits}
+      on.fill={on.fill(value)}
     />
     <i>{unit}</i>
   </span>

@@ -14,8 +14,9 @@ const commands = [
 
 var listener = shortcuts.Listener()
 
+// These keys work in the number fields too, since what she types there is a step like any other.
 pub fn hear_key(key: KeyEvent) {
-  step = @listener.press(key, commands) else return
+  step = @listener.press(KeyEvent { ..key, in_text_field: false }, commands) else return
   match step {
     :back => almanac.step_back()
     :forward => almanac.step_forward()

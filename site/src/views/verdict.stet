@@ -4,6 +4,7 @@ import ../rules/bed { tenths_a_tonne }
 import ../rules/outcome { years_out_of_tide, years_short_of }
 import ../words { list_years, tonnes }
 import ./note { Note }
+import ./number_field { NumberField }
 
 pub view Verdict() {
   live short_years = years_short_of(almanac.seasons, almanac.promised)
@@ -12,13 +13,13 @@ pub view Verdict() {
   <div class="verdict">
     <label>
       <span>"Promised to the buyer"</span>
-      <input
-        type="number"
-        min="1"
-        max="500"
+      <NumberField
+        class="promised"
         aria-label="Promised to the buyer, in wet tonnes a year"
-        value={almanac.promise}
-        on.change={almanac.set_promise(value)}
+        noun="promise"
+        number={almanac.promise}
+        limits={(1, 500)}
+        on.fill={almanac.set_promise(value)}
       />
       <i>"wet tonnes a year"</i>
     </label>
