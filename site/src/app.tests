@@ -17,6 +17,15 @@ test "the plan is still there after a reload" {
   expect tab.value("Cutting height at Kiln Bay") == "44"
 }
 
+// A test can't kill the browser, so this takes away what a kill can: the latest writes to `:local`.
+test "the plan is still there after the browser is killed" {
+  tab = open_tab("/")
+  tab.type("Cutting height at Kiln Bay", "44")
+  for key in tab.stored_keys(:local) { tab.store(:local, key, none, is_heard: false) }
+  tab.reload()
+  expect tab.value("Cutting height at Kiln Bay") == "44"
+}
+
 test "a saved notebook that breaks the limits gives way to a fresh one" {
   tab = open_tab("/")
   tab.store(
