@@ -16,7 +16,7 @@ An almanac for a woman who cuts rockweed by hand in five coves, and has to decid
 - **Suggest a plan** looks for the best leanest year that leaves the shore, as a whole, no poorer. It knows where your storm is, and finds a good plan but not always the best.
 - Below are a **ledger** of the figures, and the **guesses**, which you can write over. The page follows a number as you type it. While a blank is red, the old number stands.
 
-Your work is kept in the browser. Undo (Ctrl+Z) takes back any change since the page was opened, or since another tab last changed it. If you make a change before this tab has heard of another's, it shows that newer work in place of your change, and tells you so.
+Your work is kept in the browser, even through a crash. Undo (Ctrl+Z) takes back any change since the page was opened, or since another tab last changed it. If you make a change before this tab has heard of another's, it shows that newer work in place of your change, and tells you so.
 
 ## The model
 

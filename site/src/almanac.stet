@@ -12,7 +12,12 @@ import ./rules/outcome { outcome_of }
 import ./rules/plan { Cut, Plan, YearIndex }
 import ./rules/revising { BedGuess, ShoreGuess }
 
-live saved = storage.slot("notebook", Notebook {}, on.outside_change: forget_history())
+// Only the area `:unsent` outlasts a killed browser. Earlier versions of the page saved in
+// `:local`, so a notebook that's there stands until her next change.
+live earlier = storage.slot("notebook", Notebook {})
+
+live saved =
+  storage.slot("notebook", @earlier.value, area: :unsent, on.outside_change: forget_history())
 
 var history = undo.History<Notebook>.new()
 

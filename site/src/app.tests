@@ -1,6 +1,7 @@
 import json
-import test_tabs { css, open_tab }
+import test_tabs { css, open_blank_tab, open_tab }
 import ./rules/notebook { Notebook }
+import ./trying { promise_field }
 
 with test_tabs
 
@@ -26,10 +27,20 @@ test "the plan is still there after the browser is killed" {
   expect tab.value("Cutting height at Kiln Bay") == "44"
 }
 
+test "a notebook that an earlier version saved is carried on" {
+  tab = open_blank_tab()
+  tab.store(:local, "notebook", json.encode(Notebook { promise: 77 }))
+  tab.visit("/")
+  expect tab.value(promise_field) == "77"
+  tab.type("Cutting height at Kiln Bay", "44")
+  tab.reload()
+  expect tab.value(promise_field) == "77" and tab.value("Cutting height at Kiln Bay") == "44"
+}
+
 test "a saved notebook that breaks the limits gives way to a fresh one" {
   tab = open_tab("/")
   tab.store(
-    :local,
+    :unsent,
     "notebook",
     each(
       `{"guesses":{"kilos_an_hour":0}}`,

@@ -8,7 +8,7 @@ import ./rules/samples { in_turn, plain_shore }
 // Opens the page on the shore whose sums are easy to do by hand.
 pub fn open_plain_shore(chosen: Plan = in_turn) -> BrowserTab {
   tab = open_tab("/")
-  tab.store(:local, "notebook", json.encode(Notebook {
+  tab.store(:unsent, "notebook", json.encode(Notebook {
     promise: 35,
     plan: chosen,
     guesses: plain_shore,

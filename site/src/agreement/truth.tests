@@ -31,7 +31,7 @@ pub fn in_tonnes(tenths: Int) -> Text { (F64(tenths) / 10.0).to_fixed(1) }
 pub fn on_every_notebook(look: fn(BrowserTab, Truth)) {
   tab = open_tab("/")
   for book in varied_notebooks() {
-    tab.store(:local, "notebook", json.encode(book))
+    tab.store(:unsent, "notebook", json.encode(book))
     look(tab, Truth(book))
   }
 }

@@ -100,7 +100,7 @@ test "after any changes, undone or redone, both tabs show the notebook that's sa
       }
     }
 
-    expect json.decode<Notebook>(tab.stored(:local, "notebook") else `{}`) == books[at]
+    expect json.decode<Notebook>(tab.stored(:unsent, "notebook") else `{}`) == books[at]
 
     // Now and then she reads the whole page, and moves to the other tab, which has nothing to undo.
     if step % 30 == 0 {
@@ -118,13 +118,13 @@ test "any change in a tab that's behind is either added to the newer work, or sh
   shown = Notebook { pinned: in_turn, guesses: Guesses { setback: 9 } }
   newer = Notebook { ..shown, guesses: Guesses { setback: 77 } }
   tab = open_tab("/")
-  tab.store(:local, "notebook", json.encode(shown))
-  tab.store(:local, "notebook", json.encode(newer), is_heard: false)
+  tab.store(:unsent, "notebook", json.encode(shown))
+  tab.store(:unsent, "notebook", json.encode(newer), is_heard: false)
 
   var rng = random.new(1)
   changed = make(each(Change.all), tab, newer, edit rng)
   expect changed != newer
-  expect json.decode<Notebook>(tab.stored(:local, "notebook") else `{}`)
+  expect json.decode<Notebook>(tab.stored(:unsent, "notebook") else `{}`)
     == (if tab.is_visible(dropped_step_notice) { newer } else { changed })
 }
 

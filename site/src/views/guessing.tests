@@ -103,6 +103,6 @@ test "each blank fills in the guess that its words name" {
     access_hours: 9,
   }
 
-  saved = tab.stored(:local, "notebook") else panic("nothing was saved")
+  saved = tab.stored(:unsent, "notebook") else panic("nothing was saved")
   expect json.decode<Notebook>(saved).guesses == written
 }

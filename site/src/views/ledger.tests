@@ -32,7 +32,7 @@ test "whatever she has written, the ledger adds up and the charts agree" {
   set_time_limit(120s)
   tab = open_tab("/")
   for seed in 0..40 {
-    tab.store(:local, "notebook", json.encode(odd_notebook(seed)))
+    tab.store(:unsent, "notebook", json.encode(odd_notebook(seed)))
     expect_agreement(tab)
   }
 }

@@ -28,13 +28,13 @@ test "a number in any blank is saved before she leaves it" {
 
   expect tab.count(css("input[type=number]")) == blanks.size
   for blank in blanks {
-    before = tab.stored(:local, "notebook")
+    before = tab.stored(:unsent, "notebook")
     number = tab.value(blank).to_int() else panic("no number")
     tab.type(blank, "{number + 1}")
-    typed = tab.stored(:local, "notebook")
+    typed = tab.stored(:unsent, "notebook")
     tab.press("tab")
     expect typed != before
-    expect typed == tab.stored(:local, "notebook") and tab.value(blank) == "{number + 1}"
+    expect typed == tab.stored(:unsent, "notebook") and tab.value(blank) == "{number + 1}"
   }
 }
 
@@ -55,7 +55,7 @@ test "a whole entry is one step, and one that's refused is none" {
 test "a half-typed entry doesn't bring back a number that another tab has replaced" {
   tab = open_tab("/")
   tab.type(promise_field, "45")
-  tab.store(:local, "notebook", `{"promise":77}`)
+  tab.store(:unsent, "notebook", `{"promise":77}`)
   expect tab.value(promise_field) == "77"
   write_in(tab, promise_field, "9999")
   expect tab.value(promise_field) == "77"

@@ -62,7 +62,7 @@ test "neither a change nor Undo erases what this tab hasn't yet heard of" {
   tab.type(knife, "40")
   tab.type(knife, "50")
   tab.click("Undo")
-  tab.store(:local, "notebook", other_tabs_notebook, is_heard: false)
+  tab.store(:unsent, "notebook", other_tabs_notebook, is_heard: false)
   tab.click(each("Pin this plan", "Undo", "Redo"))
   expect tab.value(promise_field) == "77" and tab.is_disabled("Undo") and tab.is_disabled("Redo")
   tab.reload()
@@ -72,7 +72,7 @@ test "neither a change nor Undo erases what this tab hasn't yet heard of" {
 test "a suggestion that gives way to another tab's work says so, and describes no plan" {
   set_time_limit(120s)
   tab = open_tab("/")
-  tab.store(:local, "notebook", other_tabs_notebook, is_heard: false)
+  tab.store(:unsent, "notebook", other_tabs_notebook, is_heard: false)
   tab.click("Suggest a plan")
   wait(2s)
   expect tab.texts(css(".toast")) == ["{dropped_step_notice} ×"]
