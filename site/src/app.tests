@@ -37,7 +37,8 @@ test "a notebook that an earlier version saved is carried on" {
   expect tab.value(promise_field) == "77" and tab.value("Cutting height at Kiln Bay") == "44"
 }
 
-test "a saved notebook that breaks the limits gives way to a fresh one" {
+test "a saved notebook that breaks the limits gives way to a fresh one, and she's told" {
+  set_time_limit(120s)
   tab = open_tab("/")
   tab.store(
     :unsent,
@@ -46,12 +47,19 @@ test "a saved notebook that breaks the limits gives way to a fresh one" {
       `{"guesses":{"kilos_an_hour":0}}`,
       `{"plan":{"cuts":[]}}`,
       `{"plan":{"storm":10}}`,
+      `{"promise":4`,
       json.encode(Notebook {}).replace(`"start_height":75`, `"start_height":121`),
     ),
   )
   tab.reload()
   expect tab.texts(css(".cove-strand .caption")) == ["Cut to 20 cm, for 38.6 t"]
   expect tab.has_text(css("#storm-note"), "Ten fair years")
+  expect tab.has_text(css("main"), "Your saved work couldn’t be read")
+
+  unread = tab.stored(:unsent, "notebook")
+  tab.click("Pin this plan")
+  expect not tab.has_text(css("main"), "Your saved work couldn’t be read")
+  expect tab.stored(:unsent, "notebook.unread") == unread
 }
 
 test "the page fits a phone and a tablet, where small coves stay over the charts" {
