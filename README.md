@@ -48,7 +48,7 @@ These cover calls that return, and don't rule out a panic. They stop at the figu
 
 ### Checked as the page runs
 
-The proofs rely on the limits of the plan and the guesses. A number that she types outside them is refused, and a saved notebook that breaks them gives way to a fresh one.
+The proofs rely on the limits of the plan and the guesses. A number that she types outside them is refused. If a saved notebook breaks them she's told, and it gives way to the one that an earlier version of the page saved, or else a fresh one. At her next change, its text is kept in the browser as "notebook.unread".
 
 ### Only tested
 

@@ -98,6 +98,7 @@ label:has(.covering:focus-visible) { z-index: 1; outline: 2px solid var(--sea); 
 .masthead h1 { font-size: clamp(1.9rem, 3vw, 2.6rem); font-weight: 400; font-variant-caps: small-caps; letter-spacing: 0.06em }
 .masthead > p { max-width: 24rem; color: var(--faded-ink); font-size: 0.95rem; font-style: italic; line-height: 1.15 }
 .masthead .tools { margin-left: auto; --gap: 0.5rem }
+.unread { padding-bottom: 0.5rem; color: var(--rust); font-weight: 600 }
 
 /* Each part of the page is a leaf, with its matter in the body and its notes in the margin. */
 .leaf {

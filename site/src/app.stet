@@ -19,6 +19,11 @@ view Page() {
   <main class="almanac light" on.keydown={hear_key(event)}>
     <Hatching/>
     <Masthead/>
+    if almanac.is_unreadable {
+      <p class="unread" role="alert">
+        "Your saved work couldn’t be read, so this plan and these guesses may not be yours."
+      </p>
+    }
     <div class="leaf">
       <div class="body">
         <Shore/>
