@@ -16,3 +16,22 @@ test "even from a ruinous plan, it finds one that's good for 30 t a year" {
   found = weigh(search.best_plan(), Guesses {}).outcome
   expect found.leanest_landing >= 300 and found.standing_at_end >= found.standing_today
 }
+
+test "with a storm in the last year, it finds a plan that's nearly as good as one with long rests" {
+  set_time_limit(120s)
+  cuts = [
+    Cut { knife: 63, rest: 4, first: 2 },
+    Cut { knife: 64, rest: 3, first: 1 },
+    Cut { knife: 77, rest: 6, first: 3 },
+    Cut { knife: 65, rest: 4, first: 1 },
+    Cut { knife: 30, rest: 3, first: 0 },
+  ]
+
+  known = weigh(Plan { cuts, storm: 9 }, Guesses {}).outcome
+  expect known.leanest_landing == 208 and known.standing_at_end >= known.standing_today
+
+  var search = Search(Plan { storm: 9 }, Guesses {})
+  while not search.is_done() { search.advance(700) }
+  found = weigh(search.best_plan(), Guesses {}).outcome
+  expect found.leanest_landing >= 180 and found.standing_at_end >= found.standing_today
+}
