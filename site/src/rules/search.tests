@@ -1,3 +1,5 @@
+import ./bed { Knife }
+import ./plan { year_count }
 import ./samples { odd_notebook }
 
 test "a search keeps the storm, and never ends with a worse plan than it began with" {
@@ -34,4 +36,18 @@ test "with a storm in the last year, it finds a plan that's nearly as good as on
   while not search.is_done() { search.advance(700) }
   found = weigh(search.best_plan(), Guesses {}).outcome
   expect found.leanest_landing >= 180 and found.standing_at_end >= found.standing_today
+}
+
+test "the search can reach every knife, and every rest from every first year" {
+  var rng = random.new(1), cut = Plan {}.cuts[0]
+  var knives = Set<Int>(), rotations = Set<(Int, Int)>()
+  for _ in 0..20_000 {
+    vary_cut(edit cut, edit rng)
+    knives.add(cut.knife)
+    rotations.add((cut.rest, cut.first))
+  }
+
+  numbers = List.filled_by(1000, number => number)
+  expect knives.size == numbers.count(it => Knife.of(it) is not none)
+  expect rotations.size == numbers.count(it => RestYears.of(it) is not none) * year_count
 }
