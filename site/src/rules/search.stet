@@ -5,7 +5,7 @@ import ./coves { cove_count }
 import ./decade { forecast }
 import ./guesses { Guesses }
 import ./outcome { Outcome, outcome_of }
-import ./plan { Cut, Plan, RestYears }
+import ./plan { Cut, Plan, RestYears, year_count }
 
 // Small changes seldom lead from one rotation to another. So only the first round starts from her
 // plan, and the others start from plain rotations with longer and longer rests.
@@ -116,7 +116,9 @@ fn vary(take plan: Plan, edit rng: random.Rng) -> Plan {
 fn vary_cut(edit cut: Cut, edit rng: random.Rng) {
   cut.knife = (cut.knife + rng.below(13) - 6).clamp(10, 80)
   if rng.chance(0.35) {
-    cut.rest = rng.below(5)
-    cut.first = rng.below(cut.rest + 2)
+    cut.rest = rng.below(7)
+
+    // A late start leaves the early years empty, so it's tried less often.
+    cut.first = rng.below(if rng.chance(0.2) { year_count } else { cut.rest + 2 })
   }
 }

@@ -1,5 +1,4 @@
 import ./bed { Knife }
-import ./plan { year_count }
 import ./samples { odd_notebook }
 
 test "a search keeps the storm, and never ends with a worse plan than it began with" {
