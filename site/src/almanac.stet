@@ -18,6 +18,7 @@ live earlier = storage.slot("notebook", Notebook {})
 
 live saved =
   storage.slot("notebook", @earlier.value, area: :unsent, on.outside_change: forget_history())
+
 pub live is_unreadable = @saved.is_unreadable or (@saved.found is none and @earlier.is_unreadable)
 
 var history = undo.History<Notebook>.new()

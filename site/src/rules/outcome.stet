@@ -19,7 +19,7 @@ pub fn outcome_of(seasons: [Season]) -> Outcome {
 
   // The totals are those of the years on the charts.
   claim result.total_landed == seasons.sum(it => it.landed())
-  claim result.hours_worked == seasons.sum(it => it.hours_worked())
+  claim result.hours_worked == seasons.sum(season => season.beds.sum(it => it.hours_worked))
   claim result.standing_today == seasons[0].before()
   claim result.standing_at_end == seasons[9].standing()
 
@@ -35,6 +35,7 @@ pub fn outcome_of(seasons: [Season]) -> Outcome {
 
 pub fn years_short_of(seasons: [Season], promised: Int) -> List<Int> {
   claim every year in 0..seasons.size { result.has(year) == (seasons[year].landed() < promised) }
+  claim result.size == seasons.count(it => it.landed() < promised)
 
   years_when(seasons, season => season.landed() < promised)
 }
@@ -44,6 +45,8 @@ pub fn years_out_of_tide(seasons: [Season]) -> List<Int> {
   claim every year in 0..seasons.size {
     result.has(year) == (seasons[year].landed() < seasons[year].ready())
   }
+
+  claim result.size == seasons.count(it => it.hours_needed() > it.tide_hours)
 
   years_when(seasons, season => season.hours_needed() > season.tide_hours)
 }

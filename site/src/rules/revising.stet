@@ -38,6 +38,9 @@ pub fn BedGuess.read(self, bed: Bed) -> Int {
 
 // The two heights limit each other, since a bed can't be taller than its full height.
 pub fn BedGuess.limits(self, bed: Bed) -> (Int, Int) {
+  // No number that a bed can hold is refused.
+  claim result.0 <= @read(bed) <= result.1
+
   match self {
     :start_height => (10, bed.full_height)
     :full_height => (max(40, bed.start_height), 200)
@@ -64,6 +67,9 @@ pub fn BedGuess.write(self, edit bed: Bed, number: Int) {
 }
 
 pub fn ShoreGuess.read(self, shore: Guesses) -> Int {
+  // No number that the guesses can hold is refused.
+  claim @low <= result <= @high
+
   match self {
     :winter_wear => shore.winter_wear
     :setback => shore.setback

@@ -70,7 +70,13 @@ pub fn Search.new(start: Plan, guesses: Guesses) -> Search {
 }
 
 pub fn Search.is_done(self) -> Bool { @trials_done == round_count * trials_a_round }
-pub fn Search.best_plan(self) -> Plan { @best.plan }
+
+pub fn Search.best_plan(self) -> Plan {
+  // The plan that she's given is the one that was judged, in her weather.
+  claim outcome_of(forecast(result, @guesses)) == @best.outcome and result.storm == @best.plan.storm
+
+  @best.plan
+}
 
 pub fn Search.advance(edit self, trials: Int) {
   claim @is_no_worse_than(old self)
