@@ -48,7 +48,8 @@ pub fn Axis.line(self, amounts: [Int]) -> Text {
 
 // The outline of the area under such a line, which runs from today's amount to the far edge.
 pub fn Axis.area(self, today: Int, amounts: [Int]) -> Text {
-  far_edge = "{@point(plot_right, amounts.last() else today)} {@point(plot_right, 0)}"
+  at_end = amounts.last() else panic("a decade has years")
+  far_edge = "{@point(plot_right, at_end)} {@point(plot_right, 0)}"
   "{@point(plot_left, today)} {@line(amounts)} {far_edge} {@point(plot_left, 0)}"
 }
 

@@ -62,7 +62,8 @@ fn Entry.print(self, field: Str) -> Text {
     "landed" => figure(@landed)
     "standing" => figure(@standing)
     "ready" => figure(@ready)
-    else => "{@hours}"
+    "hours" => "{@hours}"
+    else => panic("every column has its case here")
   }
 }
 
