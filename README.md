@@ -7,6 +7,16 @@ An almanac for a woman who cuts rockweed by hand in five coves, and has to decid
     stet test           # runs the tests, some of them in Chromium
     stet release        # writes the site to site/dist
 
+## Questions for the owner
+
+The spec is silent on these.
+
+1. **Should a suggestion spare each cove?** "No poorer" weighs the whole shore. On the usual guesses, the suggestion leaves Long Skerry with 58% of today's weed. Sparing each cove would probably mean a smaller promise.
+2. **Should a cove that the tide kept her from be due again next year?** It now waits out a whole rest. Move Kiln Bay's first cut to 2030, and Long Skerry is never cut, though she has nothing to do in 2033.
+3. **Should she stop cutting at her promise, and should a light cut set a bed back less?** She now takes all that's above the knife, and any cut brings the whole setback.
+4. **Should Undo outlast a reload?** Restore the guesses, Unpin, a second Pin, and Suggest while a plan is pinned all replace her work at one press, and only Undo brings it back. They could ask first instead.
+5. **Does she have beds of about 10 t or less?** Smaller ones are refused, and one of that size can stall in the rounding: it may stay at 20 cm where a large bed reaches 29. Counting in kilos would mend that, but the printed sums would no longer come out exactly.
+
 ## Using it
 
 - Under each cove, set the **knife** height, the years of **rest** and the first year to cut. A line there says what cutting 5 cm lower would win or lose.
@@ -16,7 +26,7 @@ An almanac for a woman who cuts rockweed by hand in five coves, and has to decid
 - **Suggest a plan** looks for the best leanest year that leaves the shore, as a whole, no poorer. It knows where your storm is, and finds a good plan but not always the best.
 - Below are a **ledger** of the figures, and the **guesses**, which you can write over. The page follows a number as you type it. While a blank is red, the old number stands.
 
-Your work is kept in the browser, even through a crash. Undo (Ctrl+Z) takes back any change since the page was opened, or since another tab last changed it. If you make a change before this tab has heard of another's, it shows that newer work in place of your change, and tells you so.
+Your work is kept in the browser, even through a crash. Undo (Ctrl+Z) takes back up to 1,000 changes, made since the page was opened, or since another tab last changed it. If you make a change before this tab has heard of another's, it shows that newer work in place of your change, and tells you so.
 
 ## The model
 
@@ -43,7 +53,7 @@ These cover calls that return, and don't rule out a panic. They stop at the figu
 - A bed's height is the one that its weight gives, to the nearest centimetre.
 - "5 cm lower?" is the difference between two forecasts whose plans differ only in that knife.
 - The search for a plan keeps her storm. If her plan left the shore no poorer, so does the one that it finds, and its leanest year is no leaner. If hers didn't, the one that it finds does no more harm. That it ever finds a better plan is only tested.
-- The pinned plan is compared with its own cuts, in the weather that she chose. Swap changes neither of the plans that she sees, and swapping twice gives back the whole notebook. Writing over a guess leaves the rest of that bed's guesses alone, or for a guess about the whole shore, all the others.
+- The pinned plan is compared with its own cuts, in the weather that she chose. Swap changes neither of the plans that she sees, and swapping twice gives back the whole notebook. Writing over a guess leaves the rest of that bed's guesses alone, or for a guess about the whole shore, all the others. The limits of a guess's blank refuse no number that the model can take.
 - An axis rises above every amount that it's given. That each chart gives it all that's drawn is only tested.
 
 ### Checked as the page runs
@@ -53,9 +63,10 @@ The proofs rely on the limits of the plan and the guesses. A number that she typ
 ### Only tested
 
 - **All the charts agree.** No claim can say what a view draws. So the tests in site/src/agreement read the page on 80 odd, lively and extreme notebooks, and compare it with the proved forecast. They measure every bar, layer, line and label of the three charts, with the pinned plan's, and read the margin's verdicts and every cove's ledger. They read the fronds, captions and readings in one or two years of each notebook. They go by the page's markup, and wouldn't notice a wrong colour. Other tests compare the page with sums done by hand.
-- **The controls change what they say they do.** A plain model of the notebook follows 150 changes, undos and redos in two tabs, and each kind of blank is filled in.
+- **The controls change what they say they do.** A plain model of the notebook follows 150 changes, undos and redos in two tabs, and each kind of blank is filled in. Every blank saves its number before she leaves it, and in a tab that's behind, each kind of change is either kept or she's told.
 - **The moon's share of her hours,** in every year and with every swing that she can write.
-- The wording of the advice on cutting lower, saving, and fitting a phone.
+- That the search can reach every knife, rest and first year.
+- The wording of the advice on cutting lower, saving, and fitting a phone. A crash is only imitated in the tests.
 
 ## The code
 
