@@ -81,7 +81,7 @@ input[type="number"] {
   text-align: right;
 }
 
-input[type="number"]:invalid { border-color: var(--rust); color: var(--rust) }
+input[aria-invalid="true"] { border-color: var(--rust); color: var(--rust) }
 
 /* A radio button that lies unseen over its label, which is drawn in its place. */
 input.covering { position: absolute; inset: 0; width: 100%; height: 100%; margin: 0; opacity: 0; cursor: pointer }

@@ -42,7 +42,7 @@ pub view NumberField(noun: Str, number: Int, limits: (Int, Int), on.fill: Int, .
 
   <input
     type="number"
-    required
+    aria-invalid={@is_refused}
     min={limits.0}
     max={limits.1}
     value={@entry?.text else "{number}"}

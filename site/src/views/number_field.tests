@@ -70,3 +70,11 @@ test "Ctrl+Z in an entry that would be refused leaves the step before it alone" 
   tab.press("ctrl+z")
   expect not tab.is_visible("Unpin")
 }
+
+test "a blank is marked just while the page isn't using its entry" {
+  tab = open_tab("/")
+  for (text, is_marked) in [("45.0", true), ("45", false), ("", true), ("501", true)] {
+    tab.type(promise_field, text)
+    expect tab.is_visible(css("input[aria-invalid=true]")) == is_marked
+  }
+}
