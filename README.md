@@ -7,30 +7,25 @@ An almanac for a woman who cuts rockweed by hand in five coves, and has to decid
     stet test           # runs the tests, some of them in Chromium
     stet release        # writes the site to site/dist
 
-## Questions for the owner
-
-The spec is silent on these.
-
-1. **Should a suggestion spare each cove?** "No poorer" weighs the whole shore. On the usual guesses, the suggestion leaves Long Skerry with 58% of today's weed. Sparing each cove would probably mean a smaller promise.
-2. **Should a cove that the tide kept her from be due again next year?** It now waits out a whole rest. Move Kiln Bay's first cut to 2030, and Long Skerry is never cut, though she has nothing to do in 2033.
-3. **Should she stop cutting at her promise, and should a light cut set a bed back less?** She now takes all that's above the knife, and any cut brings the whole setback.
-4. **Should Undo outlast a reload?** Restore the guesses, Unpin, a second Pin, and Suggest while a plan is pinned all replace her work at one press, and only Undo brings it back. They could ask first instead.
-5. **Does she have beds of about 10 t or less?** Smaller ones are refused, and one of that size can stall in the rounding: it may stay at 20 cm where a large bed reaches 29. Counting in kilos would mend that, but the printed sums would no longer come out exactly.
-
 ## Using it
 
-- Under each cove, set the **knife** height, the years of **rest** and the first year to cut. A line there says what cutting 5 cm lower would win or lose.
+- Under each cove, set the **knife** height, the years of **rest** and the first year to cut. A line there says what cutting 5 cm lower would win or lose, or "No gain" if your hours run out at that cove in every year that it's due.
 - Three charts show the weed standing, the tonnes landed against your **promise**, and the low-water hours needed against those you have. **Point at a year** on any of them to redraw the fronds.
+- The margin names each cove that's left **poorer**, with less standing after the tenth season than today, and its share of today's weed, rounded down. It also names each cove that's **missed**: due, with weed above the knife, and giving nothing. A part cut isn't a miss, nor is a bed too short to cut.
 - Press the cloud beside a year to drop a **storm** on it, and again to lift it.
 - **Pin** a plan to keep it on the charts, in violet. It keeps its own weather unless you tick "Same weather for both", and while that's ticked, Swap trades only the cuts. The two plans always share the guesses and the promise.
-- **Suggest a plan** looks for the best leanest year that leaves the shore, as a whole, no poorer. It knows where your storm is, and finds a good plan but not always the best.
-- Below are a **ledger** of the figures, and the **guesses**, which you can write over. The page follows a number as you type it. While a blank is red, the old number stands.
+- **Suggest a plan** looks for the best leanest year that leaves the shore, as a whole, no poorer. It may still wear down a cove, so its message names the poorer ones. It knows where your storm is, and finds a good plan but not always the best.
+- Below are a **ledger** of the figures, and the **guesses**, which you can write over. The page follows a number as you type it. While a blank is red, the old number stands. **Restore the guesses** asks first, and is one step of Undo. Pin, Unpin and Suggest don't ask.
 
-Your work is kept in the browser, even through a crash. Undo (Ctrl+Z) takes back up to 1,000 changes, made since the page was opened, or since another tab last changed it. If you make a change before this tab has heard of another's, it shows that newer work in place of your change, and tells you so.
+In a window under 920 pixels wide, the promise and its verdict come before the charts. A span of years is never broken across lines. Each cove has its own shading, the same in its swatch and the charts, and the verdict is rust for a broken promise and green for a kept one.
+
+Your work is kept in the browser, even through a crash. Undo (Ctrl+Z) doesn't outlast a reload. It takes back up to 1,000 changes, made since the page was opened, or since another tab last changed it. If you make a change before this tab has heard of another's, it shows that newer work in place of your change, and tells you so.
 
 ## The model
 
-The coves and their numbers are invented. A bed has one height, and weighs in proportion to it. Winter wears away a share, and a storm tears off part of the longer weed and costs some tides. Spring growth is logistic, and is slowed in the year after a cut. In summer she works the coves that are due, nearest first, and takes all that's above the knife, even beyond her promise. If her hours run out, she takes the tops evenly and the rest waits for that cove's next turn. Weights are whole tenths of a tonne, so printed sums are exact, but a very small bed is modelled coarsely.
+The coves and their numbers are invented. A bed has one height, and weighs in proportion to it. Winter wears away a share, and a storm tears off part of the longer weed and costs some tides. Spring growth is logistic, and is slowed in the year after a cut, by the whole setback however light the cut was. In summer she works the coves that are due, nearest first, and takes all that's above the knife, even beyond her promise. If her hours run out, she takes the tops evenly and the rest waits for that cove's next turn. A missed cove waits too, so the years marked under it stay true.
+
+Weights are whole tenths of a tonne, so printed sums are exact. That sets a limit on small beds. A full weight under 10 t is refused, and a bed near 10 t can stall in the rounding: it may stay at 20 cm where a large bed reaches 29.
 
 ## The rules
 
