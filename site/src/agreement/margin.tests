@@ -1,7 +1,8 @@
 import test_tabs { BrowserTab, css }
+import ../rules/coves { Cove }
 import ../rules/decade { Season, forecast }
 import ../rules/plan { Plan }
-import ../words { list_years, more_or_less }
+import ../words { list, list_years, more_or_less }
 import ./truth { Truth, in_tonnes, on_every_notebook, yearly }
 
 with test_tabs
@@ -35,13 +36,25 @@ fn expect_verdict(tab: BrowserTab, wanted: Truth) {
   expect tab.is_visible(css(".verdict .broken")) != short.is_empty()
 }
 
+fn poorer_sentence(wanted: Truth) -> Text {
+  var shares = List<Text>()
+  for index, cove in Cove.all {
+    (today, at_end) = (wanted.seasons[0].beds[index].before, wanted.seasons[9].beds[index].standing)
+    var percent = 100
+    while percent * today > 100 * at_end { percent -= 1 }
+    if percent < 100 { shares.push("{cove.title} at {percent}%") }
+  }
+
+  if shares.is_empty() { "No cove is left poorer." } else { "Poorer than today: {list(shares)}." }
+}
+
 fn expect_weed_note(tab: BrowserTab, wanted: Truth) {
   today = yearly(wanted.seasons, it => it.before)[0]
   at_end = yearly(wanted.seasons, it => it.standing)[9]
-  state = if at_end < today { "poorer" } else { "no poorer" }
+  state = if at_end < today { "poorer" } else { "as a whole no poorer" }
   weights = "{in_tonnes(today)} t today, and {in_tonnes(at_end)} t after ten years"
   expect tab.texts(css("#weed-note p"))
-    == ["The rocks bear {weights}. You leave the shore {state}."]
+    == ["The rocks bear {weights}. You leave the shore {state}. {poorer_sentence(wanted)}"]
   expect tab.is_visible(css("#weed-note.amiss")) == (at_end < today)
 }
 

@@ -1,4 +1,5 @@
 // What a decade comes to.
+import ./coves { Cove }
 import ./decade { Season }
 import ./plan { year_count }
 
@@ -31,6 +32,36 @@ pub fn outcome_of(seasons: [Season]) -> Outcome {
     standing_at_end: seasons[year_count - 1].standing(),
     hours_worked: seasons.sum(it => it.hours_worked()),
   }
+}
+
+// A cove that ends the decade with less than it has today, and what's left as a share of that.
+pub data PoorerCove { cove: Cove, percent: Int }
+
+pub fn poorer_coves(seasons: [Season]) -> List<PoorerCove> {
+  require seasons.size == year_count
+  spec today = seasons[0].beds
+  spec at_end = seasons[9].beds
+  claim every cove: Cove {
+    result.any(it => it.cove == cove) == (at_end[Int(cove)].standing < today[Int(cove)].before)
+  }
+
+  // They go from left to right, and none is named twice.
+  claim every later in 1..result.size { Int(result[later - 1].cove) < Int(result[later].cove) }
+
+  // The share is rounded down, so a poorer cove never looks whole, or better off than it is.
+  claim every poorer in result {
+    (had, left) = (today[Int(poorer.cove)].before, at_end[Int(poorer.cove)].standing)
+    poorer.percent * had <= left * 100 < (poorer.percent + 1) * had and 0 <= poorer.percent < 100
+  }
+
+  var found = List<PoorerCove>()
+  for cove in Cove.all {
+    had = seasons[0].beds[Int(cove)].before
+    left = seasons[year_count - 1].beds[Int(cove)].standing
+    if left < had { found.push(PoorerCove { cove, percent: left * 100 / had }) }
+  }
+
+  found
 }
 
 pub fn years_short_of(seasons: [Season], promised: Int) -> List<Int> {

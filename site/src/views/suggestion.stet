@@ -5,6 +5,7 @@ import ../almanac
 import ../rules/outcome { Outcome }
 import ../rules/search { Search }
 import ../words { tonnes }
+import ./verdict { name_poorer_coves }
 
 const trials_between_pauses = 200
 
@@ -25,7 +26,9 @@ action suggest() {
     return toasts.show("The almanac found no better plan than yours.")
   }
 
-  if almanac.adopt(hunt.best_plan()) { toasts.show(summary(almanac.totals), duration: 9s) }
+  if almanac.adopt(hunt.best_plan()) {
+    toasts.show("{summary(almanac.totals)} {name_poorer_coves(almanac.seasons)}", duration: 9s)
+  }
 }
 
 fn summary(found: Outcome) -> Text {
@@ -33,7 +36,8 @@ fn summary(found: Outcome) -> Text {
     return "No plan was found that leaves the shore as it is today. This one came nearest."
   }
 
-  "This plan lands at least {tonnes(found.leanest_landing)} a year, and leaves the shore no poorer."
+  leanest = tonnes(found.leanest_landing)
+  "This plan lands at least {leanest} a year, and leaves the shore as a whole no poorer."
 }
 
 pub view SuggestButton() {

@@ -10,7 +10,10 @@ test "a suggested plan keeps the promise and spares the shore, and hers is pinne
   tab.click("Suggest a plan")
   wait(2s)
   expect tab.is_visible("Kept in all ten years.")
-  expect tab.has_text(css("#weed-note"), "no poorer")
+  ending = "as a whole no poorer. Poorer than today: Home Strand at 90% and Long Skerry at 58%."
+  expect tab.texts(css(".toast"))
+    == ["This plan lands at least 30.8 t a year, and leaves the shore {ending} ×"]
+  expect tab.has_text(css("#weed-note"), ending)
   tab.click("Swap")
   expect tab.value("Cutting height at Home Strand") == "20"
 }
@@ -51,5 +54,10 @@ test "on a shore that dwindles by itself, the almanac says that it can't be spar
   write_in(tab, "An ordinary winter wears away", "30")
   tab.click("Suggest a plan")
   wait(2s)
-  expect tab.has_text(css(".toast"), "No plan was found")
+  note = tab.texts(css("#weed-note p"))[0]
+  coves = note.cut_text("Poorer than today: ").1 else panic("no cove is named")
+  expect tab.texts(css(".toast")) == [
+    "No plan was found that leaves the shore as it is today. This one came nearest. "
+      + "Poorer than today: {coves} ×",
+  ]
 }

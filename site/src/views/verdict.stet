@@ -1,8 +1,9 @@
 // Her promise, and what the almanac makes of her plan for keeping it.
 import ../almanac
 import ../rules/bed { tenths_a_tonne }
-import ../rules/outcome { years_out_of_tide, years_short_of }
-import ../words { list_years, tonnes }
+import ../rules/decade { Season }
+import ../rules/outcome { poorer_coves, years_out_of_tide, years_short_of }
+import ../words { list, list_years, tonnes }
 import ./note { Note }
 import ./number_field { NumberField }
 
@@ -41,13 +42,23 @@ pub view Verdict() {
   </div>
 }
 
+pub fn name_poorer_coves(seasons: [Season]) -> Text {
+  shares = poorer_coves(seasons).map(it => "{it.cove.title} at {it.percent}%")
+  if shares.is_empty() { "No cove is left poorer." } else { "Poorer than today: {list(shares)}." }
+}
+
 pub view WeedNote() {
   live today = almanac.totals.standing_today
   live at_end = almanac.totals.standing_at_end
 
   <Note heading="Of the weed." id="weed-note" class.amiss={@at_end < @today}>
     "The rocks bear {tonnes(@today)} today, and {tonnes(@at_end)} after ten years. "
-    if @at_end < @today { "You leave the shore poorer." } else { "You leave the shore no poorer." }
+    if @at_end < @today {
+      "You leave the shore poorer. "
+    } else {
+      "You leave the shore as a whole no poorer. "
+    }
+    {name_poorer_coves(almanac.seasons)}
   </Note>
 }
 

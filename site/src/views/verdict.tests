@@ -1,4 +1,5 @@
-import test_tabs { css }
+import test_tabs { css, open_tab }
+import ../rules/coves { Cove }
 import ../rules/plan { Cut, Plan }
 import ../rules/samples { all_at_once }
 import ../trying { open_plain_shore, promise_field, write_in }
@@ -29,15 +30,51 @@ test "a promise that makes no sense changes nothing" {
 // At the end the beds stand at 67.7, 57.9, 47.9, 38.4 and 30.0 t.
 test "the notes tell of a poorer shore and of hours that run out" {
   tab = open_plain_shore()
-  expect tab.texts(css("#weed-note p"))
-    == ["The rocks bear 250.0 t today, and 241.9 t after ten years. You leave the shore poorer."]
+  expect tab.texts(css("#weed-note p")) == [
+    "The rocks bear 250.0 t today, and 241.9 t after ten years. You leave the shore poorer. "
+      + "Poorer than today: Kiln Bay at 95%, Long Skerry at 76% and Widow’s Point at 60%.",
+  ]
   expect tab.texts(css("#tide-note p"))
     == ["Your hours run out in 2031, with weed still above the knife."]
 }
 
+test "the opening plan leaves every cove poorer" {
+  expect open_tab("/").texts(css("#weed-note p")) == [
+    "The rocks bear 234.6 t today, and 144.1 t after ten years. You leave the shore poorer. "
+      + "Poorer than today: Home Strand at 31%, Heron Pool at 33%, Kiln Bay at 93%, "
+      + "Long Skerry at 64% and Widow’s Point at 67%.",
+  ]
+}
+
+test "a cove that ends level isn't poorer, and one that's a centimetre short is" {
+  tab = open_tab("/")
+  for index, (knife, first) in [(72, 2027), (54, 2027), (55, 2028), (65, 2028), (47, 2027)] {
+    title = Cove.all[index].title
+    tab.type("Years of rest at {title}", "1")
+    tab.type("Cutting height at {title}", "{knife}")
+    tab.click("Cut {title} first in {first}")
+  }
+
+  for (title, weight) in [("Kiln Bay", "61.6"), ("Long Skerry", "52.0")] {
+    tab.click(css(".ledger [role=tab]", text: title))
+    expect tab.texts(css(".ledger tbody tr:first-child > :nth-child(2)")) == [weight]
+    expect tab.texts(css(".ledger tbody tr:last-child > :nth-child(6)")) == [weight]
+  }
+
+  expect tab.has_text(css("#weed-note"), "no poorer. No cove is left poorer.")
+  tab.type("Cutting height at Long Skerry", "64")
+  expect tab.texts(css("#weed-note p")) == [
+    "The rocks bear 234.6 t today, and 235.0 t after ten years. "
+      + "You leave the shore as a whole no poorer. Poorer than today: Long Skerry at 98%.",
+  ]
+}
+
 test "a gentle plan gets no warnings" {
   tab = open_plain_shore(chosen: Plan { cuts: [Cut { knife: 80, rest: 0, first: 0 }; 5] })
-  expect tab.has_text(css("#weed-note"), "400.0 t after ten years. You leave the shore no poorer.")
+  expect tab.texts(css("#weed-note p")) == [
+    "The rocks bear 250.0 t today, and 400.0 t after ten years. "
+      + "You leave the shore as a whole no poorer. No cove is left poorer.",
+  ]
   expect tab.texts(css("#tide-note p")) == ["There is low water enough for every cut."]
 }
 
