@@ -58,6 +58,20 @@ fn expect_weed_note(tab: BrowserTab, wanted: Truth) {
   expect tab.is_visible(css("#weed-note.amiss")) == (at_end < today)
 }
 
+fn missed_sentences(wanted: Truth) -> Text {
+  var told = ""
+  for index, cove in Cove.all {
+    years = name_years(wanted, year => {
+      passed = wanted.seasons[year].beds[index]
+      wanted.book.plan.cuts[index].is_due(year) and passed.ready > 0 and passed.landed == 0
+    })
+
+    if not years.is_empty() { told.add(" No tide is left for {cove.title} in {years}.") }
+  }
+
+  if told.is_empty() { "" } else { "{told} A missed cove waits for its next turn." }
+}
+
 fn expect_tide_note(tab: BrowserTab, wanted: Truth) {
   years = name_years(wanted, year => wanted.seasons[year].beds.any(it => it.landed < it.ready))
   note = if years.is_empty() {
@@ -66,7 +80,7 @@ fn expect_tide_note(tab: BrowserTab, wanted: Truth) {
     "Your hours run out in {years}, with weed still above the knife."
   }
 
-  expect tab.texts(css("#tide-note p")) == [note]
+  expect tab.texts(css("#tide-note p")) == [note + missed_sentences(wanted)]
   expect tab.is_visible(css("#tide-note.amiss")) != years.is_empty()
 }
 

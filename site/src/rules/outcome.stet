@@ -82,6 +82,24 @@ pub fn years_out_of_tide(seasons: [Season]) -> List<Int> {
   years_when(seasons, season => season.hours_needed() > season.tide_hours)
 }
 
+// The years in which the cove has weed due above the knife, and gives nothing.
+pub fn years_missed(seasons: [Season], cove: Cove) -> List<Int> {
+  claim every year in 0..seasons.size {
+    passed = seasons[year].beds[Int(cove)]
+    result.has(year) == (passed.ready > 0 and passed.landed == 0)
+  }
+
+  // She's told that no tide is left only in a year that needs more hours than she has.
+  claim every year in result {
+    0 <= year < seasons.size and seasons[year].hours_needed() > seasons[year].tide_hours
+  }
+
+  years_when(seasons, season => {
+    passed = season.beds[Int(cove)]
+    passed.ready > 0 and passed.landed == 0
+  })
+}
+
 fn years_when(seasons: [Season], holds: fn(Season) -> Bool) -> List<Int> {
   var years = List<Int>()
   for year, season in seasons {

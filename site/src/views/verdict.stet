@@ -1,8 +1,9 @@
 // Her promise, and what the almanac makes of her plan for keeping it.
 import ../almanac
 import ../rules/bed { tenths_a_tonne }
+import ../rules/coves { Cove }
 import ../rules/decade { Season }
-import ../rules/outcome { poorer_coves, years_out_of_tide, years_short_of }
+import ../rules/outcome { poorer_coves, years_missed, years_out_of_tide, years_short_of }
 import ../words { list, list_years, tonnes }
 import ./note { Note }
 import ./number_field { NumberField }
@@ -64,6 +65,7 @@ pub view WeedNote() {
 
 pub view TideNote() {
   live years = years_out_of_tide(almanac.seasons)
+  live missed = Cove.all.filter(cove => not years_missed(almanac.seasons, cove).is_empty())
 
   <Note heading="Of the tides." id="tide-note" class.amiss={not @years.is_empty()}>
     if @years.is_empty() {
@@ -71,5 +73,10 @@ pub view TideNote() {
     } else {
       "Your hours run out in {list_years(@years, almanac.shore.first_year)}, with weed still above the knife."
     }
+    for cove in @missed {
+      " No tide is left for {cove.title} in "
+      "{list_years(years_missed(almanac.seasons, cove), almanac.shore.first_year)}."
+    }
+    if not @missed.is_empty() { " A missed cove waits for its next turn." }
   </Note>
 }

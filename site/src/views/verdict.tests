@@ -69,6 +69,39 @@ test "a cove that ends level isn't poorer, and one that's a centimetre short is"
   ]
 }
 
+test "a cove that gives nothing for want of tide is named, and a part cut isn't" {
+  tab = open_tab("/")
+  expect tab.texts(css("#tide-note p"))
+    == ["Your hours run out in 2029, 2031 and 2033, with weed still above the knife."]
+  tab.click("Cut Kiln Bay first in 2030")
+  expect tab.texts(css("#tide-note p")) == [
+    "Your hours run out in 2030, 2031 and 2034, with weed still above the knife. "
+      + "No tide is left for Long Skerry in 2030 and 2034. A missed cove waits for its next turn.",
+  ]
+  expect tab.has_text(css("#weed-note"), "Poorer than today: Home Strand")
+  expect not tab.has_text(css("#weed-note"), "Long Skerry")
+}
+
+// In 2027 Heron Pool gets a part cut. By 2034 Home Strand has enough to take all her hours.
+test "each missed cove has its sentence, and she's told once that they wait" {
+  expect open_plain_shore(chosen: all_at_once).texts(css("#tide-note p")) == [
+    "Your hours run out in 2027 and 2034, with weed still above the knife. "
+      + "No tide is left for Heron Pool in 2034. No tide is left for Kiln Bay in 2027 and 2034. "
+      + "No tide is left for Long Skerry in 2027 and 2034. "
+      + "No tide is left for Widow’s Point in 2027 and 2034. A missed cove waits for its next turn.",
+  ]
+}
+
+test "a bed that's too short to cut isn't missed" {
+  tab = open_tab("/")
+  tab.type("Cutting height at Widow’s Point", "80")
+  tab.type("Years of rest at Widow’s Point", "6")
+  tab.hover("2031")
+  expect tab.has_text(css(".cove-point .caption"), "Too short to cut")
+  expect tab.texts(css("#tide-note p"))
+    == ["Your hours run out in 2029 and 2033, with weed still above the knife."]
+}
+
 test "a gentle plan gets no warnings" {
   tab = open_plain_shore(chosen: Plan { cuts: [Cut { knife: 80, rest: 0, first: 0 }; 5] })
   expect tab.texts(css("#weed-note p")) == [
