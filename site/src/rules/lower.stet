@@ -1,16 +1,32 @@
 // Is it worth cutting lower? This answers by running the decade again with one knife moved.
 import ./bed { Knife }
 import ./coves { Cove }
-import ./decade { forecast }
+import ./decade { Season, forecast }
 import ./guesses { Guesses }
 import ./outcome { outcome_of }
-import ./plan { Cut, Plan }
+import ./plan { Cut, Plan, year_count }
 
 const trial_depth = 5
 const lowest_knife = 10
 
 // The gains are for the whole shore, since a longer day in one cove can rob another of its hours.
-pub data LowerCut { depth: Int, gain_at_first: Int, gain_in_all: Int, gain_standing: Int }
+pub data LowerCut {
+  depth: Int,
+  gain_at_first: Int,
+  gain_in_all: Int,
+  gain_standing: Int,
+  // Her hours run out at this cove in every year that it's due, so she never gets down to the knife.
+  is_short_of_hours: Bool,
+}
+
+fn is_short_of_hours(seasons: [Season], cove: Cove, cut: Cut) -> Bool {
+  for year, season in seasons {
+    passed = season.beds[Int(cove)]
+    if cut.is_due(year) and passed.landed == passed.ready { return false }
+  }
+
+  true
+}
 
 fn with_knife(plan: Plan, cove: Cove, knife: Knife) -> Plan {
   claim result.storm == plan.storm
@@ -48,5 +64,6 @@ pub fn try_lower(plan: Plan, guesses: Guesses, cove: Cove) -> LowerCut? {
     gain_at_first: after[cut.first].landed() - before[cut.first].landed(),
     gain_in_all: outcome_of(after).total_landed - outcome_of(before).total_landed,
     gain_standing: outcome_of(after).standing_at_end - outcome_of(before).standing_at_end,
+    is_short_of_hours: is_short_of_hours(before, cove, cut),
   }
 }

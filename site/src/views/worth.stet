@@ -8,9 +8,13 @@ pub view LowerCutHint(cove: Cove) {
   <p class="lower">
     if almanac.lower_cuts[Int(cove)] is some(trial) {
       "{trial.depth} cm lower? "
-      <Gain tenths={trial.gain_at_first}/>" at first, "<br/>
-      <Gain tenths={trial.gain_in_all}/>" in all, "
-      <Gain tenths={trial.gain_standing}/>" standing."
+      if trial.is_short_of_hours {
+        "No gain: "<br/>"your hours run out first."
+      } else {
+        <Gain tenths={trial.gain_at_first}/>" at first, "<br/>
+        <Gain tenths={trial.gain_in_all}/>" in all, "
+        <Gain tenths={trial.gain_standing}/>" standing."
+      }
     } else {
       "The knife can go no lower."
     }

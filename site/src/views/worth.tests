@@ -1,4 +1,4 @@
-import test_tabs { css }
+import test_tabs { css, open_tab }
 import ../rules/plan { Cut, Plan }
 import ../trying { open_plain_shore }
 
@@ -32,4 +32,32 @@ test "a knife that's on the rock has nothing lower to try" {
   tab = open_plain_shore(chosen: Plan { cuts: [Cut { knife: 10, rest: 0, first: 0 }; 5] })
   expect tab.texts(css(".lower")) == List.filled(5, "The knife can go no lower.")
   expect tab.has_text(css("#knife-note"), "No. In no one cove")
+}
+
+const no_gain = "5 cm lower? No gain: your hours run out first."
+
+// Widow’s Point runs out of hours at its first turn, but not at its second.
+test "there's no gain where her hours run out at every turn, with a part cut or none" {
+  tab = open_tab("/")
+  expect tab.texts(css(".cove-bay .lower")) == [no_gain]
+  expect tab.texts(css(".cove-point .lower"))
+    == ["5 cm lower? 0.0 t at first, +4.0 t in all, −4.2 t standing."]
+  tab.click("Cut Kiln Bay first in 2030")
+  expect tab.texts(css(".lower")).map(it => it == no_gain) == [false, false, true, true, false]
+}
+
+test "a cove with no gain still gives the depth, or says that the knife can go no lower" {
+  tab = open_tab("/")
+  tab.type("Cutting height at Kiln Bay", "12")
+  expect tab.texts(css(".cove-bay .lower")) == ["2 cm lower? No gain: your hours run out first."]
+  tab.type("Cutting height at Kiln Bay", "10")
+  expect tab.texts(css(".cove-bay .lower")) == ["The knife can go no lower."]
+}
+
+test "a bed that's too short to cut isn't blamed on her hours" {
+  tab = open_tab("/")
+  tab.type("Cutting height at Widow’s Point", "80")
+  tab.type("Years of rest at Widow’s Point", "6")
+  expect tab.texts(css(".cove-point .lower"))
+    == ["5 cm lower? +1.1 t at first, +1.1 t in all, −0.6 t standing."]
 }
