@@ -1,8 +1,9 @@
 // Is it worth cutting lower? This answers by running the decade again with one knife moved.
 import ./bed { Knife }
-import ./coves { Cove }
+import ./coves { Cove, cove_count }
 import ./decade { Season, forecast }
 import ./guesses { Guesses }
+import ./out_of_reach { years_are_alike }
 import ./outcome { outcome_of }
 import ./plan { Cut, Plan, year_count }
 
@@ -15,11 +16,21 @@ pub data LowerCut {
   gain_at_first: Int,
   gain_in_all: Int,
   gain_standing: Int,
-  // Her hours run out at this cove in every year that it's due, so she never gets down to the knife.
+  // Her hours run out at this cove in every year that it's due, so she never gets down to the
+  // knife.
   is_short_of_hours: Bool,
 }
 
+spec fn leaves_weed_at_every_turn(seasons: [Season], cove: Cove, cut: Cut) -> Bool {
+  opaque
+  every year, season in seasons {
+    not cut.is_due(year) or season.beds[Int(cove)].landed < season.beds[Int(cove)].ready
+  }
+}
+
 fn is_short_of_hours(seasons: [Season], cove: Cove, cut: Cut) -> Bool {
+  claim result == leaves_weed_at_every_turn(seasons, cove, cut)
+
   for year, season in seasons {
     passed = season.beds[Int(cove)]
     if cut.is_due(year) and passed.landed == passed.ready { return false }
@@ -51,6 +62,7 @@ pub fn try_lower(plan: Plan, guesses: Guesses, cove: Cove) -> LowerCut? {
       and trial.gain_at_first == theirs[first].landed() - ours[first].landed()
       and trial.gain_in_all == theirs.sum(it => it.landed()) - ours.sum(it => it.landed())
       and trial.gain_standing == theirs[9].standing() - ours[9].standing()
+      and trial.is_short_of_hours == leaves_weed_at_every_turn(ours, cove, plan.cuts[Int(cove)])
   }
 
   cut = plan.cuts[Int(cove)]
@@ -66,4 +78,23 @@ pub fn try_lower(plan: Plan, guesses: Guesses, cove: Cove) -> LowerCut? {
     gain_standing: outcome_of(after).standing_at_end - outcome_of(before).standing_at_end,
     is_short_of_hours: is_short_of_hours(before, cove, cut),
   }
+}
+
+// Where she's told that there's no gain, no lower knife would change any cove's landing in any
+// year.
+pub proof fn no_gain_means_no_change(plan: Plan, guesses: Guesses, cove: Cove, knife: Knife) {
+  spec ours = forecast(plan, guesses)
+  spec theirs = forecast(with_knife(plan, cove, knife), guesses)
+
+  require try_lower(plan, guesses, cove) is some(trial) and trial.is_short_of_hours
+  require knife < plan.cuts[Int(cove)].knife
+
+  claim every year in 0..year_count {
+    every other in 0..cove_count {
+      theirs[year].beds[other].landed == ours[year].beds[other].landed
+    }
+  }
+
+  prove leaves_weed_at_every_turn(ours, cove, plan.cuts[Int(cove)])
+  years_are_alike(plan, with_knife(plan, cove, knife), guesses, year_count)
 }

@@ -1,0 +1,115 @@
+// Why "No gain" is true: where her hours run out before she gets down to the knife, a lower knife
+// changes no landing, in that cove or any other. The proof follows both forecasts bed by bed.
+import ./bed {
+  BedYear, Knife, grows_as_guessed, is_balanced, loses_as_guessed, takes_all_she_can,
+  wastes_no_hour,
+}
+import ./coves { cove_count }
+import ./decade { forecast }
+import ./guesses { Bed, Guesses, Pace }
+import ./plan { Plan, YearIndex, year_count }
+
+spec fn is_alike(ours: BedYear, theirs: BedYear) -> Bool {
+  (ours.landed, ours.standing, ours.hours_worked)
+    == (theirs.landed, theirs.standing, theirs.hours_worked)
+}
+
+// The knife is the same, or else it's lower in a year when she doesn't even reach ours.
+spec fn is_no_nearer(passed: BedYear, ours: Knife?, theirs: Knife?) -> Bool {
+  ours == theirs
+    or (ours is some(high) and theirs is some(low) and low <= high and passed.landed < passed.ready)
+}
+
+// The plans have the same weather, and differ only in knives that she doesn't reach.
+pub spec fn is_out_of_reach(plan: Plan, lowered: Plan, guesses: Guesses) -> Bool {
+  plan.storm == lowered.storm and every year in 0..year_count {
+    every cove in 0..cove_count {
+      is_no_nearer(
+        forecast(plan, guesses)[year].beds[cove],
+        plan.cuts[cove].knife_in(year),
+        lowered.cuts[cove].knife_in(year),
+      )
+    }
+  }
+}
+
+proof fn grows_alike(
+  ours: BedYear,
+  theirs: BedYear,
+  bed: Bed,
+  guesses: Guesses,
+  is_stormy: Bool,
+  was_cut: Bool,
+) {
+  require ours.before == theirs.before and is_balanced(ours) and is_balanced(theirs)
+  require loses_as_guessed(ours, bed, guesses, is_stormy)
+  require loses_as_guessed(theirs, bed, guesses, is_stormy)
+  require grows_as_guessed(ours, bed, guesses, was_cut)
+  require grows_as_guessed(theirs, bed, guesses, was_cut)
+  claim ours.standing + ours.landed == theirs.standing + theirs.landed
+}
+
+spec fn is_cut(passed: BedYear, bed: Bed, pace: Pace, knife: Knife?, hours_left: Int) -> Bool {
+  takes_all_she_can(passed, bed, pace, knife, hours_left)
+    and wastes_no_hour(passed, bed, pace)
+    and passed.landed <= passed.ready
+    and passed.hours_worked <= hours_left
+}
+
+proof fn is_cut_alike(
+  ours: BedYear,
+  theirs: BedYear,
+  bed: Bed,
+  pace: Pace,
+  high: Knife?,
+  low: Knife?,
+  hours_left: Int,
+) {
+  require ours.standing + ours.landed == theirs.standing + theirs.landed
+  require is_cut(ours, bed, pace, high, hours_left) and is_cut(theirs, bed, pace, low, hours_left)
+  require is_no_nearer(ours, high, low)
+  claim is_alike(ours, theirs)
+}
+
+// In this year, the first `count` coves fare alike, and so leave her the same hours.
+proof fn coves_are_alike(plan: Plan, lowered: Plan, guesses: Guesses, year: YearIndex, count: Int) {
+  spec ours = forecast(plan, guesses)
+  spec theirs = forecast(lowered, guesses)
+
+  require is_out_of_reach(plan, lowered, guesses) and 0 <= count <= cove_count
+  require if year > 0 {
+    every cove in 0..cove_count {
+      is_alike(ours[year - 1].beds[cove], theirs[year - 1].beds[cove])
+    }
+  }
+
+  claim every cove in 0..count { is_alike(ours[year].beds[cove], theirs[year].beds[cove]) }
+  claim ours[year].beds[..count].sum(it => it.hours_worked)
+    == theirs[year].beds[..count].sum(it => it.hours_worked)
+
+  if count == 0 { return }
+  cove = count - 1
+  coves_are_alike(plan, lowered, guesses, year, cove)
+  (our_bed, their_bed, bed) = (ours[year].beds[cove], theirs[year].beds[cove], guesses.beds[cove])
+  was_cut = year > 0 and ours[year - 1].beds[cove].landed > 0
+  grows_alike(our_bed, their_bed, bed, guesses, plan.storm == year, was_cut)
+  hours_left = ours[year].tide_hours - ours[year].beds[..cove].sum(it => it.hours_worked)
+  (high, low) = (plan.cuts[cove].knife_in(year), lowered.cuts[cove].knife_in(year))
+  is_cut_alike(our_bed, their_bed, bed, guesses.kilos_an_hour, high, low, hours_left)
+}
+
+// The first `count` years fare alike.
+pub proof fn years_are_alike(plan: Plan, lowered: Plan, guesses: Guesses, count: Int) {
+  spec ours = forecast(plan, guesses)
+  spec theirs = forecast(lowered, guesses)
+
+  require is_out_of_reach(plan, lowered, guesses) and 0 <= count <= year_count
+
+  claim every year in 0..count {
+    every cove in 0..cove_count { is_alike(ours[year].beds[cove], theirs[year].beds[cove]) }
+  }
+
+  if count == 0 { return }
+  years_are_alike(plan, lowered, guesses, count - 1)
+  coves_are_alike(plan, lowered, guesses, count - 1, cove_count)
+}
