@@ -45,7 +45,7 @@ h2, h3 { font-size: 1.08rem; font-weight: 600; font-variant-caps: small-caps; le
 .almanac { max-width: 96rem; margin: 0 auto; padding: 0.9rem clamp(0.9rem, 2.5vw, 2.5rem) 3rem; background: none }
 .hatching { position: absolute; width: 0; height: 0 }
 
-.row > button {
+:is(.row, .confirm-buttons) > button {
   height: 2rem;
   min-height: 0;
   padding: 0 0.7rem;
@@ -56,7 +56,9 @@ h2, h3 { font-size: 1.08rem; font-weight: 600; font-variant-caps: small-caps; le
   font-size: 0.95rem;
 }
 
-.row > button:hover:enabled { background: var(--stone) }
+:is(.row, .confirm-buttons) > button:hover:enabled { background: var(--stone) }
+.confirm-buttons > button.danger { border-color: var(--rust); color: var(--rust) }
+dialog.confirm { border: 4px double var(--ink) }
 
 /* Tables are ruled as a printer would rule them, with no boxes or shading. */
 .almanac div:has(> table) { border: 0; background: none; box-shadow: none }

@@ -1,3 +1,4 @@
+import widgets/dialog
 import widgets/toasts
 import widgets/tooltips
 import ./almanac
@@ -14,6 +15,9 @@ import ./views/tools { Tools, hear_key }
 import ./views/verdict { TideNote, Verdict, WeedNote }
 import ./views/worth { KnifeNote }
 import ./views/years { YearRule }
+
+// Wherever it's called from, Restore never replaces her guesses until she has said so.
+claim before almanac.restore_guesses() { dialog.confirm returned true }
 
 view Page() {
   <main class="almanac light" on.keydown={hear_key(event)}>
@@ -35,6 +39,7 @@ view Page() {
     </div>
     <Ledger/>
     <Guessing/>
+    <dialog.ConfirmDialog/>
     <toasts.ToastList/>
     <tooltips.Tooltips/>
   </main>

@@ -50,6 +50,7 @@ fn make(change: Change, tab: BrowserTab, take book: Notebook, edit rng: random.R
     :restore => if book.guesses != Guesses {} {
       book.guesses = Guesses {}
       tab.click("Restore the guesses")
+      tab.click("Restore")
     }
     :pin => {
       book.pinned = book.plan

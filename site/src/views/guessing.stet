@@ -1,6 +1,7 @@
 // The model's assumptions, laid out as blanks that she can write over.
 import fields
 import extra/data_table
+import widgets/dialog
 import ../almanac
 import ../rules/coves { Cove }
 import ../rules/guesses { Guesses }
@@ -21,6 +22,19 @@ fn column_for(guess: BedGuess) -> data_table.Column {
   data_table.column(guess.name, guess.label, sortable: false, numeric: true, has_data: false)
 }
 
+action ask_to_restore() {
+  skip if running
+
+  is_wanted = await dialog.confirm(
+    "Replace your guesses with the invented ones?",
+    accept: "Restore",
+    decline: "Keep mine",
+    is_destructive: true,
+  )
+
+  if is_wanted { almanac.restore_guesses() }
+}
+
 pub view Guessing() {
   <section class="leaf guessing">
     <div class="body">
@@ -28,11 +42,7 @@ pub view Guessing() {
         <h2 class="leaf-title">
           "The Guesses" <small>"write over any that you know better"</small>
         </h2>
-        <button
-          class="end"
-          disabled={almanac.shore == Guesses {}}
-          on.click={almanac.restore_guesses()}
-        >
+        <button class="end" disabled={almanac.shore == Guesses {}} on.click={ask_to_restore()}>
           "Restore the guesses"
         </button>
       </header>

@@ -2,7 +2,7 @@ import json
 import test_tabs { css, open_tab }
 import ../rules/guesses { Bed, Guesses }
 import ../rules/notebook { Notebook }
-import ../trying { open_plain_shore, write_in }
+import ../trying { dropped_step_notice, open_plain_shore, write_in }
 
 with test_tabs
 
@@ -49,8 +49,60 @@ test "restoring the guesses leaves her plan alone" {
   tab.type("Cutting height at Kiln Bay", "44")
   write_in(tab, "In an hour you cut", "400")
   tab.click("Restore the guesses")
+  tab.click("Restore")
   expect tab.value("In an hour you cut") == "250"
   expect tab.value("Cutting height at Kiln Bay") == "44"
+}
+
+const pace = "In an hour you cut"
+const question = "Replace your guesses with the invented ones?"
+
+test "Restore asks first, and any answer but yes changes nothing" {
+  set_time_limit(120s)
+  tab = open_tab("/")
+  write_in(tab, pace, "300")
+  written = tab.stored(:unsent, "notebook")
+  tab.click("Restore the guesses")
+  expect tab.is_visible(question) and tab.is_focused("Keep mine")
+  expect tab.texts(css("dialog button")) == ["Keep mine", "Restore"]
+  expect tab.stored(:unsent, "notebook") == written
+
+  each(tab.press("escape"), tab.press("enter"), tab.click("Keep mine"), tab.reload())
+  expect not tab.is_visible(question) and tab.value(pace) == "300"
+  tab.reload()
+  expect tab.value(pace) == "300" and tab.stored(:unsent, "notebook") == written
+}
+
+test "Restore can be asked for again, and is one step of Undo" {
+  tab = open_tab("/")
+  write_in(tab, "Best growth at Heron Pool", "25")
+  tab.type(pace, "300")
+  for answer in ["Keep mine", "Restore"] {
+    tab.click("Restore the guesses")
+    tab.click(answer)
+  }
+
+  expect tab.value(pace) == "250" and tab.value("Best growth at Heron Pool") == "19"
+  each(tab.click("Undo"), tab.press("ctrl+z"))
+  expect tab.value(pace) == "300" and tab.value("Best growth at Heron Pool") == "25"
+}
+
+test "Ctrl+Z changes nothing behind the question" {
+  tab = open_tab("/")
+  write_in(tab, pace, "300")
+  tab.click("Restore the guesses")
+  tab.press("ctrl+z")
+  tab.click("Keep mine")
+  expect tab.value(pace) == "300"
+}
+
+test "Restore doesn't erase guesses that another tab wrote, unheard, while she was being asked" {
+  tab = open_tab("/")
+  write_in(tab, pace, "300")
+  tab.click("Restore the guesses")
+  tab.store(:unsent, "notebook", `{"guesses":{"kilos_an_hour":410}}`, is_heard: false)
+  tab.click("Restore")
+  expect tab.value(pace) == "410" and tab.is_visible(dropped_step_notice)
 }
 
 test "the plates' scale grows to hold a tall bed" {
