@@ -9,6 +9,7 @@ import ./views/guessing { Guessing }
 import ./views/hatching { Hatching }
 import ./views/ledger { Ledger }
 import ./views/note { Note }
+import ./views/screen
 import ./views/shore { Miniatures, Shore }
 import ./views/storm { StormNote }
 import ./views/tools { Tools, hear_key }
@@ -32,6 +33,7 @@ view Page() {
       <div class="body">
         <Shore/>
         <YearRule/>
+        if screen.is_narrow { <Verdict/> }
         <Miniatures/>
         <Charts/>
       </div>
@@ -60,7 +62,7 @@ view Masthead() {
 
 view Margin() {
   <aside class="margin" aria-label="Notes on the plan" tabindex="-1">
-    <Verdict/>
+    if not screen.is_narrow { <Verdict/> }
     if almanac.pinned is some(pinned) {
       <Comparison pinned={pinned}/>
     } else {

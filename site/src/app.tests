@@ -1,7 +1,7 @@
 import json
 import test_tabs { css, open_blank_tab, open_tab }
 import ./rules/notebook { Notebook }
-import ./trying { promise_field }
+import ./trying { promise_field, write_in }
 
 with test_tabs
 
@@ -70,6 +70,32 @@ test "the page fits a phone and a tablet, where small coves stay over the charts
     expect not tab.overflows_horizontally(css("html"))
     expect tab.count(css(".miniatures .plate")) == miniatures
   }
+}
+
+test "the promise comes before the charts on a phone, and heads the margin on a wide page" {
+  tab = open_blank_tab()
+  tab.resize(390, 800)
+  tab.visit("/")
+  tab.click("Storm in 2030")
+  (verdict, chart) = (tab.bounding_box(css(".verdict")), tab.bounding_box(css(".chart-standing")))
+  expect tab.bounding_box(css(".coves")).y < verdict.y and verdict.y + verdict.height <= chart.y
+  expect not tab.overflows_horizontally(css("html"))
+  write_in(tab, promise_field, "1")
+  expect tab.is_visible("Kept in all ten years.")
+
+  tab.resize(1366, 900)
+  expect tab.count(css(".verdict")) == 1 and tab.is_visible(css(".margin > .verdict:first-child"))
+  expect tab.value(promise_field) == "1"
+}
+
+test "a promise that she's typing as the phone turns is kept, as a step of its own" {
+  tab = open_tab("/")
+  tab.resize(430, 932)
+  tab.type(promise_field, "45")
+  tab.resize(932, 430)
+  tab.type("Cutting height at Kiln Bay", "44")
+  tab.click("Undo")
+  expect tab.value(promise_field) == "45" and tab.value("Cutting height at Kiln Bay") == "25"
 }
 
 test "clicking and typing at random breaks nothing" {

@@ -7,9 +7,8 @@ import ../rules/guesses { Bed, Guesses }
 import ../words { tonnes }
 import ./cutting { Cutting }
 import ./plate { Plate }
+import ./screen
 import ./worth { LowerCutHint }
-
-const wide_screen = 920
 
 live top = scale_top(almanac.seasons + almanac.pinned_seasons, almanac.shore)
 
@@ -42,16 +41,7 @@ pub view Shore() {
 
 // On a narrow screen the charts are far below the coves, so small copies stay in sight over them.
 pub view Miniatures() {
-  var window_width = Window.size().0
-
-  task follow_width {
-    loop {
-      await Window.wait_for(["resize"])
-      @window_width = Window.size().0
-    }
-  }
-
-  if @window_width < wide_screen {
+  if screen.is_narrow {
     <div class="miniatures" aria-hidden="true">
       for cove in Cove.all {
         <div><Plate cove={cove} top={@top}/>{cove.title}</div>
