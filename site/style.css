@@ -43,6 +43,7 @@ h1, h2, h3, p, figure { margin: 0 }
 h2, h3 { font-size: 1.08rem; font-weight: 600; font-variant-caps: small-caps; letter-spacing: 0.05em }
 
 .almanac { max-width: 96rem; margin: 0 auto; padding: 0.9rem clamp(0.9rem, 2.5vw, 2.5rem) 3rem; background: none }
+.year-span { white-space: nowrap }
 .hatching { position: absolute; width: 0; height: 0 }
 
 :is(.row, .confirm-buttons) > button {

@@ -53,7 +53,7 @@ view Masthead() {
   <header class="masthead">
     <h1>"The Resting Shore"</h1>
     <p>
-      "A rockweed cutter’s almanac for the years {@years}, "
+      "A rockweed cutter’s almanac for the years "<span class="year-span">{@years}</span>", "
       "showing what the weed and the tides will allow"
     </p>
     <Tools/>

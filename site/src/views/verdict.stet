@@ -4,9 +4,10 @@ import ../rules/bed { tenths_a_tonne }
 import ../rules/coves { Cove }
 import ../rules/decade { Season }
 import ../rules/outcome { poorer_coves, years_missed, years_out_of_tide, years_short_of }
-import ../words { list, list_years, tonnes }
+import ../words { list, tonnes }
 import ./note { Note }
 import ./number_field { NumberField }
+import ./year_list { YearList }
 
 pub view Verdict() {
   live short_years = years_short_of(almanac.seasons, almanac.promised)
@@ -29,7 +30,7 @@ pub view Verdict() {
       if @short_years.is_empty() {
         "Kept in all ten years."
       } else {
-        "Broken in {list_years(@short_years, almanac.shore.first_year)}."
+        "Broken in "<YearList years={@short_years}/>"."
       }
     </p>
     <p class="safe">
@@ -71,11 +72,11 @@ pub view TideNote() {
     if @years.is_empty() {
       "There is low water enough for every cut."
     } else {
-      "Your hours run out in {list_years(@years, almanac.shore.first_year)}, with weed still above the knife."
+      "Your hours run out in "<YearList years={@years}/>", with weed still above the knife."
     }
     for cove in @missed {
       " No tide is left for {cove.title} in "
-      "{list_years(years_missed(almanac.seasons, cove), almanac.shore.first_year)}."
+      <YearList years={years_missed(almanac.seasons, cove)}/>"."
     }
     if not @missed.is_empty() { " A missed cove waits for its next turn." }
   </Note>
