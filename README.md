@@ -5,6 +5,7 @@ An almanac for a woman who cuts rockweed by hand in five coves, and has to decid
     stet run --watch    # serves it locally, with Node 22.15 or later
     stet prove          # proves the claims
     stet test           # runs the tests, some of them in Chromium
+    stet test --scripts # also checks the built page's colours
     stet release        # writes the site to site/dist
 
 ## Using it
@@ -45,8 +46,10 @@ These hold for every plan and every set of guesses, and a forecast always finish
 These cover calls that return, and don't rule out a panic. They stop at the figures, and don't say that the page prints or draws them rightly.
 
 - The decade's totals, the leanest year, the years short of the promise and the years when the tide runs out are those of the forecast.
+- The coves found poorer are just those that the forecast leaves with less than today, from left to right, with their shares rounded down. The years found missed for a cove are just those when it has weed due and gives nothing, and each of them needs more hours than she has.
 - A bed's height is the one that its weight gives, to the nearest centimetre.
-- "5 cm lower?" is the difference between two forecasts whose plans differ only in that knife.
+- "5 cm lower?" is the difference between two forecasts whose plans differ only in that knife. It finds "No gain" just where she leaves weed above the knife at every turn of that cove, and then no lower knife there would change any cove's landing in any year.
+- Restore is only carried out after she has said yes to a question. That relies on Stet's experimental model of a page. The question's words, its focus and Escape are only tested.
 - The search for a plan keeps her storm. If her plan left the shore no poorer, so does the one that it finds, and its leanest year is no leaner. If hers didn't, the one that it finds does no more harm. That it ever finds a better plan is only tested.
 - The pinned plan is compared with its own cuts, in the weather that she chose. Swap changes neither of the plans that she sees, and swapping twice gives back the whole notebook. Writing over a guess leaves the rest of that bed's guesses alone, or for a guess about the whole shore, all the others. The limits of a guess's blank refuse no number that the model can take.
 - An axis rises above every amount that it's given. That each chart gives it all that's drawn is only tested.
@@ -57,14 +60,15 @@ The proofs rely on the limits of the plan and the guesses. A number that she typ
 
 ### Only tested
 
-- **All the charts agree.** No claim can say what a view draws. So the tests in site/src/agreement read the page on 80 odd, lively and extreme notebooks, and compare it with the proved forecast. They measure every bar, layer, line and label of the three charts, with the pinned plan's, and read the margin's verdicts and every cove's ledger. They read the fronds, captions and readings in one or two years of each notebook. They go by the page's markup, and wouldn't notice a wrong colour. Other tests compare the page with sums done by hand.
+- **All the charts agree.** No claim can say what a view draws. So the tests in site/src/agreement read the page on 80 odd, lively and extreme notebooks, and compare it with the proved forecast. They measure every bar, layer, line and label of the three charts, with the pinned plan's, and read the margin's verdicts, the coves named as poorer or missed, the "No gain" lines and every cove's ledger. They read the fronds, captions and readings in one or two years of each notebook. They go by the page's markup. Other tests compare the page with sums done by hand.
+- **The colours that carry meaning.** test/colours.mjs asks Chromium how the opening page is painted, wide and on a phone: five different shadings, each the same in its swatch and both charts of weed, and a verdict that's rust when broken and green when kept. No other colour is checked.
 - **The controls change what they say they do.** A plain model of the notebook follows 150 changes, undos and redos in two tabs, and each kind of blank is filled in. Every blank saves its number before she leaves it, and in a tab that's behind, each kind of change is either kept or she's told.
 - **The moon's share of her hours,** in every year and with every swing that she can write.
 - That the search can reach every knife, rest and first year.
-- The wording of the advice on cutting lower, saving, and fitting a phone. A crash is only imitated in the tests.
+- The wording of the advice on cutting lower, saving, fitting a phone, and keeping a span of years on one line. A crash is only imitated in the tests.
 
 ## The code
 
 In site/src, rules/ has the model and its claims, drawing/ has the geometry, almanac.stet has the state, views/ has the page, and agreement/ has the tests that compare the page with the forecast. The `spec` functions in rules/ restate the model on purpose, so don't merge them with the code.
 
-The page uses Stet's look, data_table, tabs, toasts, tooltips, shortcuts, undo and icons, restyled in site/style.css. The rule of years is radio buttons and not the tabs widget, since it has no one panel and each year holds a storm button. The charts are drawn here, as this copy of Stet has no part for them.
+The page uses Stet's look, data_table, dialog, tabs, toasts, tooltips, shortcuts, undo and icons, restyled in site/style.css. The rule of years is radio buttons and not the tabs widget, since it has no one panel and each year holds a storm button. The charts are drawn here, as this copy of Stet has no part for them.
