@@ -10,12 +10,15 @@ An almanac for a woman who cuts rockweed by hand in five coves, and has to decid
 
 ## Using it
 
-- Under each cove, set the **knife** height, the years of **rest** and the first year to cut. A line there says what cutting 5 cm lower would win or lose, or "No gain" if your hours run out at that cove in every year that it's due.
+- Under each cove, set the **knife** height, the years of **rest** and the first year to cut. A line there says what cutting 5 cm lower would win or lose, or "No gain" if you leave weed above the knife in every year that the cove is due. It blames the promise if that stops you even once, and otherwise your hours.
 - Three charts show the weed standing, the tonnes landed against your **promise**, and the low-water hours needed against those you have. **Point at a year** on any of them to redraw the fronds.
-- The margin names each cove that's left **poorer**, with less standing after the tenth season than today, and its share of today's weed, rounded down. It also names each cove that's **missed**: due, with weed above the knife, and giving nothing. A part cut isn't a miss, nor is a bed too short to cut.
+- Tick **Stop at the promise** to land no more than you promised, and leave the rest growing. The tick belongs to the plan, so it's saved, pinned and swapped with it. It's off on a fresh page and in older notebooks.
+- The **verdict** says what the plan is good for. Unticked, that's its leanest year. Ticked, it's the largest whole promise, up to the 500 t that you can write, that the plan would keep in your weather while stopping at it, and the largest that also leaves the shore as a whole no poorer.
+- The verdict ends with the **worst storm**, found by trying one in each year in place of yours. The earliest wins a tie. It's left out if the promise is broken even in fair weather.
+- The margin names each cove that's left **poorer**, with less standing after the tenth season than today, and its share of today's weed, rounded down. It also names each cove that's **missed**: due, with weed above the knife, and giving nothing for want of tide. A part cut isn't a miss, nor is a bed too short to cut, nor one that's not needed since the promise was already met.
 - Press the cloud beside a year to drop a **storm** on it, and again to lift it.
-- **Pin** a plan to keep it on the charts, in violet. It keeps its own weather unless you tick "Same weather for both", and while that's ticked, Swap trades only the cuts. The two plans always share the guesses and the promise.
-- **Suggest a plan** looks for the best leanest year that leaves the shore, as a whole, no poorer. It may still wear down a cove, so its message names the poorer ones. It knows where your storm is, and finds a good plan but not always the best.
+- **Pin** a plan to keep it on the charts, in violet. It keeps its own weather unless you tick "Same weather for both", and while that's ticked, Swap leaves the weather where it is. The two plans always share the guesses and the promise.
+- **Suggest a plan** looks for the best leanest year that leaves the shore, as a whole, no poorer. If you stop at the promise, it then looks for the best leanest year in the worst storm, and then for the most weed left standing. It keeps your tick, promise and storm. It may still wear down a cove, so its message names the poorer ones. It knows where your storm is, and finds a good plan but not always the best.
 - Below are a **ledger** of the figures, and the **guesses**, which you can write over. The page follows a number as you type it. While a blank is red, the old number stands. **Restore the guesses** asks first, and is one step of Undo. Pin, Unpin and Suggest don't ask.
 
 In a window under 920 pixels wide, the promise and its verdict come before the charts. A span of years is never broken across lines. Each cove has its own shading, the same in its swatch and the charts, and the verdict is rust for a broken promise and green for a kept one.
@@ -24,7 +27,9 @@ Your work is kept in the browser, even through a crash. Undo (Ctrl+Z) doesn't ou
 
 ## The model
 
-The coves and their numbers are invented. A bed has one height, and weighs in proportion to it. Winter wears away a share, and a storm tears off part of the longer weed and costs some tides. Spring growth is logistic, and is slowed in the year after a cut, by the whole setback however light the cut was. In summer she works the coves that are due, nearest first, and takes all that's above the knife, even beyond her promise. If her hours run out, she takes the tops evenly and the rest waits for that cove's next turn. A missed cove waits too, so the years marked under it stay true.
+The coves and their numbers are invented. A bed has one height, and weighs in proportion to it. Winter wears away a share, and a storm tears off part of the longer weed and costs some tides. Spring growth is logistic, and is slowed in the year after a cut, by the whole setback however light the cut was. In summer she works the coves that are due, nearest first, and takes all that's above the knife, even beyond her promise, unless the plan stops there. If her hours run out, she takes the tops evenly and the rest waits for that cove's next turn. A missed cove waits too, so the years marked under it stay true.
+
+A plan that stops at the promise ends the year's cutting when the landing equals it. A cove that isn't needed costs no hours, has no setback and waits for its next turn, and a shortfall isn't made up later. The hours needed are those she'd work that year if its tides set no limit. So a cove can be missed in a year that still keeps the promise, if she has too few hours to reach it but enough for a later one.
 
 Weights are whole tenths of a tonne, so printed sums are exact. That sets a limit on small beds. A full weight under 10 t is refused, and a bed near 10 t can stall in the rounding: it may stay at 20 cm where a large bed reaches 29.
 
