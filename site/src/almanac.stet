@@ -7,9 +7,9 @@ import ./rules/coves { Cove }
 import ./rules/decade { Season, forecast }
 import ./rules/guesses { Guesses }
 import ./rules/lower { try_lower }
-import ./rules/notebook { Notebook, Promise }
+import ./rules/notebook { Notebook }
 import ./rules/outcome { outcome_of }
-import ./rules/plan { Cut, Plan, YearIndex }
+import ./rules/plan { Cut, Plan, Promise, YearIndex }
 import ./rules/revising { BedGuess, ShoreGuess }
 
 // Only the area `:unsent` outlasts a killed browser. Earlier versions of the page saved in
@@ -37,9 +37,9 @@ pub live promise = @saved.value.promise
 pub live promised = @promise * tenths_a_tonne
 pub live shore = @saved.value.guesses
 pub live current = @saved.value.plan
-pub live seasons = forecast(@current, @shore)
+pub live seasons = forecast(@current, @shore, @promise)
 pub live totals = outcome_of(@seasons)
-pub live lower_cuts = Cove.all.map(cove => try_lower(@current, @shore, cove))
+pub live lower_cuts = Cove.all.map(cove => try_lower(@current, @shore, @promise, cove))
 pub live season = @seasons[@year]
 
 pub live pinned = @saved.value.compared()
@@ -47,7 +47,7 @@ pub live shares_storm = @saved.value.shares_storm
 
 // This is empty while nothing is pinned.
 pub live pinned_seasons = if @pinned is some(other) {
-  forecast(other, @shore)
+  forecast(other, @shore, @promise)
 } else {
   List<Season>()
 }

@@ -88,7 +88,7 @@ fn expect_storm_note(tab: BrowserTab, wanted: Truth) {
   book = wanted.book
   expect tab.has_text(css("#storm-note"), "The storm of") == (book.plan.storm is not none)
   year = book.plan.storm else return
-  calm = forecast(Plan { ..book.plan, storm: none }, book.guesses)
+  calm = forecast(Plan { ..book.plan, storm: none }, book.guesses, book.promise)
   change = yearly(wanted.seasons, it => it.landed).sum() - yearly(calm, it => it.landed).sum()
   torn = in_tonnes(yearly(wanted.seasons, it => it.torn).sum())
   tearing = "The storm of {book.guesses.first_year + year} tears away {torn} t"

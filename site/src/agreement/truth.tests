@@ -12,12 +12,12 @@ pub data Truth { book: Notebook, seasons: List<Season>, pinned: List<Season> }
 
 pub fn Truth.new(book: Notebook) -> Truth {
   pinned = if book.compared() is some(other) {
-    forecast(other, book.guesses)
+    forecast(other, book.guesses, book.promise)
   } else {
     List<Season>()
   }
 
-  Truth { book, seasons: forecast(book.plan, book.guesses), pinned }
+  Truth { book, seasons: forecast(book.plan, book.guesses, book.promise), pinned }
 }
 
 // An amount for the whole shore, year by year.

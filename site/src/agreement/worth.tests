@@ -31,5 +31,6 @@ fn expect_no_gain_line(tab: BrowserTab, wanted: Truth, cove: Cove) {
   var lowered = wanted.book.plan
   lowered.cuts[Int(cove)].knife = max(10, cut.knife - 5)
   expect line == "{min(5, cut.knife - 10)} cm lower? No gain: your hours run out first."
-  expect landings(forecast(lowered, wanted.book.guesses)) == landings(wanted.seasons)
+  expect landings(forecast(lowered, wanted.book.guesses, wanted.book.promise))
+    == landings(wanted.seasons)
 }

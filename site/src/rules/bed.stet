@@ -12,6 +12,13 @@ pub type Knife = Int where 10 <= it <= 80
 // How a bed goes into the winter.
 pub data Autumn { weight: Weight, was_cut: Bool = false }
 
+// What's left of the year's promise when she comes to a cove, in a plan that stops there.
+pub data Owed {
+  now: Size,
+  // What would be left if the tides set no limit, so that no nearer cove had been cut short.
+  with_time_enough: Size,
+}
+
 pub data BedYear {
   before: Weight,
   worn: Weight,
@@ -19,6 +26,8 @@ pub data BedYear {
   grown: Weight,
   // All that stood above the knife, which is nothing in a year of rest.
   ready: Weight,
+  // As much of that as she means to take, which is less only where she stops at the promise.
+  wanted: Weight,
   landed: Weight,
   standing: Weight,
   hours_needed: Size,
@@ -132,20 +141,22 @@ pub spec fn grows_as_guessed(year: BedYear, bed: Bed, guesses: Guesses, was_cut:
   year.grown == gain - (if was_cut { rounded(gain * guesses.setback, 100) } else { 0 })
 }
 
-// All that's above the knife is due, and she lands it all unless one more tenth of a tonne would
-// take longer than the hours that she has left.
+// All that's above the knife is due, and she wants it all, or as much as is owed. She lands what
+// she wants, unless one more tenth of a tonne would take longer than the hours that she has left.
 pub spec fn takes_all_she_can(
   year: BedYear,
   bed: Bed,
   pace: Pace,
   knife: Knife?,
   hours_left: Int,
+  owed: Owed?,
 ) -> Bool {
   opaque
   in_summer = year.standing + year.landed
   year.ready
       == (if knife is some(height) { max(0, in_summer - weight_when(bed, height)) } else { 0 })
-    and (year.landed == year.ready
+    and year.wanted == (if owed is some(left) { min(year.ready, left.now) } else { year.ready })
+    and (year.landed == year.wanted
       or (year.landed + 1) * 100 > (hours_left - bed.access_hours) * pace)
 }
 
@@ -155,15 +166,17 @@ spec fn is_just_long_enough(hours: Int, weight: Int, bed: Bed, pace: Pace) -> Bo
   if weight == 0 { hours == 0 } else { (cutting - 1) * pace < weight * 100 <= cutting * pace }
 }
 
-// The hours needed are those for all that's due, and the hours worked are those for what's landed.
-pub spec fn wastes_no_hour(year: BedYear, bed: Bed, pace: Pace) -> Bool {
+// The hours needed are those for what she'd land if the tides set no limit, and the hours worked
+// are those for what she does land.
+pub spec fn wastes_no_hour(year: BedYear, bed: Bed, pace: Pace, owed: Owed?) -> Bool {
   opaque
-  is_just_long_enough(year.hours_needed, year.ready, bed, pace)
+  unhurried = if owed is some(left) { min(year.ready, left.with_time_enough) } else { year.ready }
+  is_just_long_enough(year.hours_needed, unhurried, bed, pace)
     and is_just_long_enough(year.hours_worked, year.landed, bed, pace)
 }
 
-// `knife` is none in a year of rest. If her hours won't cover the whole cut, she takes the tops
-// evenly and leaves the rest growing.
+// `knife` is none in a year of rest, and `owed` is none if she doesn't stop at the promise. If she
+// makes less than the whole cut, she takes the tops evenly and leaves the rest growing.
 pub fn pass_year(
   bed: Bed,
   guesses: Guesses,
@@ -171,24 +184,33 @@ pub fn pass_year(
   knife: Knife?,
   is_stormy: Bool,
   hours_left: Size,
+  owed: Owed? = none,
 ) -> BedYear {
   require autumn.weight <= full_weight(bed)
   claim result.before == autumn.weight and result.standing + result.landed <= full_weight(bed)
   claim is_balanced(result)
   claim spares_stubble(result, bed, knife)
   claim is_earned(result, bed, guesses.kilos_an_hour)
-  claim result.hours_worked <= hours_left and result.hours_worked <= result.hours_needed
-  claim result.landed <= result.ready
+  claim result.hours_worked <= hours_left
+  claim result.landed <= result.wanted <= result.ready
+  claim result.wanted
+    == (if owed is some(left) { min(result.ready, left.now) } else { result.ready })
 
-  // Only a want of hours makes her leave weed above the knife.
-  claim (result.hours_needed <= hours_left) == (result.landed == result.ready)
-  claim if result.landed == result.ready { result.hours_worked == result.hours_needed }
+  // Only a want of hours makes her leave weed that she wants. But if she's making up for a nearer
+  // cove that was cut short, the hours for that weed are counted as needed there, and not here.
+  spec is_making_up = owed is some(behind) and behind.now != behind.with_time_enough
+  claim is_making_up or result.hours_worked <= result.hours_needed
+  claim is_making_up or (result.hours_needed <= hours_left) == (result.landed == result.wanted)
+  claim if not is_making_up and result.landed == result.wanted {
+    result.hours_worked == result.hours_needed
+  }
+
   claim if knife is some(height) and result.landed == result.ready {
     (result.standing - 1) * bed.full_height < height * bed.full_tonnes * 10
   }
 
-  claim takes_all_she_can(result, bed, guesses.kilos_an_hour, knife, hours_left)
-  claim wastes_no_hour(result, bed, guesses.kilos_an_hour)
+  claim takes_all_she_can(result, bed, guesses.kilos_an_hour, knife, hours_left, owed)
+  claim wastes_no_hour(result, bed, guesses.kilos_an_hour, owed)
 
   claim is_stormy or result.torn == 0
   claim loses_as_guessed(result, bed, guesses, is_stormy)
@@ -204,7 +226,9 @@ pub fn pass_year(
   in_summer = in_spring + grown
 
   ready = if knife is some(height) { max(0, in_summer - weight_below(bed, height)) } else { 0 }
-  landed = min(ready, most_landed_in(bed, guesses.kilos_an_hour, hours_left))
+  wanted = min(ready, owed?.now else ready)
+  unhurried = min(ready, owed?.with_time_enough else ready)
+  landed = min(wanted, most_landed_in(bed, guesses.kilos_an_hour, hours_left))
 
   BedYear {
     before,
@@ -212,9 +236,10 @@ pub fn pass_year(
     torn,
     grown,
     ready,
+    wanted,
     landed,
     standing: in_summer - landed,
-    hours_needed: hours_to_land(bed, guesses.kilos_an_hour, ready),
+    hours_needed: hours_to_land(bed, guesses.kilos_an_hour, unhurried),
     hours_worked: hours_to_land(bed, guesses.kilos_an_hour, landed),
   }
 }

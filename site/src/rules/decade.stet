@@ -1,11 +1,12 @@
 // Runs a plan for ten years. Every chart, drawing and note on the page is read from this result.
 import ./bed {
-  Autumn, BedYear, full_weight, grows_as_guessed, is_balanced, is_earned, loses_as_guessed,
-  pass_year, spares_stubble, takes_all_she_can, wastes_no_hour, weight_below, weight_when,
+  Autumn, BedYear, Owed, full_weight, grows_as_guessed, is_balanced, is_earned, loses_as_guessed,
+  pass_year, spares_stubble, takes_all_she_can, tenths_a_tonne, wastes_no_hour, weight_below,
+  weight_when,
 }
 import ./coves { cove_count }
 import ./guesses { Guesses }
-import ./plan { Plan, YearIndex, year_count }
+import ./plan { Plan, Promise, YearIndex, year_count }
 import ./tides
 
 pub type Season { pub readonly beds: List<BedYear>, pub readonly tide_hours: Size }
@@ -13,9 +14,10 @@ pub type Season { pub readonly beds: List<BedYear>, pub readonly tide_hours: Siz
   // In all the coves together, she never works more hours than the tides give.
   claim @beds.sum(it => it.hours_worked) <= @tide_hours
   claim every year in @beds { is_balanced(year) }
-  claim every year in @beds { year.landed <= year.ready }
-  // The hours and the landings tell one story: weed that's due is left just when the tide runs out.
-  claim (@beds.sum(it => it.landed) < @beds.sum(it => it.ready))
+  claim every year in @beds { year.landed <= year.wanted <= year.ready }
+  // The hours and the landings tell one story: weed that she wants is left just when the tide runs
+  // out.
+  claim (@beds.sum(it => it.landed) < @beds.sum(it => it.wanted))
     == (@beds.sum(it => it.hours_needed) > @tide_hours)
 
 pub fn Season.before(self) -> Int { @beds.sum(it => Int(it.before)) }
@@ -23,6 +25,7 @@ pub fn Season.grown(self) -> Int { @beds.sum(it => Int(it.grown)) }
 pub fn Season.lost(self) -> Int { @beds.sum(it => it.lost()) }
 pub fn Season.torn(self) -> Int { @beds.sum(it => Int(it.torn)) }
 pub fn Season.ready(self) -> Int { @beds.sum(it => Int(it.ready)) }
+pub fn Season.wanted(self) -> Int { @beds.sum(it => Int(it.wanted)) }
 pub fn Season.landed(self) -> Int { @beds.sum(it => Int(it.landed)) }
 pub fn Season.hours_needed(self) -> Int { @beds.sum(it => Int(it.hours_needed)) }
 
@@ -46,12 +49,22 @@ spec fn is_fairly_cut(season: Season, plan: Plan, guesses: Guesses, year: YearIn
   }
 }
 
-// Each cove gave all that it could in the hours that the nearer coves had left her.
+// What the nearer coves leave of the promise, and what they would if she cut each to the knife.
+pub spec fn owed_after(nearer: [BedYear], plan: Plan, promise: Promise) -> Owed? {
+  if not plan.stops { return none }
+  Owed {
+    now: max(0, promise * 10 - nearer.sum(it => it.landed)),
+    with_time_enough: max(0, promise * 10 - nearer.sum(it => it.ready)),
+  }
+}
+
+// Each cove gave all that it could of what was owed, in the hours that the nearer coves had left.
 spec fn is_fully_cut(
   beds: [BedYear],
   tide_hours: Int,
   plan: Plan,
   guesses: Guesses,
+  promise: Promise,
   year: YearIndex,
 ) -> Bool {
   require beds.size <= cove_count
@@ -59,12 +72,26 @@ spec fn is_fully_cut(
   every cove, passed in beds {
     (guess, knife) = (guesses.beds[cove], plan.cuts[cove].knife_in(year))
     hours_left = tide_hours - beds[..cove].sum(it => it.hours_worked)
-    takes_all_she_can(passed, guess, guesses.kilos_an_hour, knife, hours_left)
-      and wastes_no_hour(passed, guess, guesses.kilos_an_hour)
+    owed = owed_after(beds[..cove], plan, promise)
+    takes_all_she_can(passed, guess, guesses.kilos_an_hour, knife, hours_left, owed)
+      and wastes_no_hour(passed, guess, guesses.kilos_an_hour, owed)
   }
 }
 
-fn pass_season(plan: Plan, guesses: Guesses, year: YearIndex, autumns: [Autumn]) -> Season {
+// She lands no more than her promise, and less only when the weed or her hours give out.
+spec fn stops_at(season: Season, promise: Promise) -> Bool {
+  season.landed() == promise * 10
+    or (season.landed() < promise * 10
+      and (season.landed() == season.ready() or season.hours_needed() > season.tide_hours))
+}
+
+fn pass_season(
+  plan: Plan,
+  guesses: Guesses,
+  promise: Promise,
+  year: YearIndex,
+  autumns: [Autumn],
+) -> Season {
   proved require autumns.size == cove_count
   proved require every cove in 0..cove_count {
     autumns[cove].weight <= full_weight(guesses.beds[cove])
@@ -72,7 +99,13 @@ fn pass_season(plan: Plan, guesses: Guesses, year: YearIndex, autumns: [Autumn])
 
   claim is_fairly_cut(result, plan, guesses, year)
   claim result.landed() * 100 <= result.tide_hours * guesses.kilos_an_hour
-  claim is_fully_cut(result.beds, result.tide_hours, plan, guesses, year)
+  claim is_fully_cut(result.beds, result.tide_hours, plan, guesses, promise, year)
+  claim if plan.stops {
+    stops_at(result, promise)
+  } else {
+    result.beds.all(it => it.wanted == it.ready)
+  }
+
   claim result.tide_hours == tides.hours_in(guesses, year, plan.storm == year)
   claim every cove in 0..cove_count {
     result.beds[cove].before == autumns[cove].weight
@@ -89,31 +122,53 @@ fn pass_season(plan: Plan, guesses: Guesses, year: YearIndex, autumns: [Autumn])
   tide_hours = tides.hours_in(guesses, year, is_stormy)
   var beds = List<BedYear>()
   var hours_left: Size = tide_hours
+  promised = promise * tenths_a_tonne
+  var owed: Owed? = if plan.stops {
+    Owed { now: promised, with_time_enough: promised }
+  } else {
+    none
+  }
+
   for cove in 0..cove_count {
     invariant beds.size == cove and beds.sum(it => it.hours_worked) + hours_left == tide_hours
     invariant beds.sum(it => it.landed) * 100 <= (tide_hours - hours_left) * guesses.kilos_an_hour
-    invariant if beds.sum(it => it.landed) < beds.sum(it => it.ready) {
+    invariant if beds.sum(it => it.landed) < beds.sum(it => it.wanted) {
       beds.sum(it => it.hours_needed) > tide_hours
     } else {
       beds.sum(it => it.hours_needed) + hours_left == tide_hours
     }
 
     knife = plan.cuts[cove].knife_in(year)
-    passed = pass_year(guesses.beds[cove], guesses, autumns[cove], knife, is_stormy, hours_left)
+    passed =
+      pass_year(guesses.beds[cove], guesses, autumns[cove], knife, is_stormy, hours_left, owed)
     hours_left -= passed.hours_worked
+    if edit owed is some(left) {
+      left.now -= passed.landed
+      left.with_time_enough -= min(left.with_time_enough, passed.ready)
+    }
+
     beds.push(passed)
   }
 
   Season { beds, tide_hours }
 }
 
-pub fn forecast(plan: Plan, guesses: Guesses) -> List<Season> {
+pub fn forecast(plan: Plan, guesses: Guesses, promise: Promise) -> List<Season> {
   claim never panics
   claim terminates
   claim result.size == year_count
   claim every year in 0..year_count { is_fairly_cut(result[year], plan, guesses, year) }
   claim every year in 0..year_count {
-    is_fully_cut(result[year].beds, result[year].tide_hours, plan, guesses, year)
+    is_fully_cut(result[year].beds, result[year].tide_hours, plan, guesses, promise, year)
+  }
+
+  // A plan that stops never passes the promise, and one that doesn't wants all above the knife.
+  claim every season in result {
+    if plan.stops {
+      stops_at(season, promise)
+    } else {
+      season.beds.all(it => it.wanted == it.ready)
+    }
   }
 
   claim every year in 0..year_count {
@@ -169,7 +224,7 @@ pub fn forecast(plan: Plan, guesses: Guesses) -> List<Season> {
       }
     }
 
-    season = pass_season(plan, guesses, year, autumns)
+    season = pass_season(plan, guesses, promise, year, autumns)
     autumns = season.beds.map(it => Autumn { weight: it.standing, was_cut: it.landed > 0 })
     seasons.push(season)
   }

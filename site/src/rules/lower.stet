@@ -5,7 +5,7 @@ import ./decade { Season, forecast }
 import ./guesses { Guesses }
 import ./out_of_reach { years_are_alike }
 import ./outcome { outcome_of }
-import ./plan { Cut, Plan, year_count }
+import ./plan { Cut, Plan, Promise, year_count }
 
 const trial_depth = 5
 const lowest_knife = 10
@@ -40,7 +40,7 @@ fn is_short_of_hours(seasons: [Season], cove: Cove, cut: Cut) -> Bool {
 }
 
 fn with_knife(plan: Plan, cove: Cove, knife: Knife) -> Plan {
-  claim result.storm == plan.storm
+  claim result.storm == plan.storm and result.stops == plan.stops
   claim every other, cut in plan.cuts {
     result.cuts[other] == (if other == Int(cove) { Cut { ..cut, knife } } else { cut })
   }
@@ -51,12 +51,14 @@ fn with_knife(plan: Plan, cove: Cove, knife: Knife) -> Plan {
 }
 
 // Returns none if the knife is already as low as it goes.
-pub fn try_lower(plan: Plan, guesses: Guesses, cove: Cove) -> LowerCut? {
+pub fn try_lower(plan: Plan, guesses: Guesses, promise: Promise, cove: Cove) -> LowerCut? {
   spec height = plan.cuts[Int(cove)].knife
   claim (result is none) == (height == 10)
   claim if result is some(trial) {
-    (ours, theirs) =
-      (forecast(plan, guesses), forecast(with_knife(plan, cove, max(10, height - 5)), guesses))
+    (ours, theirs) = (
+      forecast(plan, guesses, promise),
+      forecast(with_knife(plan, cove, max(10, height - 5)), guesses, promise),
+    )
     first = plan.cuts[Int(cove)].first
     trial.depth == min(5, height - 10)
       and trial.gain_at_first == theirs[first].landed() - ours[first].landed()
@@ -70,7 +72,7 @@ pub fn try_lower(plan: Plan, guesses: Guesses, cove: Cove) -> LowerCut? {
   if knife == cut.knife { return none }
 
   lowered = with_knife(plan, cove, knife)
-  (before, after) = (forecast(plan, guesses), forecast(lowered, guesses))
+  (before, after) = (forecast(plan, guesses, promise), forecast(lowered, guesses, promise))
   LowerCut {
     depth: cut.knife - knife,
     gain_at_first: after[cut.first].landed() - before[cut.first].landed(),
@@ -82,11 +84,17 @@ pub fn try_lower(plan: Plan, guesses: Guesses, cove: Cove) -> LowerCut? {
 
 // Where she's told that there's no gain, no lower knife would change any cove's landing in any
 // year.
-pub proof fn no_gain_means_no_change(plan: Plan, guesses: Guesses, cove: Cove, knife: Knife) {
-  spec ours = forecast(plan, guesses)
-  spec theirs = forecast(with_knife(plan, cove, knife), guesses)
+pub proof fn no_gain_means_no_change(
+  plan: Plan,
+  guesses: Guesses,
+  promise: Promise,
+  cove: Cove,
+  knife: Knife,
+) {
+  spec ours = forecast(plan, guesses, promise)
+  spec theirs = forecast(with_knife(plan, cove, knife), guesses, promise)
 
-  require try_lower(plan, guesses, cove) is some(trial) and trial.is_short_of_hours
+  require try_lower(plan, guesses, promise, cove) is some(trial) and trial.is_short_of_hours
   require knife < plan.cuts[Int(cove)].knife
 
   claim every year in 0..year_count {
@@ -96,5 +104,5 @@ pub proof fn no_gain_means_no_change(plan: Plan, guesses: Guesses, cove: Cove, k
   }
 
   prove leaves_weed_at_every_turn(ours, cove, plan.cuts[Int(cove)])
-  years_are_alike(plan, with_knife(plan, cove, knife), guesses, year_count)
+  years_are_alike(plan, with_knife(plan, cove, knife), guesses, promise, year_count)
 }

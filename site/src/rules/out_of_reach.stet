@@ -1,13 +1,14 @@
-// Why "No gain" is true: where her hours run out before she gets down to the knife, a lower knife
-// changes no landing, in that cove or any other. The proof follows both forecasts bed by bed.
+// Why "No gain" is true: where her hours or her promise end before she gets down to the knife, a
+// lower knife changes no landing, in that cove or any other. The proof follows both forecasts bed
+// by bed.
 import ./bed {
-  BedYear, Knife, grows_as_guessed, is_balanced, loses_as_guessed, takes_all_she_can,
+  BedYear, Knife, Owed, grows_as_guessed, is_balanced, loses_as_guessed, takes_all_she_can,
   wastes_no_hour,
 }
 import ./coves { cove_count }
-import ./decade { forecast }
+import ./decade { forecast, owed_after }
 import ./guesses { Bed, Guesses, Pace }
-import ./plan { Plan, YearIndex, year_count }
+import ./plan { Plan, Promise, YearIndex, year_count }
 
 spec fn is_alike(ours: BedYear, theirs: BedYear) -> Bool {
   (ours.landed, ours.standing, ours.hours_worked)
@@ -20,12 +21,13 @@ spec fn is_no_nearer(passed: BedYear, ours: Knife?, theirs: Knife?) -> Bool {
     or (ours is some(high) and theirs is some(low) and low <= high and passed.landed < passed.ready)
 }
 
-// The plans have the same weather, and differ only in knives that she doesn't reach.
-pub spec fn is_out_of_reach(plan: Plan, lowered: Plan, guesses: Guesses) -> Bool {
-  plan.storm == lowered.storm and every year in 0..year_count {
+// The plans have the same weather and the same tick, and differ only in knives that she doesn't
+// reach.
+pub spec fn is_out_of_reach(plan: Plan, lowered: Plan, guesses: Guesses, promise: Promise) -> Bool {
+  plan.storm == lowered.storm and plan.stops == lowered.stops and every year in 0..year_count {
     every cove in 0..cove_count {
       is_no_nearer(
-        forecast(plan, guesses)[year].beds[cove],
+        forecast(plan, guesses, promise)[year].beds[cove],
         plan.cuts[cove].knife_in(year),
         lowered.cuts[cove].knife_in(year),
       )
@@ -49,10 +51,17 @@ proof fn grows_alike(
   claim ours.standing + ours.landed == theirs.standing + theirs.landed
 }
 
-spec fn is_cut(passed: BedYear, bed: Bed, pace: Pace, knife: Knife?, hours_left: Int) -> Bool {
-  takes_all_she_can(passed, bed, pace, knife, hours_left)
-    and wastes_no_hour(passed, bed, pace)
-    and passed.landed <= passed.ready
+spec fn is_cut(
+  passed: BedYear,
+  bed: Bed,
+  pace: Pace,
+  knife: Knife?,
+  hours_left: Int,
+  owed: Owed?,
+) -> Bool {
+  takes_all_she_can(passed, bed, pace, knife, hours_left, owed)
+    and wastes_no_hour(passed, bed, pace, owed)
+    and passed.landed <= passed.wanted
     and passed.hours_worked <= hours_left
 }
 
@@ -64,19 +73,29 @@ proof fn is_cut_alike(
   high: Knife?,
   low: Knife?,
   hours_left: Int,
+  we_owe: Owed?,
+  they_owe: Owed?,
 ) {
   require ours.standing + ours.landed == theirs.standing + theirs.landed
-  require is_cut(ours, bed, pace, high, hours_left) and is_cut(theirs, bed, pace, low, hours_left)
+  require is_cut(ours, bed, pace, high, hours_left, we_owe)
+  require is_cut(theirs, bed, pace, low, hours_left, they_owe) and we_owe?.now == they_owe?.now
   require is_no_nearer(ours, high, low)
   claim is_alike(ours, theirs)
 }
 
-// In this year, the first `count` coves fare alike, and so leave her the same hours.
-proof fn coves_are_alike(plan: Plan, lowered: Plan, guesses: Guesses, year: YearIndex, count: Int) {
-  spec ours = forecast(plan, guesses)
-  spec theirs = forecast(lowered, guesses)
+// In this year, the first `count` coves fare alike, and so leave her the same hours and debt.
+proof fn coves_are_alike(
+  plan: Plan,
+  lowered: Plan,
+  guesses: Guesses,
+  promise: Promise,
+  year: YearIndex,
+  count: Int,
+) {
+  spec ours = forecast(plan, guesses, promise)
+  spec theirs = forecast(lowered, guesses, promise)
 
-  require is_out_of_reach(plan, lowered, guesses) and 0 <= count <= cove_count
+  require is_out_of_reach(plan, lowered, guesses, promise) and 0 <= count <= cove_count
   require if year > 0 {
     every cove in 0..cove_count {
       is_alike(ours[year - 1].beds[cove], theirs[year - 1].beds[cove])
@@ -86,30 +105,42 @@ proof fn coves_are_alike(plan: Plan, lowered: Plan, guesses: Guesses, year: Year
   claim every cove in 0..count { is_alike(ours[year].beds[cove], theirs[year].beds[cove]) }
   claim ours[year].beds[..count].sum(it => it.hours_worked)
     == theirs[year].beds[..count].sum(it => it.hours_worked)
+  claim ours[year].beds[..count].sum(it => it.landed)
+    == theirs[year].beds[..count].sum(it => it.landed)
 
   if count == 0 { return }
   cove = count - 1
-  coves_are_alike(plan, lowered, guesses, year, cove)
+  coves_are_alike(plan, lowered, guesses, promise, year, cove)
   (our_bed, their_bed, bed) = (ours[year].beds[cove], theirs[year].beds[cove], guesses.beds[cove])
   was_cut = year > 0 and ours[year - 1].beds[cove].landed > 0
   grows_alike(our_bed, their_bed, bed, guesses, plan.storm == year, was_cut)
   hours_left = ours[year].tide_hours - ours[year].beds[..cove].sum(it => it.hours_worked)
   (high, low) = (plan.cuts[cove].knife_in(year), lowered.cuts[cove].knife_in(year))
-  is_cut_alike(our_bed, their_bed, bed, guesses.kilos_an_hour, high, low, hours_left)
+  we_owe = owed_after(ours[year].beds[..cove], plan, promise)
+  they_owe = owed_after(theirs[year].beds[..cove], lowered, promise)
+  is_cut_alike(
+    our_bed, their_bed, bed, guesses.kilos_an_hour, high, low, hours_left, we_owe, they_owe,
+  )
 }
 
 // The first `count` years fare alike.
-pub proof fn years_are_alike(plan: Plan, lowered: Plan, guesses: Guesses, count: Int) {
-  spec ours = forecast(plan, guesses)
-  spec theirs = forecast(lowered, guesses)
+pub proof fn years_are_alike(
+  plan: Plan,
+  lowered: Plan,
+  guesses: Guesses,
+  promise: Promise,
+  count: Int,
+) {
+  spec ours = forecast(plan, guesses, promise)
+  spec theirs = forecast(lowered, guesses, promise)
 
-  require is_out_of_reach(plan, lowered, guesses) and 0 <= count <= year_count
+  require is_out_of_reach(plan, lowered, guesses, promise) and 0 <= count <= year_count
 
   claim every year in 0..count {
     every cove in 0..cove_count { is_alike(ours[year].beds[cove], theirs[year].beds[cove]) }
   }
 
   if count == 0 { return }
-  years_are_alike(plan, lowered, guesses, count - 1)
-  coves_are_alike(plan, lowered, guesses, count - 1, cove_count)
+  years_are_alike(plan, lowered, guesses, promise, count - 1)
+  coves_are_alike(plan, lowered, guesses, promise, count - 1, cove_count)
 }

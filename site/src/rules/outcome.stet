@@ -72,9 +72,9 @@ pub fn years_short_of(seasons: [Season], promised: Int) -> List<Int> {
 }
 
 pub fn years_out_of_tide(seasons: [Season]) -> List<Int> {
-  // These are just the years in which she leaves weed that was due above the knife.
+  // These are just the years in which she leaves weed that she wanted above the knife.
   claim every year in 0..seasons.size {
-    result.has(year) == (seasons[year].landed() < seasons[year].ready())
+    result.has(year) == (seasons[year].landed() < seasons[year].wanted())
   }
 
   claim result.size == seasons.count(it => it.hours_needed() > it.tide_hours)
@@ -82,11 +82,11 @@ pub fn years_out_of_tide(seasons: [Season]) -> List<Int> {
   years_when(seasons, season => season.hours_needed() > season.tide_hours)
 }
 
-// The years in which the cove has weed due above the knife, and gives nothing.
+// The years in which the cove has weed that she wants above the knife, and gives nothing.
 pub fn years_missed(seasons: [Season], cove: Cove) -> List<Int> {
   claim every year in 0..seasons.size {
     passed = seasons[year].beds[Int(cove)]
-    result.has(year) == (passed.ready > 0 and passed.landed == 0)
+    result.has(year) == (passed.wanted > 0 and passed.landed == 0)
   }
 
   // She's told that no tide is left only in a year that needs more hours than she has.
@@ -96,7 +96,7 @@ pub fn years_missed(seasons: [Season], cove: Cove) -> List<Int> {
 
   years_when(seasons, season => {
     passed = season.beds[Int(cove)]
-    passed.ready > 0 and passed.landed == 0
+    passed.wanted > 0 and passed.landed == 0
   })
 }
 

@@ -1,4 +1,5 @@
-// What she decides: how each cove is cut, and which year she tries a storm in.
+// What she decides: how each cove is cut, whether she stops at her promise, and which year she
+// tries a storm in.
 import ./bed { Knife }
 import ./coves { cove_count }
 
@@ -8,9 +9,17 @@ pub const year_count = 10
 pub type YearIndex = Int where 0 <= it < year_count
 pub type RestYears = Int where 0 <= it <= 6
 
+// The wet tonnes that she owes her buyer each year.
+pub type Promise = Int where 1 <= it <= 500, "Promise from 1 to 500 whole tonnes."
+
 pub data Cut { knife: Knife, rest: RestYears, first: YearIndex }
 
-pub data Plan { cuts: [Cut; cove_count] = usual_cuts, storm: YearIndex? = none }
+pub data Plan {
+  cuts: [Cut; cove_count] = usual_cuts,
+  storm: YearIndex? = none,
+  // Whether she ends a year's cutting once it has landed her promise.
+  stops: Bool = false,
+}
 
 const usual_cuts = [
   Cut { knife: 20, rest: 3, first: 0 },

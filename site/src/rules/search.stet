@@ -5,7 +5,7 @@ import ./coves { cove_count }
 import ./decade { forecast }
 import ./guesses { Guesses }
 import ./outcome { Outcome, outcome_of }
-import ./plan { Cut, Plan, RestYears, year_count }
+import ./plan { Cut, Plan, Promise, RestYears, year_count }
 
 // Small changes seldom lead from one rotation to another. So only the first round starts from her
 // plan, and the others start from plain rotations with longer and longer rests.
@@ -32,27 +32,29 @@ fn appeal(outcome: Outcome) -> F64 {
 
 data Candidate { plan: Plan, outcome: Outcome }
 
-fn weigh(plan: Plan, guesses: Guesses) -> Candidate {
-  Candidate { plan, outcome: outcome_of(forecast(plan, guesses)) }
+fn weigh(plan: Plan, guesses: Guesses, promise: Promise) -> Candidate {
+  Candidate { plan, outcome: outcome_of(forecast(plan, guesses, promise)) }
 }
 
 // A search can be run a little at a time, which keeps the page awake.
 pub type Search {
   guesses: Guesses,
+  promise: Promise,
   rng: random.Rng,
   trials_done: Int,
   present: Candidate,
   best: Candidate,
 }
   // The best plan is judged by its own forecast, and no plan that's tried escapes her storm.
-  claim @best.outcome == outcome_of(forecast(@best.plan, @guesses))
+  claim @best.outcome == outcome_of(forecast(@best.plan, @guesses, @promise))
   claim @present.plan.storm == @best.plan.storm
 
-// The shore and the weather are the same. If the earlier plan spared the shore, so does this one,
-// and its leanest year is no leaner. If it didn't, this one does no more harm.
+// The shore, the promise and the weather are the same. If the earlier plan spared the shore, so
+// does this one, and its leanest year is no leaner. If it didn't, this one does no more harm.
 spec fn Search.is_no_worse_than(self, earlier: Search) -> Bool {
   (now, then) = (@best.outcome, earlier.best.outcome)
   @guesses == earlier.guesses
+    and @promise == earlier.promise
     and @best.plan.storm == earlier.best.plan.storm
     and if then.standing_at_end >= then.standing_today {
       now.standing_at_end >= now.standing_today and now.leanest_landing >= then.leanest_landing
@@ -62,18 +64,19 @@ spec fn Search.is_no_worse_than(self, earlier: Search) -> Bool {
 }
 
 // The seed is fixed, so the same question always gets the same answer.
-pub fn Search.new(start: Plan, guesses: Guesses) -> Search {
-  claim result.best_plan() == start and result.guesses == guesses
+pub fn Search.new(start: Plan, guesses: Guesses, promise: Promise) -> Search {
+  claim result.best_plan() == start and result.guesses == guesses and result.promise == promise
 
-  first = weigh(start, guesses)
-  Search { guesses, rng: random.new(1), trials_done: 0, present: first, best: first }
+  first = weigh(start, guesses, promise)
+  Search { guesses, promise, rng: random.new(1), trials_done: 0, present: first, best: first }
 }
 
 pub fn Search.is_done(self) -> Bool { @trials_done == round_count * trials_a_round }
 
 pub fn Search.best_plan(self) -> Plan {
   // The plan that she's given is the one that was judged, in her weather.
-  claim outcome_of(forecast(result, @guesses)) == @best.outcome and result.storm == @best.plan.storm
+  claim outcome_of(forecast(result, @guesses, @promise)) == @best.outcome
+    and result.storm == @best.plan.storm
 
   @best.plan
 }
@@ -90,9 +93,11 @@ fn Search.try_another(edit self) {
   claim @is_no_worse_than(old self)
 
   (round, trial) = (@trials_done / trials_a_round, @trials_done % trials_a_round)
-  if trial == 0 and round > 0 { @present = weigh(staggered(@best.plan, round - 1), @guesses) }
+  if trial == 0 and round > 0 {
+    @present = weigh(staggered(@best.plan, round - 1), @guesses, @promise)
+  }
 
-  tried = weigh(vary(@present.plan, edit @rng), @guesses)
+  tried = weigh(vary(@present.plan, edit @rng), @guesses, @promise)
   heat = first_heat * F64(trials_a_round - trial) / F64(trials_a_round)
   chance = ((appeal(tried.outcome) - appeal(@present.outcome)) / heat).exp()
   if merit(tried.outcome) > merit(@best.outcome) { @best = tried }

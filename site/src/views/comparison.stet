@@ -49,7 +49,8 @@ pub view Comparison(pinned: Plan) {
     data_table.column("present", "Now", sortable: false, numeric: true),
     data_table.column("pinned", "◆ Pinned", sortable: false, numeric: true),
   ]
-  live rows = measures(almanac.seasons, forecast(pinned, almanac.shore), almanac.promised)
+  live rows =
+    measures(almanac.seasons, forecast(pinned, almanac.shore, almanac.promise), almanac.promised)
   live table = data_table.table(@rows, row => row.name, @columns)
 
   <div class="comparison">

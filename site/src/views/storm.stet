@@ -7,7 +7,8 @@ import ../words { more_or_less, tonnes }
 import ./note { Note }
 
 pub view StormNote() {
-  live calm = outcome_of(forecast(Plan { ..almanac.current, storm: none }, almanac.shore))
+  live calm =
+    outcome_of(forecast(Plan { ..almanac.current, storm: none }, almanac.shore, almanac.promise))
 
   <Note heading="Of the weather." id="storm-note">
     if almanac.current.storm is some(year) {

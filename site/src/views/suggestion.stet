@@ -13,7 +13,7 @@ action suggest() {
   skip if running
 
   (start, shore) = (almanac.current, almanac.shore)
-  var hunt = Search(start, shore)
+  var hunt = Search(start, shore, almanac.promise)
   while not hunt.is_done() {
     hunt.advance(trials_between_pauses)
     await sleep(1ms)
