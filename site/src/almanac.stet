@@ -118,6 +118,7 @@ pub fn slide_cut(cove: Cove, cut: Cut) { write_part(book => book.plan.cuts[Int(c
 pub fn set_cut(cove: Cove, cut: Cut) { write(book => book.plan.cuts[Int(cove)] = cut) }
 
 pub fn set_promise(tonnes: Promise) { write_part(book => book.promise = tonnes) }
+pub fn set_stopping(stops: Bool) { write(book => book.plan.stops = stops) }
 
 // Drops the storm on a year, or lifts it if it's there already.
 pub fn toggle_storm(index: YearIndex) {

@@ -1,7 +1,9 @@
 import json
 import test_tabs { css, open_blank_tab, open_tab }
+import ./rules/guesses { Guesses }
 import ./rules/notebook { Notebook }
-import ./trying { promise_field, write_in }
+import ./rules/plan { Cut, Plan }
+import ./trying { promise_field, stop_box, write_in }
 
 with test_tabs
 
@@ -35,6 +37,56 @@ test "a notebook that an earlier version saved is carried on" {
   tab.type("Cutting height at Kiln Bay", "44")
   tab.reload()
   expect tab.value(promise_field) == "77" and tab.value("Cutting height at Kiln Bay") == "44"
+}
+
+// These are the words that the page saved before a plan could stop at the promise.
+const older_cuts = `"cuts":[{"knife":44,"rest":2,"first":1},{"knife":20,"rest":3,"first":1},`
+  + `{"knife":25,"rest":3,"first":2},{"knife":30,"rest":3,"first":3},`
+  + `{"knife":30,"rest":3,"first":4}]`
+
+const older_notebook = `{"promise":77,"plan":{`
+  + older_cuts
+  + `,"storm":3},"pinned":{`
+  + older_cuts
+  + `,"storm":5},"shares_storm":true,"guesses":{"setback":9}}`
+
+test "a notebook from before the tick opens with neither plan stopping, and nothing lost" {
+  tab = open_tab("/")
+  tab.store(each(:local, :unsent), "notebook", older_notebook)
+  tab.reload()
+  expect not tab.is_checked(stop_box) and tab.count(css(".unread, .comparison .stopping")) == 0
+  tab.click(stop_box)
+
+  var cuts = Plan {}.cuts
+  cuts[0] = Cut { knife: 44, rest: 2, first: 1 }
+  expect json.decode<Notebook>(tab.stored(:unsent, "notebook") else `{}`) == Notebook {
+    promise: 77,
+    plan: Plan { cuts, storm: 3, stops: true },
+    pinned: Plan { cuts, storm: 5, stops: false },
+    shares_storm: true,
+    guesses: Guesses { setback: 9 },
+  }
+}
+
+test "the tick is off at first, works by the keyboard, is saved, and is one step of Undo" {
+  tab = open_tab("/")
+  expect not tab.is_checked(stop_box)
+  tab.focus(promise_field)
+  tab.press("tab")
+  tab.press("space")
+  expect tab.is_checked(stop_box) and tab.is_visible("Kept in all ten years.")
+  tab.press("ctrl+z")
+  expect not tab.is_checked(stop_box) and tab.is_disabled("Undo")
+  tab.click("Redo")
+  tab.reload()
+  expect tab.is_checked(stop_box)
+}
+
+test "a tick that gives way to another tab's work doesn't stay in the box" {
+  tab = open_tab("/")
+  tab.store(:unsent, "notebook", `{"promise":77}`, is_heard: false)
+  tab.click(stop_box)
+  expect not tab.is_checked(stop_box) and tab.value(promise_field) == "77"
 }
 
 test "a saved notebook that breaks the limits gives way to a fresh one, and she's told" {

@@ -19,6 +19,15 @@ pub fn open_plain_shore(chosen: Plan = in_turn) -> BrowserTab {
 
 pub const promise_field = "Promised to the buyer, in wet tonnes a year"
 
+pub const stop_box = "Stop at the promise"
+
+// Opens a fresh page, and ticks the box.
+pub fn open_stopping() -> BrowserTab {
+  tab = open_tab("/")
+  tab.click(stop_box)
+  tab
+}
+
 pub const dropped_step_notice =
   "Another tab had changed the almanac, so that wasn’t done. Here is the newer work."
 

@@ -20,6 +20,7 @@ pub fn Notebook.compared(self) -> Plan? {
   claim (result is none) == (@pinned is none)
   claim if result is some(shown) and @pinned is some(kept) {
     shown.cuts == kept.cuts
+      and shown.stops == kept.stops
       and shown.storm == (if @shares_storm { @plan.storm } else { kept.storm })
   }
 
@@ -35,6 +36,7 @@ pub fn Notebook.swap(edit self) {
 
   if edit @pinned is some(pinned) {
     (@plan.cuts, pinned.cuts) = (pinned.cuts, @plan.cuts)
+    (@plan.stops, pinned.stops) = (pinned.stops, @plan.stops)
     if not @shares_storm { (@plan.storm, pinned.storm) = (pinned.storm, @plan.storm) }
   }
 }

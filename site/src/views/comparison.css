@@ -2,5 +2,5 @@
 .comparison :global(:is(th, td):last-child) { color: var(--pinned) }
 .comparison :global(:is(th, td)) { padding: 0.1rem 0.2rem; font-size: 0.9rem }
 label { font-size: inherit }
-.weather { color: var(--pinned); font-style: italic }
+.weather, .stopping { color: var(--pinned); font-style: italic }
 .row button { flex: 1 }

@@ -72,6 +72,15 @@ pub view Comparison(pinned: Plan) {
         }
       </p>
     }
+    if pinned.stops != almanac.current.stops {
+      <p class="stopping">
+        if pinned.stops {
+          "The pinned plan stops at the promise."
+        } else {
+          "The pinned plan takes all above the knife."
+        }
+      </p>
+    }
     <div class="row">
       <button data-tip="Work on the pinned plan, and pin this one" on.click={almanac.swap()}>
         "Swap"

@@ -1,5 +1,5 @@
-import test_tabs { css }
-import ../trying { open_plain_shore }
+import test_tabs { BrowserTab, css, open_tab }
+import ../trying { open_plain_shore, promise_field, stop_box, write_in }
 import ./charts { line_amounts }
 
 with test_tabs
@@ -74,4 +74,30 @@ test "swapping there and back in shared weather keeps the pinned plan's own stor
   }
 
   expect tab.texts(css(".weather")) == ["The pinned plan has its storm in 2030."]
+}
+
+// A row of the table, with the present plan's figure and then the pinned one's.
+fn measure(tab: BrowserTab, row: Int) -> List<Text> {
+  tab.texts(css(".comparison tbody tr:nth-child({row}) > *"))
+}
+
+test "the tick is pinned and swapped with its plan, and both plans share the promise" {
+  tab = open_tab("/")
+  tab.click("Pin this plan")
+  expect tab.count(css(".comparison .stopping")) == 0
+  tab.click(stop_box)
+  expect measure(tab, 1) == ["Landed in all, t", "300.0", "400.0"]
+  expect tab.texts(css(".comparison p")) == ["The pinned plan takes all above the knife."]
+
+  if each(true, false) { tab.click("Same weather for both") }
+  tab.click("Swap")
+  write_in(tab, promise_field, "25")
+  if each(false, true) { tab.reload() }
+  expect not tab.is_checked(stop_box)
+  expect tab.texts(css(".comparison p")) == ["The pinned plan stops at the promise."]
+  expect measure(tab, 1) == ["Landed in all, t", "400.0", "250.0"]
+  expect measure(tab, 3) == ["Left standing, t", "144.1", "284.6"]
+
+  tab.click(stop_box)
+  expect tab.count(css(".comparison .stopping")) == 0
 }

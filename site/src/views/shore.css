@@ -10,7 +10,9 @@
 .cove { position: relative; text-align: center; scroll-snap-align: center }
 .swatch { display: inline-block; width: 14px; margin-right: 0.35rem; vertical-align: -1px }
 .character { margin-bottom: 0.25rem; color: var(--faded-ink); font-size: 0.85rem; font-style: italic; line-height: 1.1 }
-.caption { margin: 0.25rem 0; font-size: 0.92rem; font-style: italic }
+
+/* A long caption takes two close lines in the room of one, so the years don't move under her pointer. */
+.caption { display: grid; align-content: center; height: 1.7rem; font-size: 0.92rem; font-style: italic; line-height: 0.95 }
 .caption.due { color: var(--rust) }
 
 .miniatures {

@@ -1,6 +1,7 @@
 import test_tabs { BrowserTab, css, open_tab, wait }
 import ../drawing/fronds { highest_level }
 import ../rules/coves { Cove }
+import ../trying { stop_box }
 
 with test_tabs
 
@@ -64,5 +65,18 @@ test "on a narrow screen, the small coves show the same weed as the large ones" 
   for index, cove in Cove.all {
     rise = drawn_rise(tab, ".miniatures > :nth-child({index + 1}) .living")
     expect rise is not none and rise == drawn_rise(tab, ".cove-{cove.name} .living")
+  }
+}
+
+test "the rule of years stays where it is, however long a caption gets" {
+  tab = open_tab("/")
+  tab.click("Cut Long Skerry first in 2027")
+  tab.click("Cut Kiln Bay first in 2030")
+  if each(false, true) { tab.click(stop_box) }
+  tab.resize(1280, 800)
+  rule = tab.bounding_box(css(".years"))
+  for year in 2027..=2036 {
+    tab.hover("{year}")
+    expect tab.bounding_box(css(".years")) == rule
   }
 }

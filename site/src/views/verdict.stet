@@ -26,6 +26,14 @@ pub view Verdict() {
       />
       <i>"wet tonnes a year"</i>
     </label>
+    <label class="stopping">
+      <input
+        type="checkbox"
+        checked={almanac.current.stops}
+        on.change={almanac.set_stopping(checked)}
+      />
+      "Stop at the promise"
+    </label>
     <p role="status" class.broken={not @short_years.is_empty()}>
       if @short_years.is_empty() {
         "Kept in all ten years."
