@@ -36,6 +36,9 @@ pub data BedYear {
 
 pub fn BedYear.lost(self) -> Int { @worn + @torn }
 
+// She left weed above the knife because the promise was met, whether or not her hours ended too.
+pub fn BedYear.is_stopped(self) -> Bool { @landed == @wanted < @ready }
+
 pub fn full_weight(bed: Bed) -> Weight { bed.full_tonnes * tenths_a_tonne }
 
 // The weight of the weed below a height. It's rounded up, so that no cut dips under the knife.

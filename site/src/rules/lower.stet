@@ -10,15 +10,17 @@ import ./plan { Cut, Plan, Promise, year_count }
 const trial_depth = 5
 const lowest_knife = 10
 
+// Why she never gets down to a cove's knife. It's the promise if that stops her there even once.
+pub type NoGain = hours | promise
+
 // The gains are for the whole shore, since a longer day in one cove can rob another of its hours.
 pub data LowerCut {
   depth: Int,
   gain_at_first: Int,
   gain_in_all: Int,
   gain_standing: Int,
-  // Her hours run out at this cove in every year that it's due, so she never gets down to the
-  // knife.
-  is_short_of_hours: Bool,
+  // This is none unless she leaves weed above the knife in every year that the cove is due.
+  no_gain: NoGain?,
 }
 
 spec fn leaves_weed_at_every_turn(seasons: [Season], cove: Cove, cut: Cut) -> Bool {
@@ -28,15 +30,25 @@ spec fn leaves_weed_at_every_turn(seasons: [Season], cove: Cove, cut: Cut) -> Bo
   }
 }
 
-fn is_short_of_hours(seasons: [Season], cove: Cove, cut: Cut) -> Bool {
-  claim result == leaves_weed_at_every_turn(seasons, cove, cut)
+// In some year she lands all that she wants of this cove, and that's less than was due.
+spec fn ever_stops_at(seasons: [Season], cove: Cove) -> Bool {
+  opaque
+  any season in seasons {
+    passed = season.beds[Int(cove)]
+    passed.landed == passed.wanted and passed.wanted < passed.ready
+  }
+}
+
+fn why_no_gain(seasons: [Season], cove: Cove, cut: Cut) -> NoGain? {
+  claim (result is not none) == leaves_weed_at_every_turn(seasons, cove, cut)
+  claim if result is some(reason) { (reason == :promise) == ever_stops_at(seasons, cove) }
 
   for year, season in seasons {
     passed = season.beds[Int(cove)]
-    if cut.is_due(year) and passed.landed == passed.ready { return false }
+    if cut.is_due(year) and passed.landed == passed.ready { return none }
   }
 
-  true
+  if seasons.any(season => season.beds[Int(cove)].is_stopped()) { :promise } else { :hours }
 }
 
 fn with_knife(plan: Plan, cove: Cove, knife: Knife) -> Plan {
@@ -64,7 +76,8 @@ pub fn try_lower(plan: Plan, guesses: Guesses, promise: Promise, cove: Cove) -> 
       and trial.gain_at_first == theirs[first].landed() - ours[first].landed()
       and trial.gain_in_all == theirs.sum(it => it.landed()) - ours.sum(it => it.landed())
       and trial.gain_standing == theirs[9].standing() - ours[9].standing()
-      and trial.is_short_of_hours == leaves_weed_at_every_turn(ours, cove, plan.cuts[Int(cove)])
+      and (trial.no_gain is not none) == leaves_weed_at_every_turn(ours, cove, plan.cuts[Int(cove)])
+      and (trial.no_gain is none or (trial.no_gain == :promise) == ever_stops_at(ours, cove))
   }
 
   cut = plan.cuts[Int(cove)]
@@ -78,7 +91,7 @@ pub fn try_lower(plan: Plan, guesses: Guesses, promise: Promise, cove: Cove) -> 
     gain_at_first: after[cut.first].landed() - before[cut.first].landed(),
     gain_in_all: outcome_of(after).total_landed - outcome_of(before).total_landed,
     gain_standing: outcome_of(after).standing_at_end - outcome_of(before).standing_at_end,
-    is_short_of_hours: is_short_of_hours(before, cove, cut),
+    no_gain: why_no_gain(before, cove, cut),
   }
 }
 
@@ -94,7 +107,7 @@ pub proof fn no_gain_means_no_change(
   spec ours = forecast(plan, guesses, promise)
   spec theirs = forecast(with_knife(plan, cove, knife), guesses, promise)
 
-  require try_lower(plan, guesses, promise, cove) is some(trial) and trial.is_short_of_hours
+  require try_lower(plan, guesses, promise, cove) is some(trial) and trial.no_gain is not none
   require knife < plan.cuts[Int(cove)].knife
 
   claim every year in 0..year_count {

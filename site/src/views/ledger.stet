@@ -102,7 +102,8 @@ pub view Ledger() {
       </Note>
       <Note heading="Of a short landing.">
         "You work the coves from left to right, the nearest first. Where less is landed than was "
-        "due above the knife, your hours ran out, and the rest was left to grow."
+        "due above the knife, your hours ran out or you stopped at the promise, and the rest was "
+        "left to grow."
       </Note>
     </aside>
   </section>

@@ -28,7 +28,9 @@ fn caption(guess: Bed, year: BedYear, is_due: Bool) -> Text {
   height = "{height_at(guess, year.standing)} cm"
   if not is_due { return "Resting, at {height}" }
   if year.ready == 0 { return "Too short to cut, at {height}" }
+  if year.wanted == 0 { return "Not needed, at {height}" }
   if year.landed == 0 { return "No tide left to cut it, at {height}" }
+  if year.is_stopped() { return "Stopped at {height}, for {tonnes(year.landed)}" }
   verb = if year.landed < year.ready { "Part cut" } else { "Cut" }
   "{verb} to {height}, for {tonnes(year.landed)}"
 }

@@ -8,8 +8,12 @@ pub view LowerCutHint(cove: Cove) {
   <p class="lower">
     if almanac.lower_cuts[Int(cove)] is some(trial) {
       "{trial.depth} cm lower? "
-      if trial.is_short_of_hours {
-        "No gain: "<br/>"your hours run out first."
+      if trial.no_gain is some(reason) {
+        "No gain: "<br/>
+        match reason {
+          :hours => "your hours run out first."
+          :promise => "you stop above the knife."
+        }
       } else {
         <Gain tenths={trial.gain_at_first}/>" at first, "<br/>
         <Gain tenths={trial.gain_in_all}/>" in all, "
