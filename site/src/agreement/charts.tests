@@ -70,7 +70,7 @@ pub fn expect_hours_chart(tab: BrowserTab, wanted: Truth) {
   given = wanted.seasons.map(it => Int(it.tide_hours))
 
   // This goes by the weed and not the hours, so the chart warns just when a landing is cut short.
-  runs_out = wanted.seasons.map(season => season.beds.any(it => it.landed < it.ready))
+  runs_out = List.filled_by(10, year => wanted.runs_out_in(year))
   expect_years(chart, wanted)
   chart.expect_figures(needed.map(it => "{it}"), year => runs_out[year])
   chart.expect_line(".tide", level_across(given))

@@ -63,7 +63,9 @@ fn missed_sentences(wanted: Truth) -> Text {
   for index, cove in Cove.all {
     years = name_years(wanted, year => {
       passed = wanted.seasons[year].beds[index]
-      wanted.book.plan.cuts[index].is_due(year) and passed.ready > 0 and passed.landed == 0
+      wanted.book.plan.cuts[index].is_due(year)
+        and passed.landed == 0
+        and wanted.runs_out_at(year, index)
     })
 
     if not years.is_empty() { told.add(" No tide is left for {cove.title} in {years}.") }
@@ -73,7 +75,7 @@ fn missed_sentences(wanted: Truth) -> Text {
 }
 
 fn expect_tide_note(tab: BrowserTab, wanted: Truth) {
-  years = name_years(wanted, year => wanted.seasons[year].beds.any(it => it.landed < it.ready))
+  years = name_years(wanted, year => wanted.runs_out_in(year))
   note = if years.is_empty() {
     "There is low water enough for every cut."
   } else {
@@ -102,6 +104,12 @@ fn expect_comparison(tab: BrowserTab, wanted: Truth) {
   promised = wanted.book.promise * 10
   expect tab.texts(css(".comparison tbody tr > :nth-child(2)")) == column(wanted.seasons, promised)
   expect tab.texts(css(".comparison tbody tr > :nth-child(3)")) == column(wanted.pinned, promised)
+  expect tab.texts(css(".comparison .stopping")).join("")
+    == match (wanted.book.plan.stops, wanted.book.pinned?.stops == true) {
+      (false, true) => "The pinned plan stops at the promise."
+      (true, false) => "The pinned plan takes all above the knife."
+      else => ""
+    }
 }
 
 fn column(seasons: [Season], promised: Int) -> List<Text> {

@@ -67,9 +67,12 @@ fn caption(wanted: Truth, year: Int, cove: Int) -> Text {
   passed = wanted.seasons[year].beds[cove]
   height = centimetres(wanted.book.guesses.beds[cove], passed.standing)
   is_due = wanted.book.plan.cuts[cove].is_due(year)
+  has_stopped = wanted.has_stopped(year, cove)
   match (passed.landed > 0, passed.landed < passed.ready) {
     (true, false) => "Cut to {height} cm, for {in_tonnes(passed.landed)} t"
+    (true, true) if has_stopped => "Stopped at {height} cm, for {in_tonnes(passed.landed)} t"
     (true, true) => "Part cut to {height} cm, for {in_tonnes(passed.landed)} t"
+    (false, true) if has_stopped => "Not needed, at {height} cm"
     (false, true) => "No tide left to cut it, at {height} cm"
     (false, false) if is_due => "Too short to cut, at {height} cm"
     (false, false) => "Resting, at {height} cm"

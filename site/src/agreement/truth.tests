@@ -20,6 +20,21 @@ pub fn Truth.new(book: Notebook) -> Truth {
   Truth { book, seasons: forecast(book.plan, book.guesses, book.promise), pinned }
 }
 
+// Whether she has stopped for the year, once she has been to this cove and the nearer ones.
+pub fn Truth.has_stopped(self, year: Int, cove: Int) -> Bool {
+  @book.plan.stops and @seasons[year].beds[..=cove].sum(it => Int(it.landed)) == @book.promise * 10
+}
+
+// This goes by the weed and not the hours: she leaves some above the knife, and hasn't stopped.
+pub fn Truth.runs_out_at(self, year: Int, cove: Int) -> Bool {
+  passed = @seasons[year].beds[cove]
+  passed.landed < passed.ready and not @has_stopped(year, cove)
+}
+
+pub fn Truth.runs_out_in(self, year: Int) -> Bool {
+  [0, 1, 2, 3, 4].any(cove => @runs_out_at(year, cove))
+}
+
 // An amount for the whole shore, year by year.
 pub fn yearly(seasons: [Season], amount: fn(BedYear) -> Int) -> List<Int> {
   seasons.map(season => season.beds.sum(amount))

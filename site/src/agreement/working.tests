@@ -6,7 +6,7 @@ import ../rules/coves { Cove }
 import ../rules/guesses { Guesses }
 import ../rules/notebook { Notebook }
 import ../rules/samples { in_turn }
-import ../trying { dropped_step_notice, promise_field, write_in }
+import ../trying { dropped_step_notice, promise_field, stop_box, write_in }
 import ./charts { expect_hours_chart, expect_landed_chart, expect_standing_chart }
 import ./ledger { expect_ledgers }
 import ./margin { expect_margin }
@@ -15,7 +15,19 @@ import ./truth { Truth }
 
 with test_tabs
 
-type Change = knife | rest | first | storm | promise | pace | restore | pin | unpin | swap | share
+type Change =
+  | knife
+  | rest
+  | first
+  | storm
+  | promise
+  | stop
+  | pace
+  | restore
+  | pin
+  | unpin
+  | swap
+  | share
 
 // Makes one change on the page, and returns the notebook that should come of it.
 fn make(change: Change, tab: BrowserTab, take book: Notebook, edit rng: random.Rng) -> Notebook {
@@ -42,6 +54,10 @@ fn make(change: Change, tab: BrowserTab, take book: Notebook, edit rng: random.R
     :promise => {
       book.promise = 1 + rng.below(60)
       write_in(tab, promise_field, "{book.promise}")
+    }
+    :stop => {
+      book.plan.stops = not book.plan.stops
+      tab.click(stop_box)
     }
     :pace => {
       book.guesses.kilos_an_hour = 50 + rng.below(300)

@@ -1,4 +1,4 @@
-import ./samples { all_at_once, in_turn, plain_shore, varied_notebooks }
+import ./samples { all_at_once, in_turn, plain_shore, taking_notebooks }
 
 test "the nearest coves get her hours first" {
   season = forecast(all_at_once, plain_shore, 30)[0]
@@ -83,7 +83,7 @@ test "if her hours won't reach the next cove, a later one can still meet the pro
 test "a plan that doesn't stop has the forecast that it always had, whatever the promise" {
   var checksum = 0
   promise = each(1, 30, 500)
-  for book in varied_notebooks() {
+  for book in taking_notebooks() {
     for season in forecast(book.plan, book.guesses, promise) {
       for it in season.beds {
         weights = [it.before, it.worn, it.torn, it.grown, it.ready, it.landed, it.standing]

@@ -101,6 +101,19 @@ const greedy = Plan { cuts: [Cut { knife: 10, rest: 0, first: 0 }; 5] }
 const largest_bed = Bed { ..plain_bed, start_height: 200, full_height: 200, full_tonnes: 500 }
 const smallest_bed = Bed { ..plain_bed, start_height: 10, full_height: 200, full_tonnes: 10 }
 
+pub const richest_shore = Guesses {
+  beds: [Bed {
+    ..plain_bed,
+    start_height: 40,
+    full_height: 40,
+    full_tonnes: 500,
+    best_growth: 40,
+  }; 5],
+  setback: 0,
+  kilos_an_hour: 1000,
+  tides_a_season: 400,
+}
+
 // What chance would seldom hit on.
 const edge_notebooks = [
   // In 2027 she needs just the 130 hours that she has, and lands just the 30 t that she promised.
@@ -138,8 +151,56 @@ const edge_notebooks = [
   Notebook { guesses: Guesses { first_year: 2095, moon_swing: 29 } },
 ]
 
-pub fn varied_notebooks() -> List<Notebook> {
+// In these, no plan stops at the promise.
+pub fn taking_notebooks() -> List<Notebook> {
   List.filled_by(40, seed => odd_notebook(seed))
     + List.filled_by(30, seed => lively_notebook(seed))
     + edge_notebooks
 }
+
+// Its rests are short and its promise is modest, so that it's often met with weed to spare.
+pub fn stopping_notebook(seed: Int) -> Notebook {
+  var rng = random.new(seed), book = lively_notebook(100 + seed)
+  book.promise = 1 + rng.below(40)
+  book.plan.stops = true
+  for index, edit cut in book.plan.cuts {
+    cut.rest = rng.below(4)
+    cut.first = index % (cut.rest + 1)
+  }
+
+  if edit book.pinned is some(pinned) { pinned.stops = rng.chance(0.5) }
+  book
+}
+
+const stopping = Plan { stops: true }
+
+const stopping_edges = [
+  // Only the pinned plan stops.
+  Notebook { pinned: stopping },
+  // Her hours run out in two years, and end just at the promise in a third.
+  Notebook { promise: 58, plan: stopping, pinned: Plan {} },
+  // She meets the promise just at the knife, and just as her hours end.
+  Notebook {
+    plan: Plan { ..in_turn, stops: true },
+    guesses: Guesses { ..plain_shore, tides_a_season: 130, minutes_a_tide: 60 },
+  },
+  // Her hours won't reach the second cove, but the third makes up the promise.
+  Notebook {
+    promise: 35,
+    plan: Plan { ..all_at_once, stops: true },
+    guesses: Guesses {
+      ..plain_shore,
+      beds: [plain_bed, Bed { ..plain_bed, access_hours: 50 }, plain_bed, plain_bed, plain_bed],
+      tides_a_season: 60,
+    },
+  },
+  // The shore could give more than the largest promise, and then she has no tides for the least.
+  Notebook { promise: 500, plan: Plan { ..greedy, stops: true }, guesses: richest_shore },
+  Notebook { promise: 1, plan: stopping, guesses: Guesses { tides_a_season: 0 } },
+]
+
+pub fn stopping_notebooks() -> List<Notebook> {
+  List.filled_by(14, seed => stopping_notebook(seed)) + stopping_edges
+}
+
+pub fn varied_notebooks() -> List<Notebook> { taking_notebooks() + stopping_notebooks() }
