@@ -10,6 +10,8 @@ fn caption(tab: BrowserTab, cove: Str) -> Text { tab.texts(css(".cove-{cove} .ca
 fn hours(tab: BrowserTab) -> Text { tab.texts(css(".chart-hours .reading"))[0] }
 fn tide_note(tab: BrowserTab) -> Text { tab.texts(css("#tide-note p"))[0] }
 
+fn verdict(tab: BrowserTab) -> Text { tab.texts(css(".verdict p")).join(" ") }
+
 test "stopping, the opening plan lands just its promise, with hours to spare" {
   tab = open_stopping()
   expect tab.texts(css(".chart-landed .figure")) == List.filled(10, "30.0")
@@ -79,4 +81,42 @@ test "a cove that isn't needed isn't missed, but one that's needed and not reach
   expect hours(tab) == "2030: 260 h needed, and the tides give 242 h"
   expect caption(tab, "skerry") == "No tide left to cut it, at 90 cm"
   expect tab.has_text(css("#tide-note"), "No tide is left for Long Skerry in 2030 and 2034.")
+}
+
+const good_for_31 =
+  "This plan is good for 31 t a year, or 30 t with the shore as a whole no poorer."
+
+test "the plan is good for the same promises, whichever is written in" {
+  tab = open_stopping()
+  expect verdict(tab) == "Kept in all ten years. {good_for_31}"
+  write_in(tab, promise_field, "31")
+  expect tab.is_visible("Kept in all ten years.") and tab.is_visible(good_for_31)
+  expect tab.texts(css(".chart-standing .figure"))[9] == "226.5"
+  write_in(tab, promise_field, "32")
+  expect verdict(tab) == "Broken in 2036. {good_for_31}"
+}
+
+test "in hard winters, no promise spares the shore" {
+  tab = open_stopping()
+  write_in(tab, promise_field, "20")
+  write_in(tab, "An ordinary winter wears away", "25")
+  expect tab.is_visible("This plan is good for 8 t a year, but leaves the shore poorer.")
+}
+
+test "with a year when no cove is due, the plan can promise nothing" {
+  tab = open_stopping()
+  tab.click("Cut Kiln Bay first in 2030")
+  expect verdict(tab) == "Broken in 2029 and 2033. This plan can promise nothing."
+}
+
+test "what the plan is good for is reckoned in her weather" {
+  tab = open_stopping()
+  tab.click("Storm in 2030")
+  expect verdict(tab)
+    == "Broken in 2030 and 2034. "
+      + "This plan is good for 21 t a year, with the shore as a whole no poorer."
+  tab.click("Storm in 2036")
+  expect verdict(tab)
+    == "Kept in all ten years. "
+      + "This plan is good for 30 t a year, or 18 t with the shore as a whole no poorer."
 }

@@ -24,14 +24,40 @@ fn name_years(wanted: Truth, holds: fn(Int) -> Bool) -> Text {
   list_years(List.filled_by(10, year => year).filter(holds), wanted.book.guesses.first_year)
 }
 
+fn leanest_of(seasons: [Season]) -> Int { yearly(seasons, it => it.landed).sorted()[0] }
+
+fn leanest_sentence(wanted: Truth) -> Text {
+  leanest = leanest_of(wanted.seasons)
+  worth = if leanest < 10 { "can promise nothing" } else { "is good for {leanest / 10} t a year" }
+  "The leanest year lands {in_tonnes(leanest)} t, so this plan {worth}."
+}
+
+fn promises_sentence(wanted: Truth) -> Text {
+  var kept = 0, spared = 0
+  for promise in 1..=500 {
+    seasons = forecast(wanted.book.plan, wanted.book.guesses, promise)
+    if leanest_of(seasons) != promise * 10 { continue }
+    kept = promise
+    if yearly(seasons, it => it.standing)[9] >= yearly(seasons, it => it.before)[0] {
+      spared = promise
+    }
+  }
+
+  if kept == 0 { return "This plan can promise nothing." }
+  if spared == 0 {
+    return "This plan is good for {kept} t a year, but leaves the shore poorer."
+  }
+
+  smaller = if spared == kept { "" } else { "or {spared} t " }
+  "This plan is good for {kept} t a year, {smaller}with the shore as a whole no poorer."
+}
+
 fn expect_verdict(tab: BrowserTab, wanted: Truth) {
   landed = yearly(wanted.seasons, it => it.landed)
   short = name_years(wanted, year => landed[year] < wanted.book.promise * 10)
-  leanest = landed.sorted()[0]
-  worth = if leanest < 10 { "can promise nothing" } else { "is good for {leanest / 10} t a year" }
   expect tab.texts(css(".verdict p")) == [
     if short.is_empty() { "Kept in all ten years." } else { "Broken in {short}." },
-    "The leanest year lands {in_tonnes(leanest)} t, so this plan {worth}.",
+    if wanted.book.plan.stops { promises_sentence(wanted) } else { leanest_sentence(wanted) },
   ]
   expect tab.is_visible(css(".verdict .broken")) != short.is_empty()
 }

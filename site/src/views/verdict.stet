@@ -4,6 +4,7 @@ import ../rules/bed { tenths_a_tonne }
 import ../rules/coves { Cove }
 import ../rules/decade { Season }
 import ../rules/outcome { poorer_coves, years_missed, years_out_of_tide, years_short_of }
+import ../rules/promising { good_for }
 import ../words { list, tonnes }
 import ./note { Note }
 import ./number_field { NumberField }
@@ -11,7 +12,6 @@ import ./year_list { YearList }
 
 pub view Verdict() {
   live short_years = years_short_of(almanac.seasons, almanac.promised)
-  live leanest = almanac.totals.leanest_landing
 
   <div class="verdict">
     <label>
@@ -41,15 +41,40 @@ pub view Verdict() {
         "Broken in "<YearList years={@short_years}/>"."
       }
     </p>
-    <p class="safe">
-      "The leanest year lands {tonnes(@leanest)}, "
-      if @leanest < tenths_a_tonne {
-        "so this plan can promise nothing."
-      } else {
-        "so this plan is good for {@leanest / tenths_a_tonne} t a year."
-      }
-    </p>
+    if almanac.current.stops { <LargestPromise/> } else { <LeanestYear/> }
   </div>
+}
+
+view LeanestYear() {
+  live leanest = almanac.totals.leanest_landing
+
+  <p class="safe">
+    "The leanest year lands {tonnes(@leanest)}, "
+    if @leanest < tenths_a_tonne {
+      "so this plan can promise nothing."
+    } else {
+      "so this plan is good for {@leanest / tenths_a_tonne} t a year."
+    }
+  </p>
+}
+
+// In a plan that stops, the leanest year says nothing of a larger promise, or of a smaller one.
+view LargestPromise() {
+  live found = good_for(almanac.current, almanac.shore)
+
+  <p class="safe">
+    if @found.largest is some(largest) {
+      "This plan is good for {largest} t a year, "
+      if @found.sparing is some(sparing) {
+        if sparing != largest { "or {sparing} t " }
+        "with the shore as a whole no poorer."
+      } else {
+        "but leaves the shore poorer."
+      }
+    } else {
+      "This plan can promise nothing."
+    }
+  </p>
 }
 
 pub fn name_poorer_coves(seasons: [Season]) -> Text {

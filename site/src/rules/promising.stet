@@ -1,0 +1,49 @@
+// What she can promise, if she stops at it.
+import ./bed { tenths_a_tonne }
+import ./decade { forecast }
+import ./guesses { Guesses }
+import ./outcome { outcome_of }
+import ./plan { Plan, Promise }
+
+const largest_promise = 500
+
+// With this promise written in, no year falls short of it.
+pub spec fn keeps(plan: Plan, guesses: Guesses, promise: Promise) -> Bool {
+  every season in forecast(plan, guesses, promise) { season.landed() >= promise * 10 }
+}
+
+spec fn keeps_and_spares(plan: Plan, guesses: Guesses, promise: Promise) -> Bool {
+  seasons = forecast(plan, guesses, promise)
+  keeps(plan, guesses, promise) and seasons[9].standing() >= seasons[0].before()
+}
+
+// The largest promise that a plan keeps, and the largest that also leaves the shore no poorer.
+pub data GoodFor { largest: Promise?, sparing: Promise? }
+
+// A plan can break one promise and keep a larger, since even the lightest cut sets a bed back. So
+// every promise is tried, from the largest down.
+pub fn good_for(plan: Plan, guesses: Guesses) -> GoodFor {
+  claim if result.largest is some(tonnes) { keeps(plan, guesses, tonnes) }
+  claim if result.sparing is some(tonnes) { keeps_and_spares(plan, guesses, tonnes) }
+  claim every promise: Promise {
+    if keeps(plan, guesses, promise) { result.largest is some(tonnes) and promise <= tonnes }
+  }
+
+  claim every promise: Promise {
+    if keeps_and_spares(plan, guesses, promise) {
+      result.sparing is some(tonnes) and promise <= tonnes
+    }
+  }
+
+  var largest: Promise? = none
+  for promise in reverse 1..=largest_promise {
+    outcome = outcome_of(forecast(plan, guesses, promise))
+    if outcome.leanest_landing < promise * tenths_a_tonne { continue }
+    if largest is none { largest = promise }
+    if outcome.standing_at_end >= outcome.standing_today {
+      return GoodFor { largest, sparing: promise }
+    }
+  }
+
+  GoodFor { largest, sparing: none }
+}

@@ -1,0 +1,19 @@
+import ./outcome { years_short_of }
+import ./plan { Cut }
+import ./samples { richest_shore, stopping_notebook }
+
+fn is_kept(plan: Plan, guesses: Guesses, promise: Promise) -> Bool {
+  years_short_of(forecast(plan, guesses, promise), promise * 10).is_empty()
+}
+
+test "no plan is called good for more than she can write in" {
+  greedy = Plan { cuts: [Cut { knife: 20, rest: 0, first: 0 }; 5], stops: true }
+  expect good_for(greedy, richest_shore).largest == 500
+}
+
+test "a promise that's broken doesn't hide a larger one that's kept" {
+  (chosen, shore) = (stopping_notebook(176).plan, Guesses { setback: 100 })
+  expect [18, 19, 20, 21, 22].map(promise => is_kept(chosen, shore, promise))
+    == [true, false, false, true, true]
+  expect good_for(chosen, shore).largest == 22
+}
