@@ -86,9 +86,11 @@ test "a cove that isn't needed isn't missed, but one that's needed and not reach
 const good_for_31 =
   "This plan is good for 31 t a year, or 30 t with the shore as a whole no poorer."
 
+const worst_in_2034 = "At worst, a storm in 2034 leaves a leanest year of 17.2 t."
+
 test "the plan is good for the same promises, whichever is written in" {
   tab = open_stopping()
-  expect verdict(tab) == "Kept in all ten years. {good_for_31}"
+  expect verdict(tab) == "Kept in all ten years. {good_for_31} {worst_in_2034}"
   write_in(tab, promise_field, "31")
   expect tab.is_visible("Kept in all ten years.") and tab.is_visible(good_for_31)
   expect tab.texts(css(".chart-standing .figure"))[9] == "226.5"
@@ -109,14 +111,28 @@ test "with a year when no cove is due, the plan can promise nothing" {
   expect verdict(tab) == "Broken in 2029 and 2033. This plan can promise nothing."
 }
 
-test "what the plan is good for is reckoned in her weather" {
+test "what the plan is good for is reckoned in her weather, and the worst storm in place of hers" {
   tab = open_stopping()
   tab.click("Storm in 2030")
   expect verdict(tab)
     == "Broken in 2030 and 2034. "
-      + "This plan is good for 21 t a year, with the shore as a whole no poorer."
+      + "This plan is good for 21 t a year, with the shore as a whole no poorer. {worst_in_2034}"
   tab.click("Storm in 2036")
   expect verdict(tab)
     == "Kept in all ten years. "
-      + "This plan is good for 30 t a year, or 18 t with the shore as a whole no poorer."
+      + "This plan is good for 30 t a year, or 18 t with the shore as a whole no poorer. "
+      + worst_in_2034
+}
+
+test "where the verdict says that any one storm can be borne, no cloud breaks the promise" {
+  tab = open_stopping()
+  write_in(tab, promise_field, "21")
+  expect tab.texts(css(".verdict .worst"))
+    == ["At worst, a storm in 2034 leaves a leanest year of 19.9 t."]
+  write_in(tab, promise_field, "20")
+  for year in 2027..=2036 {
+    expect tab.texts(css(".verdict .worst")) == ["Wherever one storm falls, the promise is kept."]
+    tab.click("Storm in {year}")
+    expect tab.is_visible("Kept in all ten years.")
+  }
 }

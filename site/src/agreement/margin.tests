@@ -52,13 +52,31 @@ fn promises_sentence(wanted: Truth) -> Text {
   "This plan is good for {kept} t a year, {smaller}with the shore as a whole no poorer."
 }
 
+// This has one sentence, or none if the promise is broken in fair weather.
+fn storm_sentences(wanted: Truth) -> List<Text> {
+  book = wanted.book
+  calm = forecast(Plan { ..book.plan, storm: none }, book.guesses, book.promise)
+  if leanest_of(calm) < book.promise * 10 { return [] }
+
+  (leanest, year) = List
+    .filled_by(10, storm => {
+      (leanest_of(forecast(Plan { ..book.plan, storm }, book.guesses, book.promise)), storm)
+    })
+    .sorted()[0]
+
+  if leanest >= book.promise * 10 { return ["Wherever one storm falls, the promise is kept."] }
+  name = book.guesses.first_year + year
+  ["At worst, a storm in {name} leaves a leanest year of {in_tonnes(leanest)} t."]
+}
+
 fn expect_verdict(tab: BrowserTab, wanted: Truth) {
   landed = yearly(wanted.seasons, it => it.landed)
   short = name_years(wanted, year => landed[year] < wanted.book.promise * 10)
-  expect tab.texts(css(".verdict p")) == [
-    if short.is_empty() { "Kept in all ten years." } else { "Broken in {short}." },
-    if wanted.book.plan.stops { promises_sentence(wanted) } else { leanest_sentence(wanted) },
-  ]
+  expect tab.texts(css(".verdict p"))
+    == [
+      if short.is_empty() { "Kept in all ten years." } else { "Broken in {short}." },
+      if wanted.book.plan.stops { promises_sentence(wanted) } else { leanest_sentence(wanted) },
+    ] + storm_sentences(wanted)
   expect tab.is_visible(css(".verdict .broken")) != short.is_empty()
 }
 

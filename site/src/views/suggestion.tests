@@ -9,7 +9,14 @@ test "a suggested plan keeps the promise and spares the shore, and hers is pinne
   expect not tab.is_visible("Kept in all ten years.")
   tab.click("Suggest a plan")
   wait(2s)
-  expect tab.is_visible("Kept in all ten years.")
+
+  // Storms in 2033 and 2036 tie with the one in 2030.
+  expect tab.texts(css(".verdict p")) == [
+    "Kept in all ten years.",
+    "The leanest year lands 30.8 t, so this plan is good for 30 t a year.",
+    "At worst, a storm in 2030 leaves a leanest year of 6.7 t.",
+  ]
+
   ending = "as a whole no poorer. Poorer than today: Home Strand at 90% and Long Skerry at 58%."
   expect tab.texts(css(".toast"))
     == ["This plan lands at least 30.8 t a year, and leaves the shore {ending} ×"]

@@ -5,6 +5,7 @@ import ../rules/coves { Cove }
 import ../rules/decade { Season }
 import ../rules/outcome { poorer_coves, years_missed, years_out_of_tide, years_short_of }
 import ../rules/promising { good_for }
+import ../rules/storms { storm_risk }
 import ../words { list, tonnes }
 import ./note { Note }
 import ./number_field { NumberField }
@@ -42,6 +43,7 @@ pub view Verdict() {
       }
     </p>
     if almanac.current.stops { <LargestPromise/> } else { <LeanestYear/> }
+    <WorstStorm/>
   </div>
 }
 
@@ -75,6 +77,19 @@ view LargestPromise() {
       "This plan can promise nothing."
     }
   </p>
+}
+
+view WorstStorm() {
+  live risk = storm_risk(almanac.current, almanac.shore, almanac.promise)
+
+  match @risk {
+    :broken_in_fair_weather => {}
+    :safe => <p class="worst">"Wherever one storm falls, the promise is kept."</p>
+    :at_worst(storm) => <p class="worst">
+      "At worst, a storm in {almanac.calendar_year(storm.year)} leaves a leanest year of "
+      "{tonnes(storm.leanest_landing)}."
+    </p>
+  }
 }
 
 pub fn name_poorer_coves(seasons: [Season]) -> Text {

@@ -125,3 +125,10 @@ test "the safe promise is rounded down" {
   write_in(tab, "In a season you can work", "17")
   expect tab.is_visible("The leanest year lands 10.2 t, so this plan is good for 10 t a year.")
 }
+
+test "a plan that takes all is told of the worst storm too, unless fair weather breaks it" {
+  tab = open_tab("/")
+  expect tab.count(css(".verdict .worst")) == 0
+  write_in(tab, promise_field, "1")
+  expect tab.texts(css(".verdict .worst")) == ["Wherever one storm falls, the promise is kept."]
+}
