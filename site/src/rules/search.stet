@@ -1,11 +1,12 @@
-// Looks for the plan with the largest safe promise that leaves the shore no poorer. It uses
-// simulated annealing, so it finds a good plan and not always the best.
+// Looks for the plan that best keeps a promise, and leaves the shore no poorer. It uses simulated
+// annealing, so it finds a good plan and not always the best.
 import random
 import ./coves { cove_count }
 import ./decade { forecast }
 import ./guesses { Guesses }
 import ./outcome { Outcome, outcome_of }
 import ./plan { Cut, Plan, Promise, RestYears, year_count }
+import ./storms { worst_storm }
 
 // Small changes seldom lead from one rotation to another. So only the first round starts from her
 // plan, and the others start from plain rotations with longer and longer rests.
@@ -15,25 +16,43 @@ const trials_a_round = 4000
 // At first the search will often step to a plan that's worse by about this much.
 const first_heat = 15.0
 
-// Sparing the shore comes first, then the leanest year, and then the decade's total.
-pub fn merit(outcome: Outcome) -> (Int, Int, Int) {
-  (
-    min(0, outcome.standing_at_end - outcome.standing_today),
-    outcome.leanest_landing,
-    outcome.total_landed,
-  )
-}
-
-// The same aims as one number, so that the search can trade a little of one for another.
-fn appeal(outcome: Outcome) -> F64 {
-  (harm, leanest, total) = merit(outcome)
-  0.3 * F64(harm) + F64(leanest) + 0.03 * F64(total)
-}
-
-data Candidate { plan: Plan, outcome: Outcome }
+// `in_worst_storm` is the leanest year that any one storm leaves. Only a plan that stops is judged
+// by it, so it's none for the others.
+data Candidate { plan: Plan, outcome: Outcome, in_worst_storm: Int? }
 
 fn weigh(plan: Plan, guesses: Guesses, promise: Promise) -> Candidate {
-  Candidate { plan, outcome: outcome_of(forecast(plan, guesses, promise)) }
+  Candidate {
+    plan,
+    outcome: outcome_of(forecast(plan, guesses, promise)),
+    in_worst_storm: if plan.stops {
+      worst_storm(plan, guesses, promise).leanest_landing
+    } else {
+      none
+    },
+  }
+}
+
+// Sparing the shore comes first, and then the leanest year. A plan that takes all goes next by the
+// decade's total, and one that stops by the worst storm and then the weed left standing.
+fn merit(candidate: Candidate) -> (Int, Int, Int, Int) {
+  outcome = candidate.outcome
+  harm = min(0, outcome.standing_at_end - outcome.standing_today)
+  if candidate.in_worst_storm is some(stormy) {
+    (harm, outcome.leanest_landing, stormy, outcome.standing_at_end)
+  } else {
+    (harm, outcome.leanest_landing, outcome.total_landed, 0)
+  }
+}
+
+// The same aims as one number, so that the search can trade a little of one for another. The
+// rates were found by trial.
+fn appeal(candidate: Candidate) -> F64 {
+  (harm, leanest, third, fourth) = merit(candidate)
+  if candidate.plan.stops {
+    1.2 * F64(harm) + 2.0 * F64(leanest) + 0.6 * F64(third) + 0.1 * F64(fourth)
+  } else {
+    0.3 * F64(harm) + F64(leanest) + 0.03 * F64(third)
+  }
 }
 
 // A search can be run a little at a time, which keeps the page awake.
@@ -45,22 +64,47 @@ pub type Search {
   present: Candidate,
   best: Candidate,
 }
-  // The best plan is judged by its own forecast, and no plan that's tried escapes her storm.
+  // The best plan is judged by its own forecast, and no plan that's tried escapes her storm or
+  // her tick.
   claim @best.outcome == outcome_of(forecast(@best.plan, @guesses, @promise))
-  claim @present.plan.storm == @best.plan.storm
+  claim @best.in_worst_storm
+    == (if @best.plan.stops {
+      some(worst_storm(@best.plan, @guesses, @promise).leanest_landing)
+    } else {
+      none
+    })
+  claim @present.plan.storm == @best.plan.storm and @present.plan.stops == @best.plan.stops
 
-// The shore, the promise and the weather are the same. If the earlier plan spared the shore, so
-// does this one, and its leanest year is no leaner. If it didn't, this one does no more harm.
+// The shore, the promise, the tick and the weather are the same. If the earlier plan spared the
+// shore, so does this one, and its leanest year is no leaner. If it didn't, this one does no more
+// harm.
 spec fn Search.is_no_worse_than(self, earlier: Search) -> Bool {
   (now, then) = (@best.outcome, earlier.best.outcome)
   @guesses == earlier.guesses
     and @promise == earlier.promise
     and @best.plan.storm == earlier.best.plan.storm
+    and @best.plan.stops == earlier.best.plan.stops
     and if then.standing_at_end >= then.standing_today {
       now.standing_at_end >= now.standing_today and now.leanest_landing >= then.leanest_landing
     } else {
       now.standing_today - now.standing_at_end <= then.standing_today - then.standing_at_end
     }
+}
+
+// Between plans that stop, and that spare the shore alike with the same leanest year, the worst
+// storm decides, and after that the weed left standing.
+spec fn Search.breaks_ties_well(self, earlier: Search) -> Bool {
+  (now, then) = (@best.outcome, earlier.best.outcome)
+  is_tied = now.leanest_landing == then.leanest_landing
+    and min(0, now.standing_at_end - now.standing_today)
+      == min(0, then.standing_at_end - then.standing_today)
+  if is_tied
+      and @best.in_worst_storm is some(ours)
+      and earlier.best.in_worst_storm is some(theirs) {
+    ours > theirs or (ours == theirs and now.standing_at_end >= then.standing_at_end)
+  } else {
+    true
+  }
 }
 
 // The seed is fixed, so the same question always gets the same answer.
@@ -77,12 +121,14 @@ pub fn Search.best_plan(self) -> Plan {
   // The plan that she's given is the one that was judged, in her weather.
   claim outcome_of(forecast(result, @guesses, @promise)) == @best.outcome
     and result.storm == @best.plan.storm
+    and result.stops == @best.plan.stops
 
   @best.plan
 }
 
 pub fn Search.advance(edit self, trials: Int) {
   claim @is_no_worse_than(old self)
+  claim @breaks_ties_well(old self)
 
   for _ in 0..trials {
     if not @is_done() { @try_another() }
@@ -91,6 +137,7 @@ pub fn Search.advance(edit self, trials: Int) {
 
 fn Search.try_another(edit self) {
   claim @is_no_worse_than(old self)
+  claim @breaks_ties_well(old self)
 
   (round, trial) = (@trials_done / trials_a_round, @trials_done % trials_a_round)
   if trial == 0 and round > 0 {
@@ -99,8 +146,8 @@ fn Search.try_another(edit self) {
 
   tried = weigh(vary(@present.plan, edit @rng), @guesses, @promise)
   heat = first_heat * F64(trials_a_round - trial) / F64(trials_a_round)
-  chance = ((appeal(tried.outcome) - appeal(@present.outcome)) / heat).exp()
-  if merit(tried.outcome) > merit(@best.outcome) { @best = tried }
+  chance = ((appeal(tried) - appeal(@present)) / heat).exp()
+  if merit(tried) > merit(@best) { @best = tried }
   if @rng.float() < chance { @present = tried }
   @trials_done += 1
 }

@@ -42,9 +42,9 @@ pub fn storm_risk(plan: Plan, guesses: Guesses, promise: Promise) -> StormRisk {
   claim (result is :broken_in_fair_weather) == (not is_kept_in_fair_weather)
 
   // She's told that it's safe just when no cloud breaks the promise.
-  claim (result is :safe) == (is_kept_in_fair_weather and every year in 0..year_count {
-    keeps(Plan { ..plan, storm: year }, guesses, promise)
-  })
+  claim (result is :safe)
+    == (is_kept_in_fair_weather
+      and every year in 0..year_count { keeps(Plan { ..plan, storm: year }, guesses, promise) })
 
   claim if result is :at_worst(storm) { storm == worst_storm(plan, guesses, promise) }
 

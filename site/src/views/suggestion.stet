@@ -12,12 +12,15 @@ const trials_between_pauses = 200
 action suggest() {
   skip if running
 
-  (start, shore) = (almanac.current, almanac.shore)
-  var hunt = Search(start, shore, almanac.promise)
+  (start, shore, promise) = (almanac.current, almanac.shore, almanac.promise)
+  var hunt = Search(start, shore, promise)
   while not hunt.is_done() {
     hunt.advance(trials_between_pauses)
     await sleep(1ms)
-    if almanac.current != start or almanac.shore != shore {
+
+    // The promise only matters to a plan that stops at it.
+    has_new_promise = start.stops and almanac.promise != promise
+    if almanac.current != start or almanac.shore != shore or has_new_promise {
       return toasts.show("You made a change meanwhile, so the almanac stopped looking.")
     }
   }
@@ -41,10 +44,14 @@ fn summary(found: Outcome) -> Text {
 }
 
 pub view SuggestButton() {
-  <button
-    data-tip="Look for the largest promise that leaves the shore no poorer"
-    on.click={suggest()}
-  >
+  live aim = if almanac.current.stops {
+    "Look for a plan that leaves the shore as a whole no poorer, then keeps the promise, even in "
+      + "the worst storm, and then leaves the most weed standing"
+  } else {
+    "Look for the largest promise that leaves the shore as a whole no poorer"
+  }
+
+  <button data-tip={@aim} on.click={suggest()}>
     <Icon name={icons.feather}/>
     if suggest.running { "Reckoning…" } else { "Suggest a plan" }
   </button>

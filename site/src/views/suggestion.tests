@@ -1,5 +1,5 @@
 import test_tabs { css, open_tab, wait }
-import ../trying { write_in }
+import ../trying { open_stopping, promise_field, stop_box, write_in }
 
 with test_tabs
 
@@ -67,4 +67,41 @@ test "on a shore that dwindles by itself, the almanac says that it can't be spar
     "No plan was found that leaves the shore as it is today. This one came nearest. "
       + "Poorer than today: {coves} ×",
   ]
+}
+
+test "ticked, a suggested plan still stops, spares the shore, and bears any one storm" {
+  set_time_limit(120s)
+  tab = open_stopping()
+  tab.click("Suggest a plan")
+  wait(2s)
+  expect tab.is_checked(stop_box) and tab.value(promise_field) == "30"
+  expect tab.texts(css(".verdict .worst")) == ["Wherever one storm falls, the promise is kept."]
+  expect tab.has_text(css("#weed-note"), "You leave the shore as a whole no poorer.")
+  expect tab.has_text(
+    css(".toast"),
+    "This plan lands at least 30.0 t a year, and leaves the shore as a whole no poorer.",
+  )
+}
+
+test "a new promise stops the search only if the plan stops at it" {
+  set_time_limit(120s)
+  tab = open_tab("/")
+  stops = each(false, true)
+  if stops { tab.click(stop_box) }
+  tab.click("Suggest a plan")
+  write_in(tab, promise_field, "25")
+  wait(2s)
+  expect tab.value(promise_field) == "25"
+  expect tab.is_visible("You made a change meanwhile, so the almanac stopped looking.") == stops
+  expect tab.value("Cutting height at Home Strand") == (if stops { "20" } else { "68" })
+}
+
+test "the tooltip says what's looked for" {
+  tab = open_tab("/")
+  expect tab.attribute("Suggest a plan", "data-tip")
+    == "Look for the largest promise that leaves the shore as a whole no poorer"
+  tab.click(stop_box)
+  expect tab.attribute("Suggest a plan", "data-tip")
+    == "Look for a plan that leaves the shore as a whole no poorer, then keeps the promise, "
+      + "even in the worst storm, and then leaves the most weed standing"
 }
