@@ -140,6 +140,23 @@ test "the promise comes before the charts on a phone, and heads the margin on a 
   expect tab.value(promise_field) == "1"
 }
 
+test "the tick and the whole verdict are in sight with the charts, or above them on a phone" {
+  tab = open_tab("/")
+  tab.resize(1366, 900)
+  tab.click(stop_box)
+  expect tab.count(css(".verdict [type=checkbox], .verdict p, .chart")) == 7
+  for box in tab.bounding_boxes(css(".verdict, .verdict [type=checkbox], .chart")) {
+    expect 0.0 <= box.y and box.y + box.height <= 900.0 and box.x + box.width <= 1366.0
+  }
+
+  tab.resize(390, 800)
+  chart = tab.bounding_box(css(".chart-standing"))
+  expect tab.bounding_boxes(css(".verdict [type=checkbox], .verdict p"))
+      .count(it => it.y + it.height <= chart.y)
+    == 4
+  expect not tab.overflows_horizontally(css("html"))
+}
+
 test "a promise that she's typing as the phone turns is kept, as a step of its own" {
   tab = open_tab("/")
   tab.resize(430, 932)
