@@ -12,7 +12,7 @@
 .character { margin-bottom: 0.25rem; color: var(--faded-ink); font-size: 0.85rem; font-style: italic; line-height: 1.1 }
 
 /* A long caption takes two close lines in the room of one, so the years don't move under her pointer. */
-.caption { display: grid; align-content: center; height: 1.7rem; font-size: 0.92rem; font-style: italic; line-height: 0.95 }
+.caption { display: grid; align-content: center; height: 1.7rem; margin-top: 0.2rem; font-size: 0.92rem; font-style: italic; line-height: 0.95; text-wrap: balance }
 .caption.due { color: var(--rust) }
 
 .miniatures {

@@ -8,4 +8,4 @@ label input.promised { flex: none; width: 5rem; height: 2.4rem; font-size: 1.8re
 [role="status"] { margin: 0.5rem 0 0.25rem; color: var(--weed); font-size: 1.15rem; font-weight: 600; line-height: 1.15; text-wrap: balance }
 .broken[role="status"] { color: var(--rust) }
 .safe, .worst { font-size: 0.95rem; font-style: italic; line-height: 1.2 }
-.worst { margin-top: 0.25rem }
+.worst { margin-top: 0.25rem; text-wrap: balance }
