@@ -138,6 +138,15 @@ fn pass_season(
       beds.sum(it => it.hours_needed) + hours_left == tide_hours
     }
 
+    invariant owed == owed_after(beds, plan, promise)
+    invariant plan.stops or beds.all(it => it.wanted == it.ready)
+    invariant if plan.stops { beds.sum(it => it.landed) <= promised }
+
+    // Until her hours cut a cove short, she has landed just what she would with time enough.
+    invariant if plan.stops and beds.sum(it => it.landed) >= beds.sum(it => it.wanted) {
+      beds.sum(it => it.landed) == min(promised, beds.sum(it => it.ready))
+    }
+
     knife = plan.cuts[cove].knife_in(year)
     passed =
       pass_year(guesses.beds[cove], guesses, autumns[cove], knife, is_stormy, hours_left, owed)

@@ -37,6 +37,13 @@ pub fn good_for(plan: Plan, guesses: Guesses) -> GoodFor {
 
   var largest: Promise? = none
   for promise in reverse 1..=largest_promise {
+    invariant if largest is some(tonnes) { tonnes > promise }
+    invariant every larger: Promise {
+      if larger > promise and keeps(plan, guesses, larger) {
+        largest is some(tonnes) and larger <= tonnes
+      }
+    }
+
     outcome = outcome_of(forecast(plan, guesses, promise))
     if outcome.leanest_landing < promise * tenths_a_tonne { continue }
     if largest is none { largest = promise }

@@ -91,20 +91,20 @@ spec fn Search.is_no_worse_than(self, earlier: Search) -> Bool {
     }
 }
 
-// Between plans that stop, and that spare the shore alike with the same leanest year, the worst
-// storm decides, and after that the weed left standing.
-spec fn Search.breaks_ties_well(self, earlier: Search) -> Bool {
-  (now, then) = (@best.outcome, earlier.best.outcome)
-  is_tied = now.leanest_landing == then.leanest_landing
-    and min(0, now.standing_at_end - now.standing_today)
-      == min(0, then.standing_at_end - then.standing_today)
-  if is_tied
-      and @best.in_worst_storm is some(ours)
-      and earlier.best.in_worst_storm is some(theirs) {
-    ours > theirs or (ours == theirs and now.standing_at_end >= then.standing_at_end)
-  } else {
-    true
+// Between plans that stop, the first of these that differs decides: the harm to the shore, the
+// leanest year, the leanest year in the worst storm, and the weed left standing.
+spec fn ranks_no_lower(ours: Candidate, theirs: Candidate) -> Bool {
+  (now, then) = (ours.outcome, theirs.outcome)
+  our_harm = max(0, now.standing_today - now.standing_at_end)
+  their_harm = max(0, then.standing_today - then.standing_at_end)
+  (our_worst, their_worst) = (ours.in_worst_storm else 0, theirs.in_worst_storm else 0)
+  if our_harm != their_harm { return our_harm < their_harm }
+  if now.leanest_landing != then.leanest_landing {
+    return now.leanest_landing > then.leanest_landing
   }
+
+  if our_worst != their_worst { return our_worst > their_worst }
+  now.standing_at_end >= then.standing_at_end
 }
 
 // The seed is fixed, so the same question always gets the same answer.
@@ -128,7 +128,7 @@ pub fn Search.best_plan(self) -> Plan {
 
 pub fn Search.advance(edit self, trials: Int) {
   claim @is_no_worse_than(old self)
-  claim @breaks_ties_well(old self)
+  claim if @best.plan.stops { ranks_no_lower(@best, old @best) }
 
   for _ in 0..trials {
     if not @is_done() { @try_another() }
@@ -137,7 +137,7 @@ pub fn Search.advance(edit self, trials: Int) {
 
 fn Search.try_another(edit self) {
   claim @is_no_worse_than(old self)
-  claim @breaks_ties_well(old self)
+  claim if @best.plan.stops { ranks_no_lower(@best, old @best) }
 
   (round, trial) = (@trials_done / trials_a_round, @trials_done % trials_a_round)
   if trial == 0 and round > 0 {
