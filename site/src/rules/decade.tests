@@ -1,4 +1,4 @@
-import ./samples { all_at_once, in_turn, plain_shore, taking_notebooks }
+import ./samples { all_at_once, in_turn, plain_shore, stopping_notebook, taking_notebooks }
 
 test "the nearest coves get her hours first" {
   season = forecast(all_at_once, plain_shore, 30)[0]
@@ -96,4 +96,14 @@ test "a plan that doesn't stop has the forecast that it always had, whatever the
   }
 
   expect checksum == 66_270_440
+}
+
+// Only the first year is compared, since more hours then would change the beds for the next.
+test "the hours needed are those that she does work, when she's given enough" {
+  book = stopping_notebook(each(0..200))
+  plan = Plan { ..book.plan, storm: none }
+  hurried = Guesses { ..book.guesses, tides_a_season: each(0, 15, 40), minutes_a_tide: 180 }
+  unhurried = Guesses { ..hurried, tides_a_season: 400, minutes_a_tide: 360 }
+  expect forecast(plan, hurried, book.promise)[0].hours_needed()
+    == forecast(plan, unhurried, book.promise)[0].hours_worked()
 }

@@ -117,5 +117,5 @@ pub proof fn no_gain_means_no_change(
   }
 
   prove leaves_weed_at_every_turn(ours, cove, plan.cuts[Int(cove)])
-  years_are_alike(plan, with_knife(plan, cove, knife), guesses, promise, year_count)
+  years_are_alike(plan, with_knife(plan, cove, knife), guesses, promise, promise, year_count)
 }

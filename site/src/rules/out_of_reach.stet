@@ -1,6 +1,6 @@
 // Why "No gain" is true: where her hours or her promise end before she gets down to the knife, a
 // lower knife changes no landing, in that cove or any other. The proof follows both forecasts bed
-// by bed.
+// by bed. It also shows that the promise changes no landing of a plan that doesn't stop at it.
 import ./bed {
   BedYear, Knife, Owed, grows_as_guessed, is_balanced, loses_as_guessed, takes_all_she_can,
   wastes_no_hour,
@@ -21,9 +21,16 @@ spec fn is_no_nearer(passed: BedYear, ours: Knife?, theirs: Knife?) -> Bool {
     or (ours is some(high) and theirs is some(low) and low <= high and passed.landed < passed.ready)
 }
 
-// The plans have the same weather and the same tick, and differ only in knives that she doesn't
-// reach.
-pub spec fn is_out_of_reach(plan: Plan, lowered: Plan, guesses: Guesses, promise: Promise) -> Bool {
+// The plans have the same weather and the same tick. They differ only in knives that she doesn't
+// reach, and in promises that she doesn't stop at.
+pub spec fn is_out_of_reach(
+  plan: Plan,
+  lowered: Plan,
+  guesses: Guesses,
+  promise: Promise,
+  their_promise: Promise,
+) -> Bool {
+  if plan.stops and promise != their_promise { return false }
   plan.storm == lowered.storm and plan.stops == lowered.stops and every year in 0..year_count {
     every cove in 0..cove_count {
       is_no_nearer(
@@ -89,13 +96,15 @@ proof fn coves_are_alike(
   lowered: Plan,
   guesses: Guesses,
   promise: Promise,
+  their_promise: Promise,
   year: YearIndex,
   count: Int,
 ) {
   spec ours = forecast(plan, guesses, promise)
-  spec theirs = forecast(lowered, guesses, promise)
+  spec theirs = forecast(lowered, guesses, their_promise)
 
-  require is_out_of_reach(plan, lowered, guesses, promise) and 0 <= count <= cove_count
+  require is_out_of_reach(plan, lowered, guesses, promise, their_promise)
+    and 0 <= count <= cove_count
   require if year > 0 {
     every cove in 0..cove_count {
       is_alike(ours[year - 1].beds[cove], theirs[year - 1].beds[cove])
@@ -110,14 +119,14 @@ proof fn coves_are_alike(
 
   if count == 0 { return }
   cove = count - 1
-  coves_are_alike(plan, lowered, guesses, promise, year, cove)
+  coves_are_alike(plan, lowered, guesses, promise, their_promise, year, cove)
   (our_bed, their_bed, bed) = (ours[year].beds[cove], theirs[year].beds[cove], guesses.beds[cove])
   was_cut = year > 0 and ours[year - 1].beds[cove].landed > 0
   grows_alike(our_bed, their_bed, bed, guesses, plan.storm == year, was_cut)
   hours_left = ours[year].tide_hours - ours[year].beds[..cove].sum(it => it.hours_worked)
   (high, low) = (plan.cuts[cove].knife_in(year), lowered.cuts[cove].knife_in(year))
   we_owe = owed_after(ours[year].beds[..cove], plan, promise)
-  they_owe = owed_after(theirs[year].beds[..cove], lowered, promise)
+  they_owe = owed_after(theirs[year].beds[..cove], lowered, their_promise)
   is_cut_alike(
     our_bed, their_bed, bed, guesses.kilos_an_hour, high, low, hours_left, we_owe, they_owe,
   )
@@ -129,18 +138,22 @@ pub proof fn years_are_alike(
   lowered: Plan,
   guesses: Guesses,
   promise: Promise,
+  their_promise: Promise,
   count: Int,
 ) {
   spec ours = forecast(plan, guesses, promise)
-  spec theirs = forecast(lowered, guesses, promise)
+  spec theirs = forecast(lowered, guesses, their_promise)
 
-  require is_out_of_reach(plan, lowered, guesses, promise) and 0 <= count <= year_count
+  require is_out_of_reach(plan, lowered, guesses, promise, their_promise)
+    and 0 <= count <= year_count
 
   claim every year in 0..count {
     every cove in 0..cove_count { is_alike(ours[year].beds[cove], theirs[year].beds[cove]) }
   }
 
+  claim every year in 0..count { ours[year].landed() == theirs[year].landed() }
+
   if count == 0 { return }
-  years_are_alike(plan, lowered, guesses, promise, count - 1)
-  coves_are_alike(plan, lowered, guesses, promise, count - 1, cove_count)
+  years_are_alike(plan, lowered, guesses, promise, their_promise, count - 1)
+  coves_are_alike(plan, lowered, guesses, promise, their_promise, count - 1, cove_count)
 }

@@ -1,15 +1,30 @@
-// What she can promise, if she stops at it.
+// What she can promise.
 import ./bed { tenths_a_tonne }
 import ./decade { forecast }
 import ./guesses { Guesses }
+import ./out_of_reach { years_are_alike }
 import ./outcome { outcome_of }
-import ./plan { Plan, Promise }
+import ./plan { Plan, Promise, year_count }
 
 const largest_promise = 500
 
 // With this promise written in, no year falls short of it.
 pub spec fn keeps(plan: Plan, guesses: Guesses, promise: Promise) -> Bool {
   every season in forecast(plan, guesses, promise) { season.landed() >= promise * 10 }
+}
+
+// A plan that takes all is good for its leanest year, since writing that in changes no landing.
+pub proof fn keeps_its_leanest_year(
+  plan: Plan,
+  guesses: Guesses,
+  promise: Promise,
+  written: Promise,
+) {
+  require not plan.stops
+  require written * 10 <= outcome_of(forecast(plan, guesses, promise)).leanest_landing
+  claim keeps(plan, guesses, written)
+
+  years_are_alike(plan, plan, guesses, promise, written, year_count)
 }
 
 spec fn keeps_and_spares(plan: Plan, guesses: Guesses, promise: Promise) -> Bool {
