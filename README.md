@@ -8,6 +8,10 @@ An almanac for a woman who cuts rockweed by hand in five coves, and has to decid
     stet test --scripts # also checks the built page's colours
     stet release        # writes the site to site/dist
 
+## An open question
+
+The promise's blank takes at most 500 t. On a vast shore, a plan that takes all can land more than that every year, and the verdict still calls it good for its leanest year, as it always has, though that number can't be written in. Should it say 500 t there, as it does for a plan that stops?
+
 ## Using it
 
 - Under each cove, set the **knife** height, the years of **rest** and the first year to cut. A line there says what cutting 5 cm lower would win or lose, or "No gain" if you leave weed above the knife in every year that the cove is due. It blames the promise if that stops you even once, and otherwise your hours.
@@ -41,22 +45,25 @@ These hold for every plan and every set of guesses, and a forecast always finish
 
 - **She never lands more than grows above the knife.** A bed that gives anything is left at least as tall as the knife, and a resting bed gives nothing. After a cut is due, the cove rests for just the years that she chose.
 - **She never lands more than her tide hours allow.** Her hours in each cove cover getting there and cutting every kilo at her pace, and together they fit in that season's hours. Those are the whole hours in her tides, less any that a storm costs, changed by the moon by no more than its swing. Where the moon stands within that swing is only tested.
-- **She lands all that she can.** Each cove is offered all the hours that the nearer ones left, and is cut to the knife or until those hours run out. The hours needed and the hours worked are the fewest whole hours that would do.
+- **If the plan stops, she never lands more than her promise,** and lands less only in a year when she takes all that's above her knives, or needs more hours than she has.
+- **She lands all that she can.** Each cove is offered all the hours that the nearer ones left, and is cut to the knife, until those hours run out or, if the plan stops, until the promise is met. The hours worked are the fewest whole hours for what she lands, and the hours needed are the fewest for what she'd land if the tides set no limit.
 - **Each year's standing weed is the last year's plus growth, less harvest and losses,** in each cove and for the whole shore. The first year begins with the weed that the guesses give for today.
 - **Growth and losses are just what the guesses give,** by the model above. Weed is torn only in the storm's year, a bed is set back only after it gave something, and no bed passes its full weight.
-- **The landings and the hours agree.** She leaves weed that was due in just the years that need more hours than she has.
+- **The landings and the hours agree.** She leaves weed that she wanted in just the years that need more hours than she has. She wants all that's due, or if the plan stops, as much of it as the promise still lacks.
 
 ### Also proved
 
 These cover calls that return, and don't rule out a panic. They stop at the figures, and don't say that the page prints or draws them rightly.
 
 - The decade's totals, the leanest year, the years short of the promise and the years when the tide runs out are those of the forecast.
-- The coves found poorer are just those that the forecast leaves with less than today, from left to right, with their shares rounded down. The years found missed for a cove are just those when it has weed due and gives nothing, and each of them needs more hours than she has.
+- **A plan keeps the promise that it's called good for.** For a plan that stops, the promises found are the largest from 1 to 500 t that it keeps in her weather, and the largest that also leaves the shore no poorer, and none is found only if there is none. A smaller promise isn't always kept, since even the lightest cut sets a bed back. A plan that takes all keeps any promise up to its leanest year. Rounding that down to whole tonnes is only tested.
+- **The promise is found safe from one storm just when it's kept in fair weather and under each of the ten clouds.** Otherwise, unless fair weather breaks it, the storm found is the earliest of those that leave the leanest year.
+- The coves found poorer are just those that the forecast leaves with less than today, from left to right, with their shares rounded down. The years found missed for a cove are just those when it has weed that she wants and gives nothing, and each of them needs more hours than she has.
 - A bed's height is the one that its weight gives, to the nearest centimetre.
-- "5 cm lower?" is the difference between two forecasts whose plans differ only in that knife. It finds "No gain" just where she leaves weed above the knife at every turn of that cove, and then no lower knife there would change any cove's landing in any year.
+- "5 cm lower?" is the difference between two forecasts whose plans differ only in that knife. It finds "No gain" just where she leaves weed above the knife at every turn of that cove, and then no lower knife there would change any cove's landing in any year. It blames the promise just where that has stopped her above the knife at least once.
 - Restore is only carried out after she has said yes to a question. That relies on Stet's experimental model of a page. The question's words, its focus and Escape are only tested.
-- The search for a plan keeps her storm. If her plan left the shore no poorer, so does the one that it finds, and its leanest year is no leaner. If hers didn't, the one that it finds does no more harm. That it ever finds a better plan is only tested.
-- The pinned plan is compared with its own cuts, in the weather that she chose. Swap changes neither of the plans that she sees, and swapping twice gives back the whole notebook. Writing over a guess leaves the rest of that bed's guesses alone, or for a guess about the whole shore, all the others. The limits of a guess's blank refuse no number that the model can take.
+- The search for a plan keeps her storm, her tick and her promise. If her plan left the shore no poorer, so does the one that it finds, and its leanest year is no leaner. If hers didn't, the one that it finds does no more harm. If her plan stops, the one found ranks no lower by the shore, the leanest year, the worst storm and the weed left standing, in that order. That it ever finds a better plan is only tested.
+- The pinned plan is compared with its own cuts and its own tick, in the weather that she chose. Swap changes neither of the plans that she sees, and swapping twice gives back the whole notebook. Writing over a guess leaves the rest of that bed's guesses alone, or for a guess about the whole shore, all the others. The limits of a guess's blank refuse no number that the model can take.
 - An axis rises above every amount that it's given. That each chart gives it all that's drawn is only tested.
 
 ### Checked as the page runs
@@ -65,12 +72,13 @@ The proofs rely on the limits of the plan and the guesses. A number that she typ
 
 ### Only tested
 
-- **All the charts agree.** No claim can say what a view draws. So the tests in site/src/agreement read the page on 80 odd, lively and extreme notebooks, and compare it with the proved forecast. They measure every bar, layer, line and label of the three charts, with the pinned plan's, and read the margin's verdicts, the coves named as poorer or missed, the "No gain" lines and every cove's ledger. They read the fronds, captions and readings in one or two years of each notebook. They go by the page's markup. Other tests compare the page with sums done by hand.
+- **All the charts agree.** No claim can say what a view draws. So the tests in site/src/agreement read the page on 100 odd, lively and extreme notebooks, 20 of them with a plan that stops, and compare it with the proved forecast. They measure every bar, layer, line and label of the three charts, with the pinned plan's, and read the margin's verdicts, the coves named as poorer or missed, the "No gain" lines and every cove's ledger. They read the fronds, captions and readings in one or two years of each notebook. They go by the page's markup. Other tests compare the page with sums done by hand.
+- **A plan that doesn't stop is as it was before plans could.** Its forecasts on the other 80 notebooks, and two of its suggestions, are compared with the earlier page's. A notebook in the earlier form opens with nothing lost.
 - **The colours that carry meaning.** test/colours.mjs asks Chromium how the opening page is painted, wide and on a phone: five different shadings, each the same in its swatch and both charts of weed, and a verdict that's rust when broken and green when kept. No other colour is checked.
 - **The controls change what they say they do.** A plain model of the notebook follows 150 changes, undos and redos in two tabs, and each kind of blank is filled in. Every blank saves its number before she leaves it, and in a tab that's behind, each kind of change is either kept or she's told.
 - **The moon's share of her hours,** in every year and with every swing that she can write.
 - That the search can reach every knife, rest and first year.
-- The wording of the advice on cutting lower, saving, fitting a phone, and keeping a span of years on one line. A crash is only imitated in the tests.
+- The wording of the advice on cutting lower, saving, fitting a phone, and keeping a span of years on one line and the rule of years still. A crash is only imitated in the tests.
 
 ## The code
 
