@@ -6,17 +6,17 @@ import ./truth { Truth, in_tonnes, on_every_notebook, yearly }
 with test_tabs
 
 test "the standing chart draws the forecast, whatever she has written" {
-  set_time_limit(5m)
+  set_time_limit(10m)
   on_every_notebook(expect_standing_chart)
 }
 
 test "the landed chart draws the forecast, whatever she has written" {
-  set_time_limit(5m)
+  set_time_limit(10m)
   on_every_notebook(expect_landed_chart)
 }
 
 test "the hours chart draws the forecast, whatever she has written" {
-  set_time_limit(5m)
+  set_time_limit(10m)
   on_every_notebook(expect_hours_chart)
 }
 

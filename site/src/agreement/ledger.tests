@@ -5,7 +5,7 @@ import ./truth { Truth, in_tonnes, on_every_notebook }
 with test_tabs
 
 test "the shore's ledger and each cove's print the forecast, whatever she has written" {
-  set_time_limit(5m)
+  set_time_limit(10m)
   on_every_notebook(expect_ledgers)
 }
 

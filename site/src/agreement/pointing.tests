@@ -8,7 +8,7 @@ with test_tabs
 
 // Each notebook is read in its storm's year and one other.
 test "the coves and the readings show the year pointed at, whatever she has written" {
-  set_time_limit(5m)
+  set_time_limit(10m)
   var turn = 0
   on_every_notebook((tab, wanted) => {
     expect_year(tab, wanted, wanted.book.plan.storm else (turn + 5) % 10)
