@@ -8,16 +8,18 @@ An almanac for a woman who cuts rockweed by hand in five coves, and has to decid
     stet test --scripts # also checks the built page's colours
     stet release        # writes the site to site/dist
 
-## An open question
+## Open questions
 
-The promise's blank takes at most 500 t. On a vast shore, a plan that takes all can land more than that every year, and the verdict still calls it good for its leanest year, as it always has, though that number can't be written in. Should it say 500 t there, as it does for a plan that stops?
+1. **Does the moon change how many tides a job takes?** The page says yes. The moon changes her hours but not her number of tides, so it's taken to lengthen or shorten each low water. Otherwise the opening plan's 2033 would show 84 tides worked, when she can work 80.
+2. **Which cove gets a tide that two of them share?** The page gives it to the nearer, where the tide began, so that the coves add up to the whole shore. A farther cove whose work all fits in the rest of that tide then shows hours but 0 tides, which the usual fetch and carry is too long to allow. Rounding each cove up instead could show 81 tides among the coves in a season of 80.
 
 ## Using it
 
 - Under each cove, set the **knife** height, the years of **rest** and the first year to cut. A line there says what cutting 5 cm lower would win or lose, or "No gain" if you leave weed above the knife in every year that the cove is due. It blames the promise if that stops you even once, and otherwise your hours.
 - Three charts show the weed standing, the tonnes landed against your **promise**, and the low-water hours needed against those you have. **Point at a year** on any of them to redraw the fronds.
+- Under the hours chart, a line gives that year **in tides**: how many the present plan's hours would take, and how many you can work, less any that a storm costs. The ledger has the tides worked. The chart itself, the pinned plan's reading and the comparison are in hours.
 - Tick **Stop at the promise** to land no more than you promised, and leave the rest growing. The tick belongs to the plan, so it's saved, pinned and swapped with it. It's off on a fresh page and in older notebooks.
-- The **verdict** says what the plan is good for. Unticked, that's its leanest year. Ticked, it's the largest whole promise, up to the 500 t that you can write, that the plan would keep in your weather while stopping at it, and the largest that also leaves the shore as a whole no poorer.
+- The **verdict** says what the plan is good for. That's never more than the 500 t that you can write. Unticked, it's the whole tonnes in its leanest year. Ticked, it's the largest whole promise that the plan would keep in your weather while stopping at it, and the largest that also leaves the shore as a whole no poorer.
 - The verdict ends with the **worst storm**, found by trying one in each year in place of yours. The earliest wins a tie. It's left out if the promise is broken even in fair weather.
 - The margin names each cove that's left **poorer**, with less standing after the tenth season than today, and its share of today's weed, rounded down. It also names each cove that's **missed**: due, with weed above the knife, and giving nothing for want of tide. A part cut isn't a miss, nor is a bed too short to cut, nor one that's not needed since the promise was already met.
 - Press the cloud beside a year to drop a **storm** on it, and again to lift it.
@@ -34,6 +36,8 @@ Your work is kept in the browser, even through a crash. Undo (Ctrl+Z) doesn't ou
 The coves and their numbers are invented. A bed has one height, and weighs in proportion to it. Winter wears away a share, and a storm tears off part of the longer weed and costs some tides. Spring growth is logistic, and is slowed in the year after a cut, by the whole setback however light the cut was. In summer she works the coves that are due, nearest first, and takes all that's above the knife, even beyond her promise, unless the plan stops there. If her hours run out, she takes the tops evenly and the rest waits for that cove's next turn. A missed cove waits too, so the years marked under it stay true.
 
 A plan that stops at the promise ends the year's cutting when the landing equals it. A cove that isn't needed costs no hours, has no setback and waits for its next turn, and a shortfall isn't made up later. The hours needed are those she'd work that year if its tides set no limit. So a cove can be missed in a year that still keeps the promise, if she has too few hours to reach it but enough for a later one.
+
+Tides are counted from the hours, fetching and carrying included, and change no weight or hour. A low water lasts the minutes that she guesses, changed by that year's moon. She goes on to the next cove on the same tide, and the year's last part tide counts as one.
 
 Weights are whole tenths of a tonne, so printed sums are exact. That sets a limit on small beds. A full weight under 10 t is refused, and a bed near 10 t can stall in the rounding: it may stay at 20 cm where a large bed reaches 29.
 
