@@ -28,7 +28,8 @@ fn leanest_of(seasons: [Season]) -> Int { yearly(seasons, it => it.landed).sorte
 
 fn leanest_sentence(wanted: Truth) -> Text {
   leanest = leanest_of(wanted.seasons)
-  worth = if leanest < 10 { "can promise nothing" } else { "is good for {leanest / 10} t a year" }
+  whole = min(leanest / 10, 500)
+  worth = if whole == 0 { "can promise nothing" } else { "is good for {whole} t a year" }
   "The leanest year lands {in_tonnes(leanest)} t, so this plan {worth}."
 }
 

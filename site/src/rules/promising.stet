@@ -13,6 +13,17 @@ pub spec fn keeps(plan: Plan, guesses: Guesses, promise: Promise) -> Bool {
   every season in forecast(plan, guesses, promise) { season.landed() >= promise * 10 }
 }
 
+// What a plan that takes all is good for: the largest promise that she can write, and that its
+// leanest year meets.
+pub fn promise_met_by(leanest_landing: Int) -> Promise? {
+  claim if result is some(tonnes) { tonnes * 10 <= leanest_landing }
+  claim every promise: Promise {
+    if promise * 10 <= leanest_landing { result is some(tonnes) and promise <= tonnes }
+  }
+
+  Promise.of(min(leanest_landing / tenths_a_tonne, largest_promise))
+}
+
 // A plan that takes all is good for its leanest year, since writing that in changes no landing.
 pub proof fn keeps_its_leanest_year(
   plan: Plan,

@@ -11,6 +11,11 @@ test "no plan is called good for more than she can write in" {
   expect good_for(greedy, richest_shore).largest == 500
 }
 
+test "a leanest year meets its whole tonnes, up to the most that she can write in" {
+  expect [0, 9, 10, 308, 4999, 5000, 5010, 7150].map(promise_met_by)
+    == [none, none, 1, 30, 499, 500, 500, 500]
+}
+
 test "a promise that's broken doesn't hide a larger one that's kept" {
   (chosen, shore) = (stopping_notebook(176).plan, Guesses { setback: 100 })
   expect [18, 19, 20, 21, 22].map(promise => is_kept(chosen, shore, promise))

@@ -1,10 +1,9 @@
 // Her promise, and what the almanac makes of her plan for keeping it.
 import ../almanac
-import ../rules/bed { tenths_a_tonne }
 import ../rules/coves { Cove }
 import ../rules/decade { Season }
 import ../rules/outcome { poorer_coves, years_missed, years_out_of_tide, years_short_of }
-import ../rules/promising { good_for }
+import ../rules/promising { good_for, promise_met_by }
 import ../rules/storms { storm_risk }
 import ../words { list, tonnes }
 import ./note { Note }
@@ -52,10 +51,10 @@ view LeanestYear() {
 
   <p class="safe">
     "The leanest year lands {tonnes(@leanest)}, "
-    if @leanest < tenths_a_tonne {
-      "so this plan can promise nothing."
+    if promise_met_by(@leanest) is some(largest) {
+      "so this plan is good for {largest} t a year."
     } else {
-      "so this plan is good for {@leanest / tenths_a_tonne} t a year."
+      "so this plan can promise nothing."
     }
   </p>
 }

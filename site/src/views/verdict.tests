@@ -126,6 +126,26 @@ test "the safe promise is rounded down" {
   expect tab.is_visible("The leanest year lands 10.2 t, so this plan is good for 10 t a year.")
 }
 
+test "on a vast shore, a plan that takes all is good for no more than she can write in" {
+  set_time_limit(120s)
+  tab = open_tab("/")
+  for cove in Cove.all {
+    write_in(tab, "Height today at {cove.title}", "40")
+    write_in(tab, "Full height at {cove.title}", "40")
+    write_in(tab, "Full weight at {cove.title}", "500")
+    write_in(tab, "Best growth at {cove.title}", "40")
+    tab.type("Cutting height at {cove.title}", "20")
+    tab.type("Years of rest at {cove.title}", "0")
+    tab.click("Cut {cove.title} first in 2027")
+  }
+
+  write_in(tab, "In an hour you cut", "1000")
+  write_in(tab, "In a season you can work", "400")
+  expect tab.is_visible("The leanest year lands 715.0 t, so this plan is good for 500 t a year.")
+  write_in(tab, promise_field, "500")
+  expect tab.is_visible("Kept in all ten years.") and tab.value(promise_field) == "500"
+}
+
 test "a plan that takes all is told of the worst storm too, unless fair weather breaks it" {
   tab = open_tab("/")
   expect tab.count(css(".verdict .worst")) == 0
