@@ -9,8 +9,9 @@ import ./rules/guesses { Guesses }
 import ./rules/lower { try_lower }
 import ./rules/notebook { Notebook }
 import ./rules/outcome { outcome_of }
-import ./rules/plan { Cut, Plan, Promise, YearIndex }
+import ./rules/plan { Cut, Plan, Promise, YearIndex, year_count }
 import ./rules/revising { BedGuess, ShoreGuess }
+import ./rules/tally { tally_of }
 
 // Only the area `:unsent` outlasts a killed browser. Earlier versions of the page saved in
 // `:local`, so a notebook that's there stands until her next change.
@@ -41,6 +42,8 @@ pub live seasons = forecast(@current, @shore, @promise)
 pub live totals = outcome_of(@seasons)
 pub live lower_cuts = Cove.all.map(cove => try_lower(@current, @shore, @promise, cove))
 pub live season = @seasons[@year]
+pub live tallies =
+  List.filled_by(year_count, index => tally_of(@seasons[index], @current, @shore, index))
 
 pub live pinned = @saved.value.compared()
 pub live shares_storm = @saved.value.shares_storm

@@ -46,6 +46,10 @@ fn expect_readings(tab: BrowserTab, wanted: Truth, year: Int) {
     "{name}: {needed} h needed, and the tides give {wanted.seasons[year].tide_hours} h",
   ]
 
+  (taken, workable) = (wanted.tides_taken(year, needed), wanted.workable_tides(year))
+  expect tab.texts(css(".second-reading"))
+    == ["In tides: {taken} needed, and you can work {workable}"]
+
   pinned: List<Text> = if wanted.pinned.is_empty() {
     []
   } else {

@@ -4,8 +4,10 @@ import json
 import test_tabs { BrowserTab, open_tab }
 import ../rules/bed { BedYear }
 import ../rules/decade { Season, forecast }
+import ../rules/guesses { Guesses }
 import ../rules/notebook { Notebook }
 import ../rules/samples { varied_notebooks }
+import ../rules/tides { hours_in }
 
 // What the page ought to show. `pinned` is empty while nothing is pinned.
 pub data Truth { book: Notebook, seasons: List<Season>, pinned: List<Season> }
@@ -33,6 +35,21 @@ pub fn Truth.runs_out_at(self, year: Int, cove: Int) -> Bool {
 
 pub fn Truth.runs_out_in(self, year: Int) -> Bool {
   [0, 1, 2, 3, 4].any(cove => @runs_out_at(year, cove))
+}
+
+// The tides in her season, once any storm has kept her home.
+pub fn Truth.workable_tides(self, year: Int) -> Int {
+  lost = if @book.plan.storm == year { @book.guesses.tides_lost_to_storm } else { 0 }
+  max(@book.guesses.tides_a_season - lost, 0)
+}
+
+// She goes out again and again, until she has had this many hours of that year's low water.
+pub fn Truth.tides_taken(self, year: Int, hours: Int) -> Int {
+  // A hundred tides of an hour each give as many hours as the moon's percentage.
+  moon = hours_in(Guesses { ..@book.guesses, tides_a_season: 100, minutes_a_tide: 60 }, year, false)
+  var tides = 0
+  while tides * @book.guesses.minutes_a_tide * moon / 6000 < hours { tides += 1 }
+  tides
 }
 
 // An amount for the whole shore, year by year.

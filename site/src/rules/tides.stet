@@ -1,4 +1,4 @@
-// The hours of low water that each season gives her.
+// The tides that each season gives her, and their hours of low water.
 import ./guesses { Guesses }
 import ./plan { YearIndex }
 
@@ -16,6 +16,12 @@ fn moon_percent(guesses: Guesses, year: YearIndex) -> Int {
   100 + swing.round().to_int_clamped(-guesses.moon_swing, guesses.moon_swing)
 }
 
+// The tides that she can work in a season.
+pub fn tides_in(guesses: Guesses, is_stormy: Bool) -> Size {
+  lost = if is_stormy { guesses.tides_lost_to_storm } else { 0 }
+  max(0, guesses.tides_a_season - lost)
+}
+
 pub fn hours_in(guesses: Guesses, year: YearIndex, is_stormy: Bool) -> Size {
   // She has the whole hours in the tides that a storm leaves her, as the moon stretches them.
   spec missed = if is_stormy { min(guesses.tides_lost_to_storm, guesses.tides_a_season) } else { 0 }
@@ -26,9 +32,15 @@ pub fn hours_in(guesses: Guesses, year: YearIndex, is_stormy: Bool) -> Size {
   claim result * 6000
     <= guesses.tides_a_season * guesses.minutes_a_tide * (100 + guesses.moon_swing)
 
-  lost = if is_stormy { guesses.tides_lost_to_storm } else { 0 }
-  minutes = max(0, guesses.tides_a_season - lost) * guesses.minutes_a_tide
+  minutes = tides_in(guesses, is_stormy) * guesses.minutes_a_tide
   minutes * moon_percent(guesses, year) / (100 * 60)
+}
+
+// The low waters that these hours would take, with a part of one counted whole. The moon stretches
+// each of them just as it does in `hours_in`, or her hours wouldn't fit in the tides that gave
+// them.
+pub fn tides_for(guesses: Guesses, year: YearIndex, hours: Int) -> Int {
+  (hours * 100 * 60).ceil_div(guesses.minutes_a_tide * moon_percent(guesses, year))
 }
 
 pub proof fn storms_give_no_hours(guesses: Guesses, year: YearIndex) {

@@ -29,6 +29,7 @@ pub view Chart(
   unit: Unit,
   pinned: [Int],
   children: view(),
+  second_reading: Str? = none,
 ) {
   fn follow(pointer: PointerEvent) {
     almanac.point_at(year_at(pointer.x * chart_width / pointer.width))
@@ -65,6 +66,7 @@ pub view Chart(
       if not pinned.is_empty() { <PinnedLine axis={axis} amounts={pinned}/> }
     </svg>
     <p class="reading"><b>"{almanac.calendar_year(almanac.year)}:"</b>" {reading}"</p>
+    if second_reading is some(text) { <p class="second-reading">{text}</p> }
     if pinned.get(almanac.year) is some(amount) {
       <p class="pinned-reading">"◆ {unit.print(amount)} in the pinned plan"</p>
     }

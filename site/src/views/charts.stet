@@ -100,12 +100,14 @@ view HoursChart() {
   live given = almanac.seasons.map(it => Int(it.tide_hours))
   live pinned = almanac.pinned_seasons.map(it => it.hours_needed())
   live axis = axis_for(@needed + @pinned + @given)
+  live tides = almanac.tallies[almanac.year]
 
   <Chart
     name="hours"
     title="Hours of low water"
     legend="those you need, against the blue line of those you have"
     reading="{almanac.season.hours_needed()} h needed, and the tides give {almanac.season.tide_hours} h"
+    second_reading="In tides: {@tides.needed} needed, and you can work {@tides.workable}"
     axis={@axis}
     unit={:hour}
     pinned={@pinned}

@@ -1,0 +1,92 @@
+// What the page shows of her work in tides, on the usual shore.
+import test_tabs { BrowserTab, css, open_tab }
+import ./trying { promise_field, stop_box, write_in }
+
+with test_tabs
+
+// Opens a fresh page, on which every low water lasts just three hours.
+fn open_moonless() -> BrowserTab {
+  tab = open_tab("/")
+  write_in(tab, "The moon swings your hours by", "0")
+  tab
+}
+
+// Points at a year, and reads the lines under the hours chart.
+fn readings(tab: BrowserTab, year: Int) -> List<Text> {
+  tab.hover("{year}")
+  tab.texts(css(".chart-hours > p"))
+}
+
+test "the hours of the year pointed at are given in tides too" {
+  tab = open_tab("/")
+  expect readings(tab, 2030)
+    == ["2030: 222 h needed, and the tides give 242 h", "In tides: 74 needed, and you can work 80"]
+}
+
+// The moon makes a low water 172.8 minutes in 2027, and 189 in 2033.
+test "the moon changes the length of her tides, so those that she needs agree with the hours" {
+  tab = open_tab("/")
+  expect readings(tab, 2027)
+    == ["2027: 163 h needed, and the tides give 230 h", "In tides: 57 needed, and you can work 80"]
+  tab.click(stop_box)
+  write_in(tab, promise_field, "58")
+  expect readings(tab, 2033)
+    == ["2033: 252 h needed, and the tides give 252 h", "In tides: 80 needed, and you can work 80"]
+}
+
+test "a part tide counts as one, and longer low waters make fewer" {
+  tab = open_moonless()
+  expect readings(tab, 2027)
+    == ["2027: 163 h needed, and the tides give 240 h", "In tides: 55 needed, and you can work 80"]
+  expect readings(tab, 2028)
+    == ["2028: 177 h needed, and the tides give 240 h", "In tides: 59 needed, and you can work 80"]
+  expect readings(tab, 2029)
+    == ["2029: 303 h needed, and the tides give 240 h", "In tides: 101 needed, and you can work 80"]
+
+  write_in(tab, "Each low water lasts", "240")
+  expect readings(tab, 2027)[1] == "In tides: 41 needed, and you can work 80"
+  expect readings(tab, 2029)[1] == "In tides: 76 needed, and you can work 80"
+}
+
+test "a storm costs her tides in its own year, but no more than she has" {
+  tab = open_moonless()
+  tab.click("Storm in 2029")
+  expect readings(tab, 2029)[1] == "In tides: 70 needed, and you can work 68"
+  expect readings(tab, 2030)[1] == "In tides: 45 needed, and you can work 80"
+
+  tab.click("Storm in 2029")
+  tab.click("Storm in 2027")
+  write_in(tab, "In a season you can work", "10")
+  expect readings(tab, 2027)[1].ends_with(" needed, and you can work 0")
+}
+
+test "a year of rest needs no tides, and a missed cove's are still needed" {
+  tab = open_moonless()
+  tab.click("Cut Kiln Bay first in 2030")
+  expect readings(tab, 2029)[1] == "In tides: 0 needed, and you can work 80"
+  expect readings(tab, 2030)[1] == "In tides: 188 needed, and you can work 80"
+}
+
+test "the tides are the present plan's, and the pinned plan's hours come after them" {
+  tab = open_moonless()
+  tab.click("Pin this plan")
+  tab.click(stop_box)
+  expect readings(tab, 2027) == [
+    "2027: 128 h needed, and the tides give 240 h",
+    "In tides: 43 needed, and you can work 80",
+    "◆ 163 h in the pinned plan",
+  ]
+
+  tab.click("Swap")
+  expect readings(tab, 2027)[1] == "In tides: 55 needed, and you can work 80"
+}
+
+test "a single hour's work takes a tide" {
+  tab = open_moonless()
+  tab.click(stop_box)
+  write_in(tab, promise_field, "1")
+  write_in(tab, "In an hour you cut", "1000")
+  write_in(tab, "Fetch and carry at Home Strand", "0")
+  expect readings(tab, 2027)
+    == ["2027: 1 h needed, and the tides give 240 h", "In tides: 1 needed, and you can work 80"]
+}
