@@ -16,7 +16,7 @@ test "stopping, the opening plan lands just its promise, with hours to spare" {
   tab = open_stopping()
   expect tab.texts(css(".chart-landed .figure")) == List.filled(10, "30.0")
   expect tab.texts(css(".chart-standing .figure"))[9] == "235.9"
-  worked = tab.texts(css(".ledger tbody tr > :last-child"))
+  worked = tab.texts(css(".ledger tbody tr > :nth-child(8)"))
   expect worked.sum(it => it.to_int() else panic("not a figure")) == 1387
   expect tide_note(tab) == "There is low water enough for every cut."
   expect tab.texts(css(".lower"))

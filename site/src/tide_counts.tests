@@ -1,5 +1,6 @@
 // What the page shows of her work in tides, on the usual shore.
-import test_tabs { BrowserTab, css, open_tab }
+import test_tabs { BrowserTab, css, open_tab, role }
+import ./rules/coves { Cove }
 import ./trying { promise_field, stop_box, write_in }
 
 with test_tabs
@@ -17,10 +18,23 @@ fn readings(tab: BrowserTab, year: Int) -> List<Text> {
   tab.texts(css(".chart-hours > p"))
 }
 
+// The ledger's tides for the year pointed at: each cove's from left to right, and the whole
+// shore's.
+fn worked(tab: BrowserTab) -> Text {
+  coves = Cove.all.map(cove => worked_at(tab, cove.title))
+  "{coves.join(" + ")} = {worked_at(tab, "The whole shore")}"
+}
+
+fn worked_at(tab: BrowserTab, account: Str) -> Text {
+  tab.click(role(:tab, account))
+  tab.texts(css(".ledger tr.shown > :nth-child(9)"))[0]
+}
+
 test "the hours of the year pointed at are given in tides too" {
   tab = open_tab("/")
   expect readings(tab, 2030)
     == ["2030: 222 h needed, and the tides give 242 h", "In tides: 74 needed, and you can work 80"]
+  expect worked(tab) == "0 + 0 + 0 + 74 + 0 = 74"
 }
 
 // The moon makes a low water 172.8 minutes in 2027, and 189 in 2033.
@@ -32,6 +46,7 @@ test "the moon changes the length of her tides, so those that she needs agree wi
   write_in(tab, promise_field, "58")
   expect readings(tab, 2033)
     == ["2033: 252 h needed, and the tides give 252 h", "In tides: 80 needed, and you can work 80"]
+  expect worked_at(tab, "The whole shore") == "80"
 }
 
 test "a part tide counts as one, and longer low waters make fewer" {
@@ -42,29 +57,36 @@ test "a part tide counts as one, and longer low waters make fewer" {
     == ["2028: 177 h needed, and the tides give 240 h", "In tides: 59 needed, and you can work 80"]
   expect readings(tab, 2029)
     == ["2029: 303 h needed, and the tides give 240 h", "In tides: 101 needed, and you can work 80"]
+  expect worked(tab) == "0 + 0 + 80 + 0 + 0 = 80"
+  expect tab.texts(css(".ledger tr.shown > :nth-child(8)")) == ["240"]
 
   write_in(tab, "Each low water lasts", "240")
   expect readings(tab, 2027)[1] == "In tides: 41 needed, and you can work 80"
   expect readings(tab, 2029)[1] == "In tides: 76 needed, and you can work 80"
+  expect worked(tab) == "0 + 0 + 76 + 0 + 0 = 76"
 }
 
 test "a storm costs her tides in its own year, but no more than she has" {
   tab = open_moonless()
   tab.click("Storm in 2029")
   expect readings(tab, 2029)[1] == "In tides: 70 needed, and you can work 68"
+  expect worked(tab) == "0 + 0 + 68 + 0 + 0 = 68"
   expect readings(tab, 2030)[1] == "In tides: 45 needed, and you can work 80"
 
   tab.click("Storm in 2029")
   tab.click("Storm in 2027")
   write_in(tab, "In a season you can work", "10")
   expect readings(tab, 2027)[1].ends_with(" needed, and you can work 0")
+  expect worked(tab) == "0 + 0 + 0 + 0 + 0 = 0"
 }
 
 test "a year of rest needs no tides, and a missed cove's are still needed" {
   tab = open_moonless()
   tab.click("Cut Kiln Bay first in 2030")
   expect readings(tab, 2029)[1] == "In tides: 0 needed, and you can work 80"
+  expect worked(tab) == "0 + 0 + 0 + 0 + 0 = 0"
   expect readings(tab, 2030)[1] == "In tides: 188 needed, and you can work 80"
+  expect worked(tab) == "0 + 0 + 80 + 0 + 0 = 80"
 }
 
 test "the tides are the present plan's, and the pinned plan's hours come after them" {
@@ -76,6 +98,9 @@ test "the tides are the present plan's, and the pinned plan's hours come after t
     "In tides: 43 needed, and you can work 80",
     "◆ 163 h in the pinned plan",
   ]
+
+  tab.hover("2031")
+  expect worked(tab) == "43 + 0 + 0 + 0 + 0 = 43"
 
   tab.click("Swap")
   expect readings(tab, 2027)[1] == "In tides: 55 needed, and you can work 80"
@@ -89,4 +114,5 @@ test "a single hour's work takes a tide" {
   write_in(tab, "Fetch and carry at Home Strand", "0")
   expect readings(tab, 2027)
     == ["2027: 1 h needed, and the tides give 240 h", "In tides: 1 needed, and you can work 80"]
+  expect worked(tab) == "1 + 0 + 0 + 0 + 0 = 1"
 }

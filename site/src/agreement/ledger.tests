@@ -22,6 +22,9 @@ fn expect_ledger(tab: BrowserTab, wanted: Truth, title: Str, from: Int, to: Int)
   for year, season in wanted.seasons {
     beds = season.beds[from..to]
     weather = if wanted.book.plan.storm == year { "storm of " } else { "" }
+    (nearer, so_far) = (season.beds[..from], season.beds[..to])
+    tides = wanted.tides_taken(year, so_far.sum(it => Int(it.hours_worked)))
+      - wanted.tides_taken(year, nearer.sum(it => Int(it.hours_worked)))
     cells = [
       "{weather}{wanted.book.guesses.first_year + year}",
       in_tonnes(beds.sum(it => Int(it.before))),
@@ -31,6 +34,7 @@ fn expect_ledger(tab: BrowserTab, wanted: Truth, title: Str, from: Int, to: Int)
       in_tonnes(beds.sum(it => Int(it.standing))),
       in_tonnes(beds.sum(it => Int(it.ready))),
       "{beds.sum(it => Int(it.hours_worked))}",
+      "{tides}",
     ]
     expect rows[year] == cells.join(" ")
   }

@@ -7,6 +7,7 @@ import ../rules/bed { BedYear }
 import ../rules/coves { Cove }
 import ../rules/decade { Season }
 import ../rules/plan { YearIndex, year_count }
+import ../rules/tally { Tally }
 import ../words { figure }
 import ./note { Note }
 
@@ -28,6 +29,13 @@ fn Account.beds(self, season: Season) -> List<BedYear> {
   }
 }
 
+fn Account.tides(self, tally: Tally) -> Int {
+  match self {
+    :whole_shore => tally.worked.sum()
+    :cove(cove) => tally.worked[Int(cove)]
+  }
+}
+
 pub data Entry {
   year: YearIndex,
   before: Int,
@@ -37,11 +45,12 @@ pub data Entry {
   standing: Int,
   ready: Int,
   hours: Int,
+  tides: Int,
 }
 
 pub Entry is fields.Fields
 
-fn entry_for(year: YearIndex, beds: [BedYear]) -> Entry {
+fn entry_for(year: YearIndex, beds: [BedYear], tides: Int) -> Entry {
   Entry {
     year,
     before: beds.sum(it => Int(it.before)),
@@ -51,6 +60,7 @@ fn entry_for(year: YearIndex, beds: [BedYear]) -> Entry {
     standing: beds.sum(it => Int(it.standing)),
     ready: beds.sum(it => Int(it.ready)),
     hours: beds.sum(it => Int(it.hours_worked)),
+    tides,
   }
 }
 
@@ -63,6 +73,7 @@ fn Entry.print(self, field: Str) -> Text {
     "standing" => figure(@standing)
     "ready" => figure(@ready)
     "hours" => "{@hours}"
+    "tides" => "{@tides}"
     else => panic("every column has its case here")
   }
 }
@@ -76,6 +87,7 @@ const columns = [
   data_table.column("standing", "= Standing", numeric: true),
   data_table.column("ready", "Due above the knife", numeric: true),
   data_table.column("hours", "Hours worked", numeric: true),
+  data_table.column("tides", "Tides worked", numeric: true),
 ]
 
 pub view Ledger() {
@@ -105,13 +117,19 @@ pub view Ledger() {
         "due above the knife, your hours ran out or you stopped at the promise, and the rest was "
         "left to grow."
       </Note>
+      <Note heading="Of the tides worked.">
+        "The moon lengthens or shortens each low water, and a year’s last part tide counts as one. "
+        "A tide that two coves share is counted once, for the nearer."
+      </Note>
     </aside>
   </section>
 }
 
 view Entries(account: Account) {
-  live entries =
-    List.filled_by(year_count, year => entry_for(year, account.beds(almanac.seasons[year])))
+  live entries = List.filled_by(year_count, year => {
+    entry_for(year, account.beds(almanac.seasons[year]), account.tides(almanac.tallies[year]))
+  })
+
   live table = data_table.table(@entries, entry => "{entry.year}", columns)
 
   <data_table.Table table={@table} label="Ledger: {account.title()}" cards={false}>

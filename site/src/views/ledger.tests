@@ -1,6 +1,6 @@
 import json
 import test_tabs { BrowserTab, css, open_tab, role }
-import ../rules/samples { odd_notebook }
+import ../rules/samples { all_at_once, odd_notebook }
 import ../trying { open_plain_shore }
 
 with test_tabs
@@ -17,14 +17,31 @@ test "the ledger has a line for the whole shore, or for one cove" {
   tab = open_plain_shore()
   tab.click("Storm in 2027")
   expect tab.texts(css(".ledger tr.shown > *"))
-    == ["storm of 2027", "250.0", "45.5", "75.0", "14.1", "206.4", "14.1", "67"]
+    == ["storm of 2027", "250.0", "45.5", "75.0", "14.1", "206.4", "14.1", "67", "23"]
 
   tab.click("Storm in 2027")
   tab.click(role(:tab, "Widow’s Point"))
   tab.hover(css(".ledger tbody tr > *", text: "2031"))
   expect tab.texts(css(".ledger tr.shown > *"))
-    == ["2031", "84.9", "5.1", "0.0", "57.5", "32.5", "60.0", "240"]
+    == ["2031", "84.9", "5.1", "0.0", "57.5", "32.5", "60.0", "240", "80"]
   expect tab.texts(css(".cove-point .caption")) == ["Part cut to 33 cm, for 57.5 t"]
+}
+
+// Home Strand's 130 hours end one hour into her 44th tide, and Heron Pool has the other two.
+test "a tide that two coves share is counted once, for the nearer" {
+  tab = open_plain_shore(chosen: all_at_once)
+  expect (column(tab, 8)[0], column(tab, 9)[0]) == ("240", "80")
+  tab.click(role(:tab, "Home Strand"))
+  expect (column(tab, 8)[0], column(tab, 9)[0]) == ("130", "44")
+  tab.click(role(:tab, "Heron Pool"))
+  expect (column(tab, 8)[0], column(tab, 9)[0]) == ("110", "36")
+}
+
+test "the tides worked come after the hours, and can be sorted" {
+  tab = open_plain_shore(chosen: all_at_once)
+  expect tab.texts(css(".ledger thead th"))[7..] == ["Hours worked", "Tides worked"]
+  tab.click("Tides worked")
+  expect column(tab, 9) == List<Text>.filled(8, "0") + ["80", "80"]
 }
 
 // The notebooks share a tab, since opening one for each generated input takes too long.
