@@ -116,3 +116,23 @@ test "a single hour's work takes a tide" {
     == ["2027: 1 h needed, and the tides give 240 h", "In tides: 1 needed, and you can work 80"]
   expect worked(tab) == "1 + 0 + 0 + 0 + 0 = 1"
 }
+
+test "the three charts and the line of tides are in sight, with a pinned plan or without" {
+  tab = open_tab("/")
+  tab.resize(1366, 900)
+  if each(false, true) { tab.click("Pin this plan") }
+  boxes = tab.bounding_boxes(css(".chart, .second-reading"))
+  expect boxes.size == 4
+  for box in boxes {
+    expect 0.0 <= box.y and box.y + box.height <= 900.0 and box.x + box.width <= 1366.0
+  }
+}
+
+test "on a phone the ledger scrolls to the tides worked, and the page stays where it is" {
+  tab = open_tab("/")
+  tab.resize(390, 800)
+  tab.scroll_by(css(".ledger div:has(> table)"), 1000.0, 0.0)
+  boxes = tab.bounding_boxes(css(".ledger tr > :nth-child(9)"))
+  expect boxes.size == 11 and boxes.all(it => 0.0 <= it.x and it.x + it.width <= 390.0)
+  expect not tab.overflows_horizontally(css("html"))
+}
