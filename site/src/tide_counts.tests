@@ -128,6 +128,17 @@ test "the three charts and the line of tides are in sight, with a pinned plan or
   }
 }
 
+test "on a laptop the tides worked show without scrolling the ledger, even beside a storm" {
+  tab = open_tab("/")
+  tab.click("Storm in 2030")
+  for width in [1280, 1366] {
+    tab.resize(width, 900)
+    last = tab.bounding_box(css(".ledger thead th:nth-child(9)"))
+    frame = tab.bounding_box(css(".ledger div:has(> table)"))
+    expect last.x + last.width <= frame.x + frame.width
+  }
+}
+
 test "on a phone the ledger scrolls to the tides worked, and the page stays where it is" {
   tab = open_tab("/")
   tab.resize(390, 800)
