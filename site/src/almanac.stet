@@ -42,6 +42,7 @@ pub live seasons = forecast(@current, @shore, @promise)
 pub live totals = outcome_of(@seasons)
 pub live lower_cuts = Cove.all.map(cove => try_lower(@current, @shore, @promise, cove))
 pub live season = @seasons[@year]
+
 pub live tallies =
   List.filled_by(year_count, index => tally_of(@seasons[index], @current, @shore, index))
 

@@ -18,6 +18,10 @@ fn moon_percent(guesses: Guesses, year: YearIndex) -> Int {
 
 // The tides that she can work in a season.
 pub fn tides_in(guesses: Guesses, is_stormy: Bool) -> Size {
+  claim result
+    == guesses.tides_a_season
+      - (if is_stormy { min(guesses.tides_lost_to_storm, guesses.tides_a_season) } else { 0 })
+
   lost = if is_stormy { guesses.tides_lost_to_storm } else { 0 }
   max(0, guesses.tides_a_season - lost)
 }
@@ -36,11 +40,31 @@ pub fn hours_in(guesses: Guesses, year: YearIndex, is_stormy: Bool) -> Size {
   minutes * moon_percent(guesses, year) / (100 * 60)
 }
 
+// This many of the year's tides are long enough for these hours, and one fewer wouldn't be.
+pub spec fn are_just_enough(tides: Int, hours: Int, guesses: Guesses, year: YearIndex) -> Bool {
+  low_water = guesses.minutes_a_tide * moon_percent(guesses, year)
+  (tides - 1) * low_water < hours * 6000 <= tides * low_water
+}
+
 // The low waters that these hours would take, with a part of one counted whole. The moon stretches
 // each of them just as it does in `hours_in`, or her hours wouldn't fit in the tides that gave
 // them.
 pub fn tides_for(guesses: Guesses, year: YearIndex, hours: Int) -> Int {
+  claim are_just_enough(result, hours, guesses, year)
+
   (hours * 100 * 60).ceil_div(guesses.minutes_a_tide * moon_percent(guesses, year))
+}
+
+// Work fits in her tides just when it fits in her hours.
+pub proof fn tides_hold_their_hours(
+  guesses: Guesses,
+  year: YearIndex,
+  is_stormy: Bool,
+  tides: Int,
+  hours: Int,
+) {
+  require are_just_enough(tides, hours, guesses, year)
+  claim (tides <= tides_in(guesses, is_stormy)) == (hours <= hours_in(guesses, year, is_stormy))
 }
 
 pub proof fn storms_give_no_hours(guesses: Guesses, year: YearIndex) {
