@@ -67,5 +67,4 @@ pub proof fn tides_agree_with_hours(
 
   is_stormy = plan.storm == year
   tides_hold_their_hours(guesses, year, is_stormy, tally.needed, season.hours_needed())
-  tides_hold_their_hours(guesses, year, is_stormy, tally.worked.sum(), season.hours_worked())
 }
