@@ -60,7 +60,9 @@ These hold for every plan and every set of guesses, and a forecast always finish
 These cover calls that return, and don't rule out a panic. They stop at the figures, and don't say that the page prints or draws them rightly.
 
 - The decade's totals, the leanest year, the years short of the promise and the years when the tide runs out are those of the forecast.
-- **A plan keeps the promise that it's called good for.** For a plan that stops, the promises found are the largest from 1 to 500 t that it keeps in her weather, and the largest that also leaves the shore no poorer, and none is found only if there is none. A smaller promise isn't always kept, since even the lightest cut sets a bed back. A plan that takes all keeps any promise up to its leanest year. Rounding that down to whole tonnes is only tested.
+- **A plan keeps the promise that it's called good for.** For a plan that stops, the promises found are the largest from 1 to 500 t that it keeps in her weather, and the largest that also leaves the shore no poorer, and none is found only if there is none. A smaller promise isn't always kept, since even the lightest cut sets a bed back. For a plan that takes all, the promise found is the largest from 1 to 500 t that its leanest year meets, and writing it in keeps it.
+- **The tides agree with the hours.** Those needed and those worked are the fewest whole low waters that hold the year's hours, under the same moon as the hours that she has. She never works more tides than the season and any storm leave her, and needs more in just the years when she needs more hours. A year with work in it has at least one tide, and a year with none has none.
+- A cove's tides are those that begin there, so the coves add up to the whole shore, and one that she doesn't work has none.
 - **The promise is found safe from one storm just when it's kept in fair weather and under each of the ten clouds.** Otherwise, unless fair weather breaks it, the storm found is the earliest of those that leave the leanest year.
 - The coves found poorer are just those that the forecast leaves with less than today, from left to right, with their shares rounded down. The years found missed for a cove are just those when it has weed that she wants and gives nothing, and each of them needs more hours than she has.
 - A bed's height is the one that its weight gives, to the nearest centimetre.
@@ -76,13 +78,13 @@ The proofs rely on the limits of the plan and the guesses. A number that she typ
 
 ### Only tested
 
-- **All the charts agree.** No claim can say what a view draws. So the tests in site/src/agreement read the page on 100 odd, lively and extreme notebooks, 20 of them with a plan that stops, and compare it with the proved forecast. They measure every bar, layer, line and label of the three charts, with the pinned plan's, and read the margin's verdicts, the coves named as poorer or missed, the "No gain" lines and every cove's ledger. They read the fronds, captions and readings in one or two years of each notebook. They go by the page's markup. Other tests compare the page with sums done by hand.
+- **All the charts agree.** No claim can say what a view draws. So the tests in site/src/agreement read the page on 100 odd, lively and extreme notebooks, 20 of them with a plan that stops, and compare it with the proved forecast. They measure every bar, layer, line and label of the three charts, with the pinned plan's, and read the margin's verdicts, the coves named as poorer or missed, the "No gain" lines and every cove's ledger. They read the fronds, captions and readings, with the line of tides, in one or two years of each notebook. They go by the page's markup. Other tests compare the page with sums done by hand.
 - **A plan that doesn't stop is as it was before plans could.** Its forecasts on the other 80 notebooks, and two of its suggestions, are compared with the earlier page's. A notebook in the earlier form opens with nothing lost.
 - **The colours that carry meaning.** test/colours.mjs asks Chromium how the opening page is painted, wide and on a phone: five different shadings, each the same in its swatch and both charts of weed, and a verdict that's rust when broken and green when kept. No other colour is checked.
 - **The controls change what they say they do.** A plain model of the notebook follows 150 changes, undos and redos in two tabs, and each kind of blank is filled in. Every blank saves its number before she leaves it, and in a tab that's behind, each kind of change is either kept or she's told.
 - **The moon's share of her hours,** in every year and with every swing that she can write.
 - That the search can reach every knife, rest and first year.
-- The wording of the advice on cutting lower, saving, fitting a phone, and keeping a span of years on one line and the rule of years still. A crash is only imitated in the tests.
+- The wording of the advice on cutting lower, saving, fitting a phone or a laptop, and keeping a span of years on one line and the rule of years still. A crash is only imitated in the tests.
 
 ## The code
 
