@@ -43,34 +43,55 @@ Weights are whole tenths of a tonne, so printed sums are exact. That sets a limi
 
 ## The rules
 
+The proofs are about the model's figures, for every plan and every set of guesses. That the page gives the model her plan, guesses and promise, and prints and draws its answers rightly, is only tested.
+
 ### Proved of the forecast
 
-These hold for every plan and every set of guesses, and a forecast always finishes without a panic.
+A forecast always finishes without a panic, and keeps these rules.
 
 - **She never lands more than grows above the knife.** A bed that gives anything is left at least as tall as the knife, and a resting bed gives nothing. After a cut is due, the cove rests for just the years that she chose.
-- **She never lands more than her tide hours allow.** Her hours in each cove cover getting there and cutting every kilo at her pace, and together they fit in that season's hours. Those are the whole hours in her tides, less any that a storm costs, changed by the moon by no more than its swing. Where the moon stands within that swing is only tested.
-- **If the plan stops, she never lands more than her promise,** and lands less only in a year when she takes all that's above her knives, or needs more hours than she has.
-- **She lands all that she can.** Each cove is offered all the hours that the nearer ones left, and is cut to the knife, until those hours run out or, if the plan stops, until the promise is met. The hours worked are the fewest whole hours for what she lands, and the hours needed are the fewest for what she'd land if the tides set no limit.
+- **She never lands more than her tide hours allow.** Her hours in each cove cover getting there and cutting at her pace, and together they fit in the season's hours.
+- A season's hours are the whole hours in the tides that any storm leaves her, changed by the moon. The change is never more than the moon's swing. How much it is in a given year is only tested.
+- **If the plan stops, she never lands more than her promise.** She lands less only when the weed above her knives or her hours give out.
+- **She works the nearest cove first, and takes all that she can there.** She cuts each to the knife, until her hours run out or, if the plan stops, the promise is met. Another order might land more.
+- In each cove, the hours worked are the fewest whole hours for what she lands. The hours needed are the fewest for what she'd land there if that year's tides set no limit. Adding those up for the hours chart is only tested.
+- **The landings and the hours agree.** She leaves weed that she wanted in just the years that need more hours than she has. She wants all that's above the knife in a cove that's due, or if the plan stops, as much of it as the promise still lacks.
 - **Each year's standing weed is the last year's plus growth, less harvest and losses,** in each cove and for the whole shore. The first year begins with the weed that the guesses give for today.
 - **Growth and losses are just what the guesses give,** by the model above. Weed is torn only in the storm's year, a bed is set back only after it gave something, and no bed passes its full weight.
-- **The landings and the hours agree.** She leaves weed that she wanted in just the years that need more hours than she has. She wants all that's due, or if the plan stops, as much of it as the promise still lacks.
 
 ### Also proved
 
-These cover calls that return, and don't rule out a panic. They stop at the figures, and don't say that the page prints or draws them rightly.
+These proofs say that an answer is right. They don't rule out a panic in its place.
 
-- The decade's totals, the leanest year, the years short of the promise and the years when the tide runs out are those of the forecast.
-- **A plan keeps the promise that it's called good for.** For a plan that stops, the promises found are the largest from 1 to 500 t that it keeps in her weather, and the largest that also leaves the shore no poorer, and none is found only if there is none. A smaller promise isn't always kept, since even the lightest cut sets a bed back. For a plan that takes all, the promise found is the largest from 1 to 500 t that its leanest year meets, and writing it in keeps it.
-- **The tides agree with the hours.** Those needed and those worked are the fewest whole low waters that hold the year's hours, under the same moon as the hours that she has. She never works more tides than the season and any storm leave her, and needs more in just the years when she needs more hours. A year with work in it has at least one tide, and a year with none has none.
-- A cove's tides are those that begin there, so the coves add up to the whole shore, and one that she doesn't work has none.
-- **The promise is found safe from one storm just when it's kept in fair weather and under each of the ten clouds.** Otherwise, unless fair weather breaks it, the storm found is the earliest of those that leave the leanest year.
-- The coves found poorer are just those that the forecast leaves with less than today, from left to right, with their shares rounded down. The years found missed for a cove are just those when it has weed that she wants and gives nothing, and each of them needs more hours than she has.
+The promise:
+
+- **A plan keeps the promise that it's called good for, in the weather that she chose.** It's the largest such promise from 1 to 500 t. Moving or lifting the storm can break it.
+- For a plan that stops, the second promise given is the largest that also leaves the shore as a whole no poorer. Either is left out only if there is none. Such a plan can still break a smaller promise, since even the lightest cut sets a bed back.
+- **A promise is called safe from one storm just when it's kept in fair weather, and with a storm in any one of the ten years.** The worst storm is the one that leaves the leanest year, and the earliest wins a tie.
+
+The tides:
+
+- **The tides agree with the hours.** The tides needed and worked are the fewest whole low waters that hold those hours, under that year's moon. She's short of tides in just the years when she's short of hours.
+- She never works more tides than the season and any storm leave her. A year with work in it has at least one tide, and a year with none has none.
+- Each tide counts for the cove where it begins, so the coves add up to the whole shore. A cove that she doesn't work has none.
+
+The notes and the drawings:
+
+- The decade's totals, the leanest year, the years short of the promise and the years when her hours run out are those of the forecast.
+- The coves called poorer are just those that end with less than today. They go from left to right, with their shares rounded down.
+- A cove is called missed in just the years when it has weed that she wants, and gives nothing. Each of those years needs more hours than she has.
+- "5 cm lower?" compares two forecasts that differ only in that knife. It says "No gain" just where she leaves weed above the knife at every turn of that cove, and then no lower knife there would change any landing. It blames the promise just where that has stopped her above the knife at least once.
 - A bed's height is the one that its weight gives, to the nearest centimetre.
-- "5 cm lower?" is the difference between two forecasts whose plans differ only in that knife. It finds "No gain" just where she leaves weed above the knife at every turn of that cove, and then no lower knife there would change any cove's landing in any year. It blames the promise just where that has stopped her above the knife at least once.
-- Restore is only carried out after she has said yes to a question. That relies on Stet's experimental model of a page. The question's words, its focus and Escape are only tested.
-- The search for a plan keeps her storm, her tick and her promise. If her plan left the shore no poorer, so does the one that it finds, and its leanest year is no leaner. If hers didn't, the one that it finds does no more harm. If her plan stops, the one found ranks no lower by the shore, the leanest year, the worst storm and the weed left standing, in that order. That it ever finds a better plan is only tested.
-- The pinned plan is compared with its own cuts and its own tick, in the weather that she chose. Swap changes neither of the plans that she sees, and swapping twice gives back the whole notebook. Writing over a guess leaves the rest of that bed's guesses alone, or for a guess about the whole shore, all the others. The limits of a guess's blank refuse no number that the model can take.
-- An axis rises above every amount that it's given. That each chart gives it all that's drawn is only tested.
+- A chart's axis rises above every amount that it's given.
+
+Her work:
+
+- **Suggest keeps her storm, her tick and her promise, and never finds a worse plan.** If hers left the shore as a whole no poorer, so does the one found, and its leanest year is no leaner. If hers left it poorer, the one found leaves at least as much standing, but may land less. That it ever finds a better plan is only tested.
+- If her plan stops, the one found is also no worse by Suggest's aims, where the first that differs decides: sparing the shore, the leanest year, the worst storm, and the weed left standing.
+- The pinned plan is compared with its own cuts and its own tick, in the weather that she chose. Swap changes neither of the plans that she sees, and swapping twice puts everything back.
+- Writing over a cove's guess changes none of that cove's others, and writing over a guess about the whole shore changes no other at all.
+- A blank takes every number that the model can. That's proved for the guesses about the whole shore. Of a cove's blank, it's proved only that it allows the number already there.
+- Restore is carried out only after she has said yes to a question. That proof relies on Stet's experimental model of a page. The question's words, its focus and Escape are only tested.
 
 ### Checked as the page runs
 
