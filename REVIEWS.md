@@ -33,3 +33,39 @@ README.md said more than the claims in these places, and the next commit correct
 - "A plan keeps the promise that it's called good for" holds for just that promise, in just her weather. See 1 and 2 above.
 - The hours are proved to be the fewest in each cove, and not for the shore. No claim gives the shore's total of hours needed.
 - "The limits of a guess's blank refuse no number that the model can take" isn't proved of a cove's blanks. In a scratch copy, "Height today" was made to refuse every higher number, and revising.stet was still proved. The page's own limits are right.
+
+## 2027-01-08, of f16fb1c
+
+**One small bug found.** This review looked where the one above didn't.
+
+### The bug
+
+**The margin says that no slightly lower knife lands more, when one does.**
+
+- **Input.** On a fresh page, move Long Skerry's first cut to 2031, and set Home Strand's knife to 19 cm. The plan lands 341.4 t in all. Then set that knife to 17 cm, and it lands 342.5 t.
+- **The right answer.** At 19 cm, the note should name Home Strand, or say no more than is true. A knife 2 cm lower lands 1.1 t more by the page's own figures, and whether to cut lower is the question that SPEC.md opens with.
+- **What the page did.** At 19 cm it says "Worth cutting lower? No. In no one cove does a slightly lower knife land more over the decade." The cove's own line, "5 cm lower?" with "−0.6 t in all", is right.
+- **A plan that stops does it too.** On a fresh page, tick the box, promise 23 t, drop the storm on 2033, and rest Kiln Bay for 5 years. Give Long Skerry no rest and a knife of 56 cm. The note says "No", and the plan lands 187.4 t. At 52 cm it lands 190.6 t.
+
+That 3.2 t is the most that I saw. In a model of the page, on the usual guesses, the "No" was false for about 2,000 of the 134,000 random plans that got it.
+
+### What was tried
+
+Except where a model is named, it was on the built page, in Chromium.
+
+- The margin's advice, against every knife from 1 to 5 cm lower, in a model. Both inputs above were then entered on the page.
+- Suggest on 377 shores, against a longer search. It always spared the shore where that search could. See question 2 for what it landed.
+- About 1,000 random clicks, drags, keys, undos and resizes in two tabs. At 157 points, the controls, words, charts and fronds were the same as on a page newly opened on the saved notebook.
+- A finger on an emulated phone, the wheel over a blank, a held spinner, pasted numbers, double clicks, and Back after another tab's change.
+- Ten notebooks with a wrong shape or a number out of range. She was told of each.
+- 21 widths from 320 to 2,560 pixels, and the dark and high-contrast themes. The page as a whole never scrolled sideways.
+
+### For the owner to decide
+
+The worst is first. Each starts from a fresh page.
+
+1. **Scrolling on a phone can change her plan.** At 390 by 800, put a finger near the right end of Home Strand's knife slider, and swipe straight up. The page scrolls, the knife goes from 20 to 72 cm, and the plan is good for 7 t in place of 21. That's saved, and after a reload Undo can't take it back. The rest slider does the same. So does a bare slider in Chromium, which is why I don't call it a bug, and I saw it only with emulated touch. Should a swipe up or down leave the sliders alone?
+2. **Suggest can fall well short, and only README.md says that it isn't always the best.** Have winter wear away 15%, drop the storm on 2036, and press Suggest. Its plan lands "at least 0.0 t a year", and a second press finds no better. Yet knives of 71, 80, 77, 60 and 46 cm, rests of 5, 5, 2, 1 and 0, and first cuts in 2036, 2031, 2036, 2028 and 2027 land at least 2.1 t, and spare the shore. On one large shore it found 41.4 t where 79.0 t can be had. Usually it was within 2% of the longer search, or about 11% with beds of 30 t or less. Should its message say that a better plan may exist?
+3. **A decimal comma is dropped without a word.** Type "7,5" for what winter wears away. Chromium, in English, drops the comma, so the blank takes 75 and isn't red. A promise of "12,5" becomes 125, where "12.5" is refused. Should a comma be refused too?
+4. **The pinned plan's hours are shown against the present plan's tides.** Drop the storm on 2029, pin the plan, and lift the storm. 2029 reads "the tides give 237 h" and "◆ 209 h in the pinned plan", with the diamond under the blue line. But the pinned plan's storm leaves it only 201 h, so it runs out. Should its reading give its own hours, when the weather differs?
+5. **A high-contrast theme hides the years cut.** With forced colours, nothing marks the years under a cove, or the chosen year on the rule. In a dark one, the charts' figures are also nearly black on black. Does the page need to suit such themes?
