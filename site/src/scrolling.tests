@@ -1,5 +1,8 @@
 // Scrolling never changes her plan.
+import random
 import test_tabs { BrowserTab, css, open_blank_tab }
+import ./rules/coves { Cove }
+import ./trying { promise_field, stop_box }
 
 with test_tabs
 
@@ -49,4 +52,55 @@ test "a finger drags the knob in one step, which Redo brings back even after a s
   expect swipe(tab, knife, 0.85, 0.0, -200.0) > 0.0
   tab.click("Redo")
   expect tab.value(knife) == raised
+}
+
+// Every slider, and one of each other kind of control that can change her work.
+fn controls() -> List<Text> {
+  var found: List<Text> = [
+    promise_field,
+    stop_box,
+    "Cut Kiln Bay first in 2031",
+    "Storm in 2033",
+    "Same weather for both",
+    "Unpin",
+    "Redo",
+    "Height today at Kiln Bay",
+    "In an hour you cut",
+  ]
+
+  for cove in Cove.all {
+    found += ["Cutting height at {cove.title}", "Years of rest at {cove.title}"]
+  }
+
+  found
+}
+
+test "no swipe or turn of the wheel changes her work, whichever control it starts on" {
+  set_time_limit(5m)
+  var rng = random.new(1)
+  tab = open_phone()
+  for button in ["Pin this plan", "Storm in 2030", "Undo"] { tab.click(button) }
+  saved = tab.stored(:unsent, "notebook")
+
+  for control in controls() {
+    tab.focus(control)
+    box = tab.bounding_box(control)
+    (x, y) = (box.width * (0.1 + 0.8 * rng.float()), box.height / 2.0)
+    tab.finger_down(control, x, y)
+    expect tab.stored(:unsent, "notebook") == saved
+
+    // Her finger may wander before it sets off for the farther edge, and seldom goes straight.
+    wandered = x + 24.0 * (rng.float() - 0.5)
+    down = (if box.y < 400.0 { 100.0 } else { -100.0 }) * (1.0 + rng.float())
+    tab.finger_move(control, wandered, y)
+    tab.finger_move(control, wandered + 40.0 * (rng.float() - 0.5), y + down)
+    tab.finger_up()
+    tab.scroll_by(control, 0.0, down)
+    expect tab.stored(:unsent, "notebook") == saved
+  }
+
+  tab.click("Redo")
+  expect tab.attribute("Storm in 2030", "aria-pressed") == "true" and tab.is_disabled("Redo")
+  for _ in 0..2 { tab.click("Undo") }
+  expect not tab.is_visible("Unpin") and tab.is_disabled("Undo")
 }
