@@ -27,6 +27,8 @@ An almanac for a woman who cuts rockweed by hand in five coves, and has to decid
 - **Suggest a plan** looks for the best leanest year that leaves the shore, as a whole, no poorer. If you stop at the promise, it then looks for the best leanest year in the worst storm, and then for the most weed left standing. It keeps your tick, promise and storm. It may still wear down a cove, so its message names the poorer ones. It knows where your storm is, and finds a good plan but not always the best.
 - Below are a **ledger** of the figures, and the **guesses**, which you can write over. The page follows a number as you type it. While a blank is red, the old number stands. **Restore the guesses** asks first, and is one step of Undo. Pin, Unpin and Suggest don't ask.
 
+**Scrolling never changes your plan.** A finger moves a slider by dragging it sideways, or by a tap, which counts when it's lifted. A swipe that scrolls, or a touch that stops the page gliding, leaves the plan, what's saved, and Undo and Redo alone.
+
 In a window under 920 pixels wide, the promise and its verdict come before the charts. A span of years is never broken across lines. Each cove has its own shading, the same in its swatch and the charts, and the verdict is rust for a broken promise and green for a kept one.
 
 Your work is kept in the browser, even through a crash. Undo (Ctrl+Z) doesn't outlast a reload. It takes back up to 1,000 changes, made since the page was opened, or since another tab last changed it. If you make a change before this tab has heard of another's, it shows that newer work in place of your change, and tells you so.
@@ -103,6 +105,7 @@ The proofs rely on the limits of the plan and the guesses. A number that she typ
 - **A plan that doesn't stop is as it was before plans could.** Its forecasts on the other 80 notebooks, and two of its suggestions, are compared with the earlier page's. A notebook in the earlier form opens with nothing lost.
 - **The colours that carry meaning.** test/colours.mjs asks Chromium how the opening page is painted, wide and on a phone: five different shadings, each the same in its swatch and both charts of weed, and a verdict that's rust when broken and green when kept. No other colour is checked.
 - **The controls change what they say they do.** A plain model of the notebook follows 150 changes, undos and redos in two tabs, and each kind of blank is filled in. Every blank saves its number before she leaves it, and in a tab that's behind, each kind of change is either kept or she's told.
+- **Scrolling changes nothing.** A finger swipes, and the wheel turns, over every slider and one of each other kind of control. That's Chromium's emulated touch, and no real phone has been tried. A touch that stops a gliding page was only tried by hand.
 - **The moon's share of her hours,** in every year and with every swing that she can write.
 - That the search can reach every knife, rest and first year.
 - The wording of the advice on cutting lower, saving, fitting a phone or a laptop, and keeping a span of years on one line and the rule of years still. A crash is only imitated in the tests.

@@ -104,3 +104,28 @@ test "no swipe or turn of the wheel changes her work, whichever control it start
   for _ in 0..2 { tab.click("Undo") }
   expect not tab.is_visible("Unpin") and tab.is_disabled("Undo")
 }
+
+test "a tap sets a slider as one step, and the keys and the mouse still work after a swipe" {
+  tab = open_phone()
+  expect swipe(tab, knife, 0.85, 0.0, 0.0) == 0.0
+  expect tab.value(knife) == "72"
+  _ = swipe(tab, knife, 0.5, 0.0, 100.0)
+  tab.press_in(knife, "right")
+  expect tab.value(knife) == "73"
+  _ = swipe(tab, knife, 0.5, 0.0, -100.0)
+  tab.click(knife)
+  for height in ["45", "73", "72"] {
+    expect tab.value(knife) == height
+    tab.click("Undo")
+  }
+
+  expect tab.value(knife) == "20" and tab.is_disabled("Undo")
+}
+
+test "a finger that lands beside the knob and drags onto it changes nothing" {
+  tab = open_phone()
+  _ = swipe(tab, rest, 0.62, -18.0, 0.0)
+  expect tab.value(rest) == "3" and tab.is_disabled("Undo")
+  _ = swipe(tab, rest, 0.62, 0.0, 0.0)
+  expect tab.value(rest) == "4"
+}

@@ -2,34 +2,31 @@
 import ../almanac
 import ../rules/coves { Cove }
 import ../rules/plan { Cut, year_count }
+import ./slider { Slider }
 
 pub view Cutting(cove: Cove) {
   live cut = almanac.current.cuts[Int(cove)]
 
   <label class="slider">
     <span>"Knife"</span>
-    <input
-      type="range"
+    <Slider
       min="10"
       max="80"
       aria-label="Cutting height at {cove.title}"
       aria-valuetext="{@cut.knife} cm"
-      value={@cut.knife}
-      on.input={almanac.slide_cut(cove, Cut { ..@cut, knife: value })}
-      on.change={almanac.finish_step()}
+      number={@cut.knife}
+      on.slide={almanac.slide_cut(cove, Cut { ..@cut, knife: value })}
     />
     <b>"{@cut.knife} cm"</b>
   </label>
   <label class="slider">
     <span>"Rest"</span>
-    <input
-      type="range"
+    <Slider
       min="0"
       max="6"
       aria-label="Years of rest at {cove.title}"
-      value={@cut.rest}
-      on.input={almanac.slide_cut(cove, Cut { ..@cut, rest: value })}
-      on.change={almanac.finish_step()}
+      number={@cut.rest}
+      on.slide={almanac.slide_cut(cove, Cut { ..@cut, rest: value })}
     />
     <b>{@cut.rest.with_noun("year", "years")}</b>
   </label>
