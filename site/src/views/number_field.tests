@@ -1,4 +1,4 @@
-import test_tabs { css, open_tab }
+import test_tabs { BrowserTab, css, open_tab }
 import ../rules/coves { Cove }
 import ../rules/revising { BedGuess, ShoreGuess }
 import ../trying { promise_field, write_in }
@@ -76,5 +76,54 @@ test "a blank is marked just while the page isn't using its entry" {
   for (text, is_marked) in [("45.0", true), ("45", false), ("", true), ("501", true)] {
     tab.type(promise_field, text)
     expect tab.is_visible(css("input[aria-invalid=true]")) == is_marked
+  }
+}
+
+// Only Chromium drops a character, and asking where a blank is moves a test there.
+fn open_in_chromium() -> BrowserTab {
+  tab = open_tab("/")
+  _ = tab.bounding_box(promise_field)
+  tab
+}
+
+fn key_in(tab: BrowserTab, blank: Str, text: Str) {
+  tab.press_in(blank, "ctrl+a")
+  for key in text.chars {
+    tab.press(if key == ' ' { "space" } else { "{key}" })
+  }
+}
+
+fn paste_in(tab: BrowserTab, blank: Str, text: Str) {
+  tab.press_in(blank, "ctrl+a")
+  tab.paste(blank, text)
+}
+
+test "a promise with a comma, a stroke or a space in it is refused, typed or pasted" {
+  set_time_limit(120s)
+  tab = open_in_chromium()
+  text = each("12,5", "1/2", "1 2")
+  if each(true, false) {
+    key_in(tab, promise_field, text)
+  } else {
+    paste_in(tab, promise_field, text)
+  }
+
+  expect tab.value(promise_field) == text and tab.attribute(promise_field, "aria-invalid") == "true"
+  expect tab.texts(css(".chart-landed .reading")) == ["2027: 38.6 t landed, 8.6 t over the promise"]
+  tab.press("tab")
+  expect tab.texts(css(".toast")) == ["That promise must be a whole number, so it stays at 30. ×"]
+  expect tab.value(promise_field) == "30" and tab.is_disabled("Undo")
+}
+
+test "a guess with a comma in it is refused" {
+  tab = open_in_chromium()
+  for (blank, text, kept) in [
+    ("An ordinary winter wears away", "7,5", "7"),
+    ("In an hour you cut", "1,000", "250"),
+    ("In an hour you cut", "1000", "1000"),
+  ] {
+    key_in(tab, blank, text)
+    tab.press("tab")
+    expect tab.value(blank) == kept
   }
 }
