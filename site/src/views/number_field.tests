@@ -1,5 +1,8 @@
+import json
+import random
 import test_tabs { BrowserTab, css, open_tab }
 import ../rules/coves { Cove }
+import ../rules/notebook { Notebook }
 import ../rules/revising { BedGuess, ShoreGuess }
 import ../trying { promise_field, write_in }
 
@@ -17,15 +20,20 @@ test "the verdict is on the promise that's in the blank, after typing or Ctrl+Z"
   expect tab.texts(css(".verdict [role=status]")) == ["Broken in 2032, 2034 and 2036."]
 }
 
-test "a number in any blank is saved before she leaves it" {
-  set_time_limit(120s)
-  tab = open_tab("/")
+fn every_blank() -> List<Text> {
   var blanks: List<Text> = [promise_field]
   for guess in ShoreGuess.all { blanks.push(guess.label) }
   for cove in Cove.all {
     for guess in BedGuess.all { blanks.push("{guess.label} at {cove.title}") }
   }
 
+  blanks
+}
+
+test "a number in any blank is saved before she leaves it" {
+  set_time_limit(120s)
+  tab = open_tab("/")
+  blanks = every_blank()
   expect tab.count(css("input[type=number]")) == blanks.size
   for blank in blanks {
     before = tab.stored(:unsent, "notebook")
@@ -125,5 +133,41 @@ test "a guess with a comma in it is refused" {
     key_in(tab, blank, text)
     tab.press("tab")
     expect tab.value(blank) == kept
+  }
+}
+
+// Each entry would be a number that the blank allows, if its stray character were dropped.
+test "every blank holds just what she entered, and takes it only if it's a whole number" {
+  set_time_limit(5m)
+  var rng = random.new(1)
+  strays = [",", ".", "/", " ", "'", "-", "+", "e", "t", "%", ":", "_", "O"]
+  tab = open_in_chromium()
+  for turn, blank in every_blank() {
+    kept = tab.value(blank)
+    digits = "{(kept.to_int() else panic("no number")) + 1}"
+    at = 1 + rng.below(digits.size)
+    text = "{digits[..at]}{strays[turn % strays.size]}{digits[at..]}"
+    if turn % 2 == 0 { key_in(tab, blank, text) } else { paste_in(tab, blank, text) }
+    expect tab.value(blank) == text and tab.attribute(blank, "aria-invalid") == "true"
+    expect json.decode<Notebook>(tab.stored(:unsent, "notebook") else `{}`) == Notebook {}
+    tab.press("tab")
+    expect tab.value(blank) == kept and tab.is_disabled("Undo")
+  }
+}
+
+test "the arrow keys step a number within its limits, and each press is one step of Undo" {
+  tab = open_in_chromium()
+  for (key, number) in [("up", "31"), ("up", "32"), ("down", "31")] {
+    tab.press_in(promise_field, key)
+    expect tab.value(promise_field) == number
+  }
+
+  expect tab.has_text(css(".chart-landed .reading"), "7.6 t over the promise")
+  tab.press("ctrl+z")
+  expect tab.value(promise_field) == "32"
+  for (limit, key) in [("500", "up"), ("1", "down")] {
+    key_in(tab, promise_field, limit)
+    tab.press(key)
+    expect tab.value(promise_field) == limit and not tab.is_visible(css(".toast"))
   }
 }
