@@ -69,7 +69,7 @@ dialog.confirm { border: 4px double var(--ink) }
 .almanac th button { color: inherit; font: inherit }
 
 /* What she writes in herself is in blue ink, on a ruled blank. */
-input[type="number"] {
+input[role="spinbutton"] {
   width: 4.75rem;
   height: 1.9rem;
   min-height: 0;

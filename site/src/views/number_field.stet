@@ -40,16 +40,28 @@ pub view NumberField(noun: Str, number: Int, limits: (Int, Int), on.fill: Int, .
     almanac.finish_step()
   }
 
+  fn step(change: Int) {
+    follow("{(number + change).clamp(limits.0, limits.1)}")
+    finish()
+  }
+
+  // It's a text field, since the browser's number field drops a key such as a comma unheard.
   <input
-    type="number"
+    type="text"
+    role="spinbutton"
+    inputmode="numeric"
+    autocomplete="off"
     aria-invalid={@is_refused}
-    min={limits.0}
-    max={limits.1}
+    aria-valuenow={number}
+    aria-valuemin={limits.0}
+    aria-valuemax={limits.1}
     value={@entry?.text else "{number}"}
     on.focus={almanac.read_again()}
     on.input={follow(value)}
     // A refused entry has changed nothing, so Ctrl+Z is left to take back her typing.
     on.keydown={if @is_refused { event.stop_propagation() }}
+    on.keydown.up.prevent={step(1)}
+    on.keydown.down.prevent={step(-1)}
     on.change={finish()}
     on.blur={finish()}
     ...

@@ -34,7 +34,7 @@ test "a number in any blank is saved before she leaves it" {
   set_time_limit(120s)
   tab = open_tab("/")
   blanks = every_blank()
-  expect tab.count(css("input[type=number]")) == blanks.size
+  expect tab.count(css("input[role=spinbutton][inputmode=numeric]")) == blanks.size
   for blank in blanks {
     before = tab.stored(:unsent, "notebook")
     number = tab.value(blank).to_int() else panic("no number")
@@ -87,7 +87,7 @@ test "a blank is marked just while the page isn't using its entry" {
   }
 }
 
-// Only Chromium drops a character, and asking where a blank is moves a test there.
+// These tests need a real browser's field, and asking where a blank is moves a test to Chromium.
 fn open_in_chromium() -> BrowserTab {
   tab = open_tab("/")
   _ = tab.bounding_box(promise_field)
@@ -170,4 +170,13 @@ test "the arrow keys step a number within its limits, and each press is one step
     tab.press(key)
     expect tab.value(promise_field) == limit and not tab.is_visible(css(".toast"))
   }
+}
+
+test "an arrow key in a red blank steps from the number that stands" {
+  tab = open_tab("/")
+  tab.type(promise_field, "12,5")
+  tab.press("up")
+  expect tab.value(promise_field) == "31" and tab.attribute(promise_field, "aria-valuenow") == "31"
+  tab.click("Undo")
+  expect tab.value(promise_field) == "30" and tab.is_disabled("Undo")
 }
