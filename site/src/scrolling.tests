@@ -129,3 +129,14 @@ test "a finger that lands beside the knob and drags onto it changes nothing" {
   _ = swipe(tab, rest, 0.62, 0.0, 0.0)
   expect tab.value(rest) == "4"
 }
+
+test "a swipe over a slider doesn't split the number that she's typing into two steps" {
+  tab = open_phone()
+  tab.type(promise_field, "4")
+  tab.scroll_by(promise_field, 0.0, -2000.0)
+  expect swipe(tab, knife, 0.85, 0.0, -200.0) > 0.0
+  tab.press("5")
+  expect tab.value(promise_field) == "45"
+  tab.click("Undo")
+  expect tab.value(promise_field) == "30"
+}

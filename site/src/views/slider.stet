@@ -30,12 +30,15 @@ pub view Slider(number: Int, on.slide: Int, ...input) {
   }
 
   fn lift() {
-    if @touch is some(touch) and touch.can_be_tap and touch.held is some(held) { on.slide(held) }
+    if @touch is some(touch) and touch.can_be_tap and touch.held is some(held) {
+      @touch = none
+      on.slide(held)
+    }
   }
 
+  // A touch that's still held has changed nothing, so any step that's under way isn't its own.
   fn finish() {
-    @touch = none
-    almanac.finish_step()
+    if @touch.take() is none { almanac.finish_step() }
   }
 
   <input
