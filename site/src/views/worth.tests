@@ -1,6 +1,6 @@
-import test_tabs { css, open_tab }
+import test_tabs { BrowserTab, css, open_tab }
 import ../rules/plan { Cut, Plan }
-import ../trying { open_plain_shore }
+import ../trying { open_plain_shore, open_stopping, promise_field, write_in }
 
 with test_tabs
 
@@ -60,4 +60,42 @@ test "a bed that's too short to cut isn't blamed on her hours" {
   tab.type("Years of rest at Widow’s Point", "6")
   expect tab.texts(css(".cove-point .lower"))
     == ["5 cm lower? +1.1 t at first, +1.1 t in all, −0.6 t standing."]
+}
+
+fn expect_named(tab: BrowserTab, coves: Str) {
+  expect tab.texts(css("#knife-note p")) == [
+    "Taking one cove at a time, a slightly lower knife lands more over the decade at {coves}. "
+      + "Mind what it leaves for the decade after.",
+  ]
+}
+
+test "the note names a knife that pays, though one 5 cm lower doesn't" {
+  tab = open_tab("/")
+  tab.click("Cut Long Skerry first in 2031")
+  tab.type("Cutting height at Home Strand", "19")
+  expect_named(tab, "Home Strand (17 cm, +1.1 t)")
+  expect tab.has_text(css(".cove-strand .lower"), "−0.6 t in all")
+  tab.type("Cutting height at Home Strand", "17")
+  expect tab.texts(css("#knife-note p"))
+    == ["No. In no one cove does a slightly lower knife land more over the decade."]
+}
+
+test "the note gives each cove's best knife, the higher of a tie, and none under 10 cm" {
+  tab = open_tab("/")
+  expect_named(tab, "Long Skerry (25 cm, +2.7 t) and Widow’s Point (25 cm, +4.0 t)")
+  tab.type("Cutting height at Kiln Bay", "30")
+  expect tab.has_text(css("#knife-note"), "over the decade at Kiln Bay (27 cm, +3.2 t), Long")
+  tab.type("Cutting height at Kiln Bay", "25")
+  tab.type("Cutting height at Long Skerry", "12")
+  expect_named(tab, "Long Skerry (10 cm, +1.6 t) and Widow’s Point (25 cm, +4.0 t)")
+}
+
+test "the note finds the knife that pays in a plan that stops" {
+  tab = open_stopping()
+  write_in(tab, promise_field, "23")
+  tab.click("Storm in 2033")
+  tab.type("Years of rest at Kiln Bay", "5")
+  tab.type("Years of rest at Long Skerry", "0")
+  tab.type("Cutting height at Long Skerry", "56")
+  expect_named(tab, "Long Skerry (52 cm, +3.2 t)")
 }
