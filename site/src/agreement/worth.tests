@@ -1,7 +1,8 @@
 import test_tabs { BrowserTab, css }
 import ../rules/coves { Cove }
 import ../rules/decade { Season, forecast }
-import ./truth { Truth, on_every_notebook }
+import ../words { list }
+import ./truth { Truth, in_tonnes, on_every_notebook }
 
 with test_tabs
 
@@ -39,4 +40,34 @@ fn expect_no_gain_line(tab: BrowserTab, wanted: Truth, cove: Cove) {
   expect line == "{min(5, cut.knife - 10)} cm lower? No gain: {reason}."
   expect landings(forecast(lowered, wanted.book.guesses, wanted.book.promise))
     == landings(wanted.seasons)
+}
+
+test "the margin names just the coves where a knife up to 5 cm lower lands more, and the best" {
+  set_time_limit(5m)
+  on_every_notebook((tab, wanted) => {
+    named = list(Cove.all.filter_map(cove => best_knife(wanted, cove)))
+    note = if named.is_empty() {
+      "No. In no one cove does a slightly lower knife land more over the decade."
+    } else {
+      "Taking one cove at a time, a slightly lower knife lands more over the decade at {named}. "
+        + "Mind what it leaves for the decade after."
+    }
+
+    expect tab.texts(css("#knife-note p")) == [note]
+  })
+}
+
+fn best_knife(wanted: Truth, cove: Cove) -> Text? {
+  book = wanted.book
+  var gains = List<(Int, Int)>()
+  for knife in 10..=80 {
+    if not (1 <= book.plan.cuts[Int(cove)].knife - knife <= 5) { continue }
+    var lowered = book.plan
+    lowered.cuts[Int(cove)].knife = knife
+    landed = landings(forecast(lowered, book.guesses, book.promise)).sum()
+    gains.push((landed - landings(wanted.seasons).sum(), knife))
+  }
+
+  (gain, best) = try gains.sorted().last()
+  if gain > 0 { "{cove.title} ({best} cm, +{in_tonnes(gain)} t)" } else { none }
 }
