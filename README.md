@@ -16,6 +16,7 @@ An almanac for a woman who cuts rockweed by hand in five coves, and has to decid
 ## Using it
 
 - Under each cove, set the **knife** height, the years of **rest** and the first year to cut. A line there says what cutting 5 cm lower would win or lose, or "No gain" if you leave weed above the knife in every year that the cove is due. It blames the promise if that stops you even once, and otherwise your hours.
+- **Worth cutting lower?** in the margin tries every knife from 1 to 5 cm lower, and never under 10 cm, in one cove at a time. It names each cove where one lands more over the decade, with the best such knife and its gain. The higher knife wins a tie. So it can name a cove whose own "5 cm lower?" line shows a loss.
 - Three charts show the weed standing, the tonnes landed against your **promise**, and the low-water hours needed against those you have. **Point at a year** on any of them to redraw the fronds.
 - Under the hours chart, a line gives that year **in tides**: how many the present plan's hours would take, and how many you can work, less any that a storm costs. The ledger has the tides worked. The chart itself, the pinned plan's reading and the comparison are in hours.
 - Tick **Stop at the promise** to land no more than you promised, and leave the rest growing. The tick belongs to the plan, so it's saved, pinned and swapped with it. It's off on a fresh page and in older notebooks.
@@ -82,6 +83,7 @@ The notes and the drawings:
 - The decade's totals, the leanest year, the years short of the promise and the years when her hours run out are those of the forecast.
 - The coves called poorer are just those that end with less than today. They go from left to right, with their shares rounded down.
 - A cove is called missed in just the years when it has weed that she wants, and gives nothing. Each of those years needs more hours than she has.
+- **A cove has a better knife just when one from 1 to 5 cm lower, and not under 10 cm, lands more over the decade.** The one given lands the most, the higher wins a tie, and its gain is the difference between the two forecasts. That the margin lists those coves, and says "No" just when there are none, is only tested.
 - "5 cm lower?" compares two forecasts that differ only in that knife. It says "No gain" just where she leaves weed above the knife at every turn of that cove, and then no lower knife there would change any landing. It blames the promise just where that has stopped her above the knife at least once.
 - A bed's height is the one that its weight gives, to the nearest centimetre.
 - A chart's axis rises above every amount that it's given.
@@ -101,14 +103,14 @@ The proofs rely on the limits of the plan and the guesses. A number that she typ
 
 ### Only tested
 
-- **All the charts agree.** No claim can say what a view draws. So the tests in site/src/agreement read the page on 100 odd, lively and extreme notebooks, 20 of them with a plan that stops, and compare it with the proved forecast. They measure every bar, layer, line and label of the three charts, with the pinned plan's, and read the margin's verdicts, the coves named as poorer or missed, the "No gain" lines and every cove's ledger. They read the fronds, captions and readings, with the line of tides, in one or two years of each notebook. They go by the page's markup. Other tests compare the page with sums done by hand.
+- **All the charts agree.** No claim can say what a view draws. So the tests in site/src/agreement read the page on 100 odd, lively and extreme notebooks, 20 of them with a plan that stops, and compare it with the proved forecast. They measure every bar, layer, line and label of the three charts, with the pinned plan's, and read the margin's verdicts, the coves named as poorer or missed, the "No gain" lines, the note on cutting lower and every cove's ledger. They read the fronds, captions and readings, with the line of tides, in one or two years of each notebook. They go by the page's markup. Other tests compare the page with sums done by hand.
 - **A plan that doesn't stop is as it was before plans could.** Its forecasts on the other 80 notebooks, and two of its suggestions, are compared with the earlier page's. A notebook in the earlier form opens with nothing lost.
 - **The colours that carry meaning.** test/colours.mjs asks Chromium how the opening page is painted, wide and on a phone: five different shadings, each the same in its swatch and both charts of weed, and a verdict that's rust when broken and green when kept. No other colour is checked.
 - **The controls change what they say they do.** A plain model of the notebook follows 150 changes, undos and redos in two tabs, and each kind of blank is filled in. Every blank refuses an entry with a stray character, typed or pasted. Every blank saves its number before she leaves it, and in a tab that's behind, each kind of change is either kept or she's told.
 - **Scrolling changes nothing.** A finger swipes, and the wheel turns, over every slider and one of each other kind of control. That's Chromium's emulated touch, and no real phone has been tried. A touch that stops a gliding page was only tried by hand.
 - **The moon's share of her hours,** in every year and with every swing that she can write.
 - That the search can reach every knife, rest and first year.
-- The wording of the advice on cutting lower, saving, fitting a phone or a laptop, and keeping a span of years on one line and the rule of years still. A crash is only imitated in the tests.
+- The wording of the advice on cutting lower, saving, fitting a phone or a laptop, and keeping a span of years or a knife and its gain on one line, and the rule of years still. A crash is only imitated in the tests.
 
 ## The code
 

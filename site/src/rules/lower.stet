@@ -95,6 +95,56 @@ pub fn try_lower(plan: Plan, guesses: Guesses, promise: Promise, cove: Cove) -> 
   }
 }
 
+// A slightly lower knife in one cove, and how much more the whole shore then lands in the decade.
+pub data BetterKnife { cove: Cove, knife: Knife, gain: Int }
+
+spec fn is_slightly_lower(plan: Plan, cove: Cove, knife: Knife) -> Bool {
+  1 <= plan.cuts[Int(cove)].knife - knife <= 5
+}
+
+fn gain_with(knife: Knife, cove: Cove, plan: Plan, guesses: Guesses, promise: Promise) -> Int {
+  claim result
+    == forecast(with_knife(plan, cove, knife), guesses, promise).sum(it => it.landed())
+      - forecast(plan, guesses, promise).sum(it => it.landed())
+
+  after = outcome_of(forecast(with_knife(plan, cove, knife), guesses, promise))
+  after.total_landed - outcome_of(forecast(plan, guesses, promise)).total_landed
+}
+
+// A knife can pay where one that's lower still doesn't, so each is tried.
+pub fn better_knife(plan: Plan, guesses: Guesses, promise: Promise, cove: Cove) -> BetterKnife? {
+  // She's never told "No" where a slightly lower knife would pay.
+  claim every knife: Knife {
+    if result is none and is_slightly_lower(plan, cove, knife) {
+      gain_with(knife, cove, plan, guesses, promise) <= 0
+    }
+  }
+
+  claim if result is some(best) {
+    best.cove == cove
+      and is_slightly_lower(plan, cove, best.knife)
+      and best.gain == gain_with(best.knife, cove, plan, guesses, promise)
+      and best.gain > 0
+  }
+
+  // No other lands more, and no higher one lands as much.
+  claim every knife: Knife {
+    if result is some(best) and is_slightly_lower(plan, cove, knife) {
+      gain = gain_with(knife, cove, plan, guesses, promise)
+      gain < best.gain or (gain == best.gain and knife <= best.knife)
+    }
+  }
+
+  height = plan.cuts[Int(cove)].knife
+  var best: BetterKnife? = none
+  for knife in reverse max(lowest_knife, height - trial_depth)..height {
+    gain = gain_with(knife, cove, plan, guesses, promise)
+    if gain > (best?.gain else 0) { best = BetterKnife { cove, knife, gain } }
+  }
+
+  best
+}
+
 // Where she's told that there's no gain, no lower knife would change any cove's landing in any
 // year.
 pub proof fn no_gain_means_no_change(

@@ -1,7 +1,8 @@
 // What a lower knife would win at once, and what it would cost later.
 import ../almanac
 import ../rules/coves { Cove }
-import ../words { gain, list }
+import ../rules/lower { better_knife }
+import ../words { gain }
 import ./note { Note }
 
 pub view LowerCutHint(cove: Cove) {
@@ -29,19 +30,22 @@ view Gain(tenths: Int) {
   <b class.loss={tenths < 0}>{gain(tenths)}</b>
 }
 
-fn pays(cove: Cove) -> Bool {
-  almanac.lower_cuts[Int(cove)] is some(trial) and trial.gain_in_all > 0
-}
-
 pub view KnifeNote() {
-  live paying = Cove.all.filter(cove => pays(cove)).map(cove => "{cove.title}")
+  live paying =
+    Cove.all.filter_map(cove => better_knife(almanac.current, almanac.shore, almanac.promise, cove))
 
   <Note heading="Worth cutting lower?" id="knife-note">
     if @paying.is_empty() {
       "No. In no one cove does a slightly lower knife land more over the decade."
     } else {
-      "Taking one cove at a time, a slightly lower knife lands more over the decade at {list(@paying)}. "
-      "Mind what it leaves for the decade after."
+      "Taking one cove at a time, a slightly lower knife lands more over the decade at "
+      for index, best in @paying key best.cove {
+        if index > 0 {
+          if index == @paying.size - 1 { " and " } else { ", " }
+        }
+        "{best.cove.title} "<span class="knife-gain">"({best.knife} cm, {gain(best.gain)})"</span>
+      }
+      ". Mind what it leaves for the decade after."
     }
   </Note>
 }

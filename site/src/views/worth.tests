@@ -12,7 +12,10 @@ test "each cove says what a lower knife wins now and costs later" {
     == ["5 cm lower? +5.0 t at first, +4.1 t in all, −6.7 t standing."]
   expect tab.has_text(css(".cove-skerry .lower"), "? +2.6 t at first")
   expect tab.has_text(css(".cove-point .lower"), "? 0.0 t at first")
-  expect tab.has_text(css("#knife-note"), "over the decade at Home Strand, Heron Pool")
+  expect tab.has_text(
+    css("#knife-note"),
+    "over the decade at Home Strand (25 cm, +4.1 t), Heron Pool",
+  )
 }
 
 // In five years, 12 cm grows to 45.8 and 10 cm to 40.4, so the second cut is 3.4 t lighter.
@@ -98,4 +101,17 @@ test "the note finds the knife that pays in a plan that stops" {
   tab.type("Years of rest at Long Skerry", "0")
   tab.type("Cutting height at Long Skerry", "56")
   expect_named(tab, "Long Skerry (52 cm, +3.2 t)")
+}
+
+// Two lines of the note are taller than 28 pixels.
+test "no knife or gain in the note is parted from its unit, on a phone or at any width" {
+  set_time_limit(120s)
+  tab = open_tab("/")
+  tab.type("Cutting height at Kiln Bay", "30")
+  expect tab.texts(css("#knife-note span"))
+    == ["(27 cm, +3.2 t)", "(25 cm, +2.7 t)", "(25 cm, +4.0 t)"]
+  for width in 290..=1390 by 50 {
+    tab.resize(width, 800)
+    expect tab.bounding_boxes(css("#knife-note span")).all(it => it.height < 28.0)
+  }
 }
