@@ -152,3 +152,22 @@ test "a plan that takes all is told of the worst storm too, unless fair weather 
   write_in(tab, promise_field, "1")
   expect tab.texts(css(".verdict .worst")) == ["Wherever one storm falls, the promise is kept."]
 }
+
+test "a promise that only her storm keeps ends with the year that fair weather breaks it" {
+  tab = open_tab("/")
+  tab.type("Cutting height at Kiln Bay", "35")
+  tab.type("Years of rest at Kiln Bay", "0")
+  write_in(tab, promise_field, "10")
+  tab.click("Storm in 2032")
+  leanest = "The leanest year lands 10.0 t, so this plan is good for 10 t a year."
+  expect tab.texts(css(".verdict p"))
+    == ["Kept in all ten years.", leanest, "Without this storm, the promise is broken in 2033."]
+  write_in(tab, promise_field, "11")
+  expect tab.texts(css(".verdict p")) == ["Broken in 2033.", leanest]
+  write_in(tab, promise_field, "5")
+  expect tab.texts(css(".verdict p")) == [
+    "Kept in all ten years.",
+    leanest,
+    "At worst, a storm in 2033 leaves a leanest year of 0.0 t.",
+  ]
+}
