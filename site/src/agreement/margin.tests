@@ -2,14 +2,24 @@ import test_tabs { BrowserTab, css }
 import ../rules/coves { Cove }
 import ../rules/decade { Season, forecast }
 import ../rules/plan { Plan }
+import ../rules/samples { storm_kept_notebooks }
 import ../words { list, list_years, more_or_less }
-import ./truth { Truth, in_tonnes, on_every_notebook, yearly }
+import ./truth { Truth, in_tonnes, on_every_notebook, on_notebooks, yearly }
 
 with test_tabs
 
 test "the margin sums up the forecast, whatever she has written" {
   set_time_limit(5m)
   on_every_notebook(expect_margin)
+}
+
+test "no promise is called kept without a warning if fair weather breaks it, ticked or not" {
+  set_time_limit(5m)
+  on_notebooks(storm_kept_notebooks(each(false, true), 12), (tab, wanted) => {
+    expect tab.is_visible("Kept in all ten years.")
+    expect tab.has_text(css(".verdict"), "Without this storm, the promise is broken in")
+    expect_verdict(tab, wanted)
+  })
 }
 
 pub fn expect_margin(tab: BrowserTab, wanted: Truth) {
@@ -53,11 +63,15 @@ fn promises_sentence(wanted: Truth) -> Text {
   "This plan is good for {kept} t a year, {smaller}with the shore as a whole no poorer."
 }
 
-// This has one sentence, or none if the promise is broken in fair weather.
+// This has one sentence, or none if the promise is broken both in her weather and in fair.
 fn storm_sentences(wanted: Truth) -> List<Text> {
   book = wanted.book
   calm = forecast(Plan { ..book.plan, storm: none }, book.guesses, book.promise)
-  if leanest_of(calm) < book.promise * 10 { return [] }
+  broken = name_years(wanted, year => yearly(calm, it => it.landed)[year] < book.promise * 10)
+  if not broken.is_empty() {
+    if leanest_of(wanted.seasons) < book.promise * 10 { return [] }
+    return ["Without this storm, the promise is broken in {broken}."]
+  }
 
   (leanest, year) = List
     .filled_by(10, storm => {

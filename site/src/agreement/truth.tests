@@ -59,10 +59,12 @@ pub fn yearly(seasons: [Season], amount: fn(BedYear) -> Int) -> List<Int> {
 
 pub fn in_tonnes(tenths: Int) -> Text { (F64(tenths) / 10.0).to_fixed(1) }
 
+pub fn on_every_notebook(look: fn(BrowserTab, Truth)) { on_notebooks(varied_notebooks(), look) }
+
 // The notebooks share a tab, which is quicker, and shows up anything that isn't drawn afresh.
-pub fn on_every_notebook(look: fn(BrowserTab, Truth)) {
+pub fn on_notebooks(books: [Notebook], look: fn(BrowserTab, Truth)) {
   tab = open_tab("/")
-  for book in varied_notebooks() {
+  for book in books {
     tab.store(:unsent, "notebook", json.encode(book))
     look(tab, Truth(book))
   }

@@ -1,5 +1,6 @@
 // Shores and plans for the tests.
 import random
+import ./decade { forecast }
 import ./guesses { Bed, Guesses }
 import ./notebook { Notebook }
 import ./plan { Cut, Plan }
@@ -204,3 +205,29 @@ pub fn stopping_notebooks() -> List<Notebook> {
 }
 
 pub fn varied_notebooks() -> List<Notebook> { taking_notebooks() + stopping_notebooks() }
+
+fn years_short(book: Notebook) -> Int {
+  forecast(book.plan, book.guesses, book.promise).count(it => it.landed() < book.promise * 10)
+}
+
+// A storm can spare a bed a cut and its setback, and so leave more for a lean year. In these, it
+// keeps a promise that fair weather breaks.
+pub fn storm_kept_notebooks(stops: Bool, count: Int) -> List<Notebook> {
+  var rng = random.new(1), found = List<Notebook>()
+  while found.size < count {
+    var book = Notebook {
+      plan: Plan { storm: rng.below(10), stops },
+      guesses: Guesses { setback: 80 + rng.below(21), tides_lost_to_storm: 20 + rng.below(50) },
+    }
+
+    for edit cut in book.plan.cuts {
+      cut = Cut { knife: 10 + rng.below(60), rest: rng.below(3), first: rng.below(2) }
+    }
+
+    while years_short(book) > 0 and book.promise > 1 { book.promise -= 1 }
+    calm = Notebook { ..book, plan: Plan { ..book.plan, storm: none } }
+    if years_short(book) == 0 and years_short(calm) > 0 { found.push(book) }
+  }
+
+  found
+}

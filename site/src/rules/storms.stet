@@ -41,6 +41,9 @@ pub fn storm_risk(plan: Plan, guesses: Guesses, promise: Promise) -> StormRisk {
   spec is_kept_in_fair_weather = keeps(Plan { ..plan, storm: none }, guesses, promise)
   claim (result is :broken_in_fair_weather) == (not is_kept_in_fair_weather)
 
+  // That's the one answer that the verdict passes over, so she never gets it for a kept promise.
+  claim if keeps(plan, guesses, promise) { result is not :broken_in_fair_weather }
+
   // She's told that it's safe just when no cloud breaks the promise.
   claim (result is :safe)
     == (is_kept_in_fair_weather
