@@ -21,7 +21,7 @@ An almanac for a woman who cuts rockweed by hand in five coves, and has to decid
 - Under the hours chart, a line gives that year **in tides**: how many the present plan's hours would take, and how many you can work, less any that a storm costs. The ledger has the tides worked. The chart itself, the pinned plan's reading and the comparison are in hours.
 - Tick **Stop at the promise** to land no more than you promised, and leave the rest growing. The tick belongs to the plan, so it's saved, pinned and swapped with it. It's off on a fresh page and in older notebooks.
 - The **verdict** says what the plan is good for. That's never more than the 500 t that you can write. Unticked, it's the whole tonnes in its leanest year. Ticked, it's the largest whole promise that the plan would keep in your weather while stopping at it, and the largest that also leaves the shore as a whole no poorer.
-- The verdict ends with the **worst storm**, found by trying one in each year in place of yours. The earliest wins a tie. It's left out if the promise is broken even in fair weather.
+- The verdict ends with the **worst storm**, found by trying one in each year in place of yours. The earliest wins a tie. It's left out if fair weather breaks the promise. If your storm keeps such a promise, ticked or not, the verdict ends instead with the years in which fair weather breaks it.
 - The margin names each cove that's left **poorer**, with less standing after the tenth season than today, and its share of today's weed, rounded down. It also names each cove that's **missed**: due, with weed above the knife, and giving nothing for want of tide. A part cut isn't a miss, nor is a bed too short to cut, nor one that's not needed since the promise was already met.
 - Press the cloud beside a year to drop a **storm** on it, and again to lift it.
 - **Pin** a plan to keep it on the charts, in violet. It keeps its own weather unless you tick "Same weather for both", and while that's ticked, Swap leaves the weather where it is. The two plans always share the guesses and the promise.
@@ -70,6 +70,7 @@ The promise:
 
 - **A plan keeps the promise that it's called good for, in the weather that she chose.** It's the largest such promise from 1 to 500 t. Moving or lifting the storm can break it.
 - For a plan that stops, the second promise given is the largest that also leaves the shore as a whole no poorer. Either is left out only if there is none. Such a plan can still break a smaller promise, since even the lightest cut sets a bed back.
+- **A warning is due just when her storm keeps a promise that fair weather breaks,** and it names just the years that fair weather leaves short.
 - **A promise is called safe from one storm just when it's kept in fair weather, and with a storm in any one of the ten years.** The worst storm is the one that leaves the leanest year, and the earliest wins a tie.
 
 The tides:
@@ -103,7 +104,7 @@ The proofs rely on the limits of the plan and the guesses. A number that she typ
 
 ### Only tested
 
-- **All the charts agree.** No claim can say what a view draws. So the tests in site/src/agreement read the page on 100 odd, lively and extreme notebooks, 20 of them with a plan that stops, and compare it with the proved forecast. They measure every bar, layer, line and label of the three charts, with the pinned plan's, and read the margin's verdicts, the coves named as poorer or missed, the "No gain" lines, the note on cutting lower and every cove's ledger. They read the fronds, captions and readings, with the line of tides, in one or two years of each notebook. They go by the page's markup. Other tests compare the page with sums done by hand.
+- **All the charts agree.** No claim can say what a view draws. So the tests in site/src/agreement read the page on 100 odd, lively and extreme notebooks, 20 of them with a plan that stops, and compare it with the proved forecast. They measure every bar, layer, line and label of the three charts, with the pinned plan's, and read the margin's verdicts, the coves named as poorer or missed, the "No gain" lines, the note on cutting lower and every cove's ledger. They read the fronds, captions and readings, with the line of tides, in one or two years of each notebook. They read the verdict on 24 more, whose storm keeps a promise that fair weather breaks. They go by the page's markup. Other tests compare the page with sums done by hand.
 - **A plan that doesn't stop is as it was before plans could.** Its forecasts on the other 80 notebooks, and two of its suggestions, are compared with the earlier page's. A notebook in the earlier form opens with nothing lost.
 - **The colours that carry meaning.** test/colours.mjs asks Chromium how the opening page is painted, wide and on a phone: five different shadings, each the same in its swatch and both charts of weed, and a verdict that's rust when broken and green when kept. No other colour is checked.
 - **The controls change what they say they do.** A plain model of the notebook follows 150 changes, undos and redos in two tabs, and each kind of blank is filled in. Every blank refuses an entry with a stray character, typed or pasted. Every blank saves its number before she leaves it, and in a tab that's behind, each kind of change is either kept or she's told.

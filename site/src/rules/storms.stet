@@ -2,14 +2,19 @@
 import ./bed { tenths_a_tonne }
 import ./decade { forecast }
 import ./guesses { Guesses }
-import ./outcome { outcome_of }
+import ./outcome { outcome_of, years_short_of }
 import ./plan { Plan, Promise, YearIndex, year_count }
 import ./promising { keeps }
 
 // A storm, and the leanest year of the decade that it falls in.
 pub data Storm { year: YearIndex, leanest_landing: Int }
 
-pub type StormRisk = broken_in_fair_weather | safe | at_worst(Storm)
+// A storm can keep a promise that fair weather breaks, by sparing a bed a cut and its setback.
+pub type StormRisk =
+  | broken_in_fair_weather_too
+  | kept_only_by_storm(fair_years_short: List<Int>)
+  | safe
+  | at_worst(Storm)
 
 fn leanest_with(storm: YearIndex?, plan: Plan, guesses: Guesses, promise: Promise) -> Int {
   spec seasons = forecast(Plan { ..plan, storm }, guesses, promise)
@@ -39,10 +44,17 @@ pub fn worst_storm(plan: Plan, guesses: Guesses, promise: Promise) -> Storm {
 
 pub fn storm_risk(plan: Plan, guesses: Guesses, promise: Promise) -> StormRisk {
   spec is_kept_in_fair_weather = keeps(Plan { ..plan, storm: none }, guesses, promise)
-  claim (result is :broken_in_fair_weather) == (not is_kept_in_fair_weather)
+  spec is_kept = keeps(plan, guesses, promise)
 
-  // That's the one answer that the verdict passes over, so she never gets it for a kept promise.
-  claim if keeps(plan, guesses, promise) { result is not :broken_in_fair_weather }
+  // This is the one answer that the verdict passes over, so she never gets it for a kept promise.
+  claim (result is :broken_in_fair_weather_too) == (not is_kept and not is_kept_in_fair_weather)
+
+  claim (result is :kept_only_by_storm(_)) == (is_kept and not is_kept_in_fair_weather)
+  claim if result is :kept_only_by_storm(years) {
+    calm = forecast(Plan { ..plan, storm: none }, guesses, promise)
+    years.size == calm.count(it => it.landed() < promise * 10)
+      and every year in 0..year_count { years.has(year) == (calm[year].landed() < promise * 10) }
+  }
 
   // She's told that it's safe just when no cloud breaks the promise.
   claim (result is :safe)
@@ -52,7 +64,15 @@ pub fn storm_risk(plan: Plan, guesses: Guesses, promise: Promise) -> StormRisk {
   claim if result is :at_worst(storm) { storm == worst_storm(plan, guesses, promise) }
 
   promised = promise * tenths_a_tonne
-  if leanest_with(none, plan, guesses, promise) < promised { return :broken_in_fair_weather }
+  if leanest_with(none, plan, guesses, promise) < promised {
+    if leanest_with(plan.storm, plan, guesses, promise) < promised {
+      return :broken_in_fair_weather_too
+    }
+
+    calm = forecast(Plan { ..plan, storm: none }, guesses, promise)
+    return :kept_only_by_storm(years_short_of(calm, promised))
+  }
+
   worst = worst_storm(plan, guesses, promise)
   if worst.leanest_landing < promised { :at_worst(worst) } else { :safe }
 }

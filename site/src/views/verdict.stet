@@ -82,7 +82,10 @@ view WorstStorm() {
   live risk = storm_risk(almanac.current, almanac.shore, almanac.promise)
 
   match @risk {
-    :broken_in_fair_weather => {}
+    :broken_in_fair_weather_too => {}
+    :kept_only_by_storm(years) => <p class="worst">
+      "Without this storm, the promise is broken in "<YearList years={years}/>"."
+    </p>
     :safe => <p class="worst">"Wherever one storm falls, the promise is kept."</p>
     :at_worst(storm) => <p class="worst">
       "At worst, a storm in {almanac.calendar_year(storm.year)} leaves a leanest year of "
