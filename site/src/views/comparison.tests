@@ -101,3 +101,37 @@ test "the tick is pinned and swapped with its plan, and both plans share the pro
   tab.click(stop_box)
   expect tab.count(css(".comparison .stopping")) == 0
 }
+
+// The pinned plan has a storm in 2029, and the present one has none.
+fn open_with_pinned_storm() -> BrowserTab {
+  tab = open_tab("/")
+  for button in ["Storm in 2029", "Pin this plan", "Storm in 2029"] { tab.click(button) }
+  tab
+}
+
+fn hours_readings(tab: BrowserTab, year: Str) -> List<Text> {
+  tab.click(year)
+  tab.texts(css(".chart-hours .reading, .chart-hours .pinned-reading"))
+}
+
+test "the pinned plan's own tides are read and marked, in a year when they give other hours" {
+  tab = open_with_pinned_storm()
+  expect hours_readings(tab, "2029") == [
+    "2029: 303 h needed, and the tides give 237 h",
+    "◆ 209 h in the pinned plan, whose tides give 201 h",
+  ]
+  expect hours_readings(tab, "2030")[1] == "◆ 135 h in the pinned plan"
+  expect tab.count(css(".pinned-tide")) == 1
+  expect line_amounts(tab, "hours", ".pinned-tide[points^='94,']") == ["201", "201"]
+
+  tab.click("Swap")
+  expect hours_readings(tab, "2029") == [
+    "2029: 209 h needed, and the tides give 201 h",
+    "◆ 303 h in the pinned plan, whose tides give 237 h",
+  ]
+  expect line_amounts(tab, "hours", ".pinned-tide") == ["237", "237"]
+
+  tab.click("Same weather for both")
+  expect hours_readings(tab, "2029")[1] == "◆ 209 h in the pinned plan"
+  expect tab.count(css(".pinned-tide")) == 0
+}
