@@ -1,7 +1,10 @@
 import test_tabs { BrowserTab }
 import ../rules/coves { Cove }
+import ../rules/guesses { Guesses }
+import ../rules/notebook { Notebook }
+import ../rules/plan { Cut, Plan }
 import ./ruler { Mark, Ruler, Span, level_across, through_middles }
-import ./truth { Truth, in_tonnes, on_every_notebook, yearly }
+import ./truth { Truth, in_tonnes, on_every_notebook, on_notebooks, yearly }
 
 with test_tabs
 
@@ -18,6 +21,14 @@ test "the landed chart draws the forecast, whatever she has written" {
 test "the hours chart draws the forecast, whatever she has written" {
   set_time_limit(10m)
   on_every_notebook(expect_hours_chart)
+}
+
+// Her storm falls in the moon's best year, so the pinned plan has more hours than she ever does.
+test "the pinned plan's tides stay on the chart when they're its largest amount" {
+  light = Plan { cuts: [Cut { knife: 80, rest: 0, first: 9 }; 5] }
+  guesses = Guesses { first_year: 2040, moon_swing: 30, kilos_an_hour: 1000 }
+  book = Notebook { plan: Plan { ..light, storm: 9 }, pinned: light, guesses }
+  on_notebooks([book], expect_hours_chart)
 }
 
 fn expect_years(chart: Ruler, wanted: Truth) {
@@ -75,6 +86,7 @@ pub fn expect_hours_chart(tab: BrowserTab, wanted: Truth) {
   chart.expect_figures(needed.map(it => "{it}"), year => runs_out[year])
   chart.expect_line(".tide", level_across(given))
   chart.expect_pinned(yearly(wanted.pinned, it => it.hours_needed))
+  expect_pinned_tides(chart, wanted)
   for year, hours in needed {
     covered = if runs_out[year] { given[year] } else { hours }
     chart.expect_bars(year, [
@@ -82,4 +94,17 @@ pub fn expect_hours_chart(tab: BrowserTab, wanted: Truth) {
       Span { shade: "wanting", from: covered, to: hours },
     ])
   }
+}
+
+// In every year, the pinned plan's own hours are on the chart: as the blue line, or else as a mark.
+fn expect_pinned_tides(chart: Ruler, wanted: Truth) {
+  var marked = 0
+  for year, season in wanted.pinned {
+    if season.tide_hours == wanted.seasons[year].tide_hours { continue }
+    ends = [year, year + 1].map(edge => Mark { years: F64(edge), amount: season.tide_hours })
+    chart.expect_line(".pinned-tide[points^='{30 + 32 * year},']", ends)
+    marked += 1
+  }
+
+  expect chart.count(".pinned-tide") == marked
 }

@@ -50,17 +50,17 @@ fn expect_readings(tab: BrowserTab, wanted: Truth, year: Int) {
   expect tab.texts(css(".second-reading"))
     == ["In tides: {taken} needed, and you can work {workable}"]
 
-  pinned: List<Text> = if wanted.pinned.is_empty() {
-    []
-  } else {
-    [
-      "{in_tonnes(yearly(wanted.pinned, it => it.standing)[year])} t",
-      "{in_tonnes(yearly(wanted.pinned, it => it.landed)[year])} t",
-      "{yearly(wanted.pinned, it => it.hours_needed)[year]} h",
-    ]
-  }
+  expect tab.texts(css(".pinned-reading")) == pinned_readings(wanted, year)
+}
 
-  expect tab.texts(css(".pinned-reading")) == pinned.map(it => "◆ {it} in the pinned plan")
+fn pinned_readings(wanted: Truth, year: Int) -> List<Text> {
+  given = wanted.pinned.get(year)?.tide_hours else return []
+  tides = if given == wanted.seasons[year].tide_hours { "" } else { ", whose tides give {given} h" }
+  [
+    "◆ {in_tonnes(yearly(wanted.pinned, it => it.standing)[year])} t in the pinned plan",
+    "◆ {in_tonnes(yearly(wanted.pinned, it => it.landed)[year])} t in the pinned plan",
+    "◆ {yearly(wanted.pinned, it => it.hours_needed)[year]} h in the pinned plan{tides}",
+  ]
 }
 
 fn centimetres(bed: Bed, weight: Int) -> Int {
