@@ -24,7 +24,7 @@ An almanac for a woman who cuts rockweed by hand in five coves, and has to decid
 - The verdict ends with the **worst storm**, found by trying one in each year in place of yours. The earliest wins a tie. It's left out if fair weather breaks the promise. If your storm keeps such a promise, ticked or not, the verdict ends instead with the years in which fair weather breaks it.
 - The margin names each cove that's left **poorer**, with less standing after the tenth season than today, and its share of today's weed, rounded down. It also names each cove that's **missed**: due, with weed above the knife, and giving nothing for want of tide. A part cut isn't a miss, nor is a bed too short to cut, nor one that's not needed since the promise was already met.
 - Press the cloud beside a year to drop a **storm** on it, and again to lift it.
-- **Pin** a plan to keep it on the charts, in violet. It keeps its own weather unless you tick "Same weather for both", and while that's ticked, Swap leaves the weather where it is. The two plans always share the guesses and the promise.
+- **Pin** a plan to keep it on the charts, in violet. It keeps its own weather unless you tick "Same weather for both", and while that's ticked, Swap leaves the weather where it is. The two plans always share the guesses and the promise. In each year when their tides give different hours, a violet line across that year of the hours chart marks the pinned plan's, and its reading gives them.
 - **Suggest a plan** looks for the best leanest year that leaves the shore, as a whole, no poorer. If you stop at the promise, it then looks for the best leanest year in the worst storm, and then for the most weed left standing. It keeps your tick, promise and storm. It may still wear down a cove, so its message names the poorer ones. It knows where your storm is, and finds a good plan but not always the best.
 - Below are a **ledger** of the figures, and the **guesses**, which you can write over. The page follows a number as you type it. A blank takes only a whole number, and drops no character, so "12,5", "1,000" or a stray space turns it red. While it's red, the old number stands. The up and down arrow keys step that number by one. **Restore the guesses** asks first, and is one step of Undo. Pin, Unpin and Suggest don't ask.
 
@@ -106,7 +106,7 @@ The proofs rely on the limits of the plan and the guesses. A number that she typ
 
 - **All the charts agree.** No claim can say what a view draws. So the tests in site/src/agreement read the page on 100 odd, lively and extreme notebooks, 20 of them with a plan that stops, and compare it with the proved forecast. They measure every bar, layer, line and label of the three charts, with the pinned plan's, and read the margin's verdicts, the coves named as poorer or missed, the "No gain" lines, the note on cutting lower and every cove's ledger. They read the fronds, captions and readings, with the line of tides, in one or two years of each notebook. They read the verdict on 24 more, whose storm keeps a promise that fair weather breaks. They go by the page's markup. Other tests compare the page with sums done by hand.
 - **A plan that doesn't stop is as it was before plans could.** Its forecasts on the other 80 notebooks, and two of its suggestions, are compared with the earlier page's. A notebook in the earlier form opens with nothing lost.
-- **The colours that carry meaning.** test/colours.mjs asks Chromium how the opening page is painted, wide and on a phone: five different shadings, each the same in its swatch and both charts of weed, and a verdict that's rust when broken and green when kept. No other colour is checked.
+- **The colours that carry meaning.** test/colours.mjs asks Chromium how the opening page is painted, wide and on a phone: five different shadings, each the same in its swatch and both charts of weed, and a verdict that's rust when broken and green when kept. It also sees that the pinned plan's tides are marked in violet. No other colour is checked.
 - **The controls change what they say they do.** A plain model of the notebook follows 150 changes, undos and redos in two tabs, and each kind of blank is filled in. Every blank refuses an entry with a stray character, typed or pasted. Every blank saves its number before she leaves it, and in a tab that's behind, each kind of change is either kept or she's told.
 - **Scrolling changes nothing.** A finger swipes, and the wheel turns, over every slider and one of each other kind of control. That's Chromium's emulated touch, and no real phone has been tried. A touch that stops a gliding page was only tried by hand.
 - **The moon's share of her hours,** in every year and with every swing that she can write.

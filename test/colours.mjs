@@ -12,8 +12,9 @@ import { extname, join } from "node:path";
 const coves = ["strand", "pool", "bay", "skerry", "point"];
 const rust = "rgb(150, 57, 27)";
 const green = "rgb(92, 97, 32)";
+const violet = "rgb(107, 63, 134)";
 
-// These three functions run in the page.
+// These five functions run in the page.
 
 // How each match is painted. It follows a fill to its pattern, since two names could share a look.
 function shadings(selector) {
@@ -43,6 +44,15 @@ function promise(tonnes) {
   document.execCommand("insertText", false, tonnes);
 }
 
+function press(label) {
+  const buttons = [...document.querySelectorAll("button")];
+  buttons.find(it => (it.ariaLabel ?? it.textContent) === label).click();
+}
+
+function strokes(selector) {
+  return [...document.querySelectorAll(selector)].map(mark => getComputedStyle(mark).stroke).join();
+}
+
 async function checkShadings(run) {
   const washes = new Set();
   for (const cove of coves) {
@@ -62,13 +72,17 @@ async function checkShadings(run) {
 }
 
 // Waits for the page to load or redraw.
-async function expectVerdict(run, wanted) {
+async function expectSoon(look, wanted) {
   for (let tries = 0; tries < 300; tries++) {
-    if ((await run(verdict).catch(() => "")) === wanted) return;
+    if ((await look().catch(() => "")) === wanted) return;
     await new Promise(resume => setTimeout(resume, 50));
   }
 
-  assert.equal(await run(verdict), wanted);
+  assert.equal(await look(), wanted);
+}
+
+function expectVerdict(run, wanted) {
+  return expectSoon(() => run(verdict), wanted);
 }
 
 async function checkColours({ send, run }) {
@@ -85,6 +99,9 @@ async function checkColours({ send, run }) {
     await expectVerdict(run, `Broken in 2027–2036. ${rust}`);
     await run(promise, "30");
   }
+
+  for (const label of ["Storm in 2029", "Pin this plan", "Storm in 2029"]) await run(press, label);
+  await expectSoon(() => run(strokes, ".pinned-tide"), violet);
 }
 
 // Opens a tab by the DevTools protocol, whose messages are JSON with a zero byte after each.
@@ -134,7 +151,7 @@ const closed = once(chromium, "close");
 
 try {
   await checkColours(await openTab(chromium, `http://127.0.0.1:${server.address().port}/`));
-  console.log("Each cove has its own shading, and the verdict has its colours.");
+  console.log("Each cove has its own shading, and the verdict and the pinned tides their colours.");
 } finally {
   chromium.kill();
   await closed;

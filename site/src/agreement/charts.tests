@@ -26,7 +26,7 @@ test "the hours chart draws the forecast, whatever she has written" {
 // Her storm falls in the moon's best year, so the pinned plan has more hours than she ever does.
 test "the pinned plan's tides stay on the chart when they're its largest amount" {
   light = Plan { cuts: [Cut { knife: 80, rest: 0, first: 9 }; 5] }
-  guesses = Guesses { first_year: 2040, moon_swing: 30, kilos_an_hour: 1000 }
+  guesses = Guesses { first_year: 2040, moon_swing: 30, kilos_an_hour: 1000, tides_a_season: 78 }
   book = Notebook { plan: Plan { ..light, storm: 9 }, pinned: light, guesses }
   on_notebooks([book], expect_hours_chart)
 }

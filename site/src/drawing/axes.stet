@@ -53,11 +53,14 @@ pub fn Axis.area(self, today: Int, amounts: [Int]) -> Text {
   "{@point(plot_left, today)} {@line(amounts)} {far_edge} {@point(plot_left, 0)}"
 }
 
+// The points of a line that's level across one year.
+pub fn Axis.level(self, year: Int, amount: Int) -> Text {
+  "{@point(year_left(year), amount)} {@point(year_left(year + 1), amount)}"
+}
+
 // The points of a line that's level across each year.
 pub fn Axis.steps(self, amounts: [Int]) -> Text {
-  List
-    .filled_by(2 * amounts.size, corner => @point(year_left((corner + 1) / 2), amounts[corner / 2]))
-    .join(" ")
+  List.filled_by(amounts.size, year => @level(year, amounts[year])).join(" ")
 }
 
 expect axis_for([0]) == Axis { step: 10, top: 40 }

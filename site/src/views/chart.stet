@@ -30,6 +30,7 @@ pub view Chart(
   pinned: [Int],
   children: view(),
   second_reading: Str? = none,
+  pinned_remark: Str = "",
 ) {
   fn follow(pointer: PointerEvent) {
     almanac.point_at(year_at(pointer.x * chart_width / pointer.width))
@@ -68,7 +69,7 @@ pub view Chart(
     <p class="reading"><b>"{almanac.calendar_year(almanac.year)}:"</b>" {reading}"</p>
     if second_reading is some(text) { <p class="second-reading">{text}</p> }
     if pinned.get(almanac.year) is some(amount) {
-      <p class="pinned-reading">"◆ {unit.print(amount)} in the pinned plan"</p>
+      <p class="pinned-reading">"◆ {unit.print(amount)} in the pinned plan{pinned_remark}"</p>
     }
   </figure>
 }

@@ -3,3 +3,4 @@
 polyline { fill: none; stroke-width: 1.8 }
 .promise { stroke: var(--rust) }
 .tide { stroke: var(--sea) }
+.pinned-tide { stroke: var(--pinned) }

@@ -95,11 +95,18 @@ view LandedChart() {
   </Chart>
 }
 
+// The hours that the pinned plan's tides give, in a year when they aren't the present plan's.
+fn other_tide_hours(year: Int) -> Int? {
+  hours = try almanac.pinned_seasons.get(year)?.tide_hours
+  if hours == almanac.seasons[year].tide_hours { none } else { hours }
+}
+
 view HoursChart() {
   live needed = almanac.seasons.map(it => it.hours_needed())
   live given = almanac.seasons.map(it => Int(it.tide_hours))
   live pinned = almanac.pinned_seasons.map(it => it.hours_needed())
-  live axis = axis_for(@needed + @pinned + @given)
+  live pinned_given = almanac.pinned_seasons.map(it => Int(it.tide_hours))
+  live axis = axis_for(@needed + @pinned + @given + @pinned_given)
   live tides = almanac.tallies[almanac.year]
 
   <Chart
@@ -111,6 +118,7 @@ view HoursChart() {
     axis={@axis}
     unit={:hour}
     pinned={@pinned}
+    pinned_remark={other_tide_hours(almanac.year).map(it => ", whose tides give {it} h") else ""}
   >
     for year, hours in @needed key year {
       <g data-year={year}>
@@ -119,6 +127,11 @@ view HoursChart() {
       </g>
     }
     <polyline class="tide" points={@axis.steps(@given)}/>
+    for year in 0..year_count {
+      if other_tide_hours(year) is some(hours) {
+        <polyline class="pinned-tide" points={@axis.level(year, hours)}/>
+      }
+    }
     for year, hours in @needed key year {
       <Figure year={year} text="{hours}" is_amiss={hours > @given[year]}/>
     }

@@ -135,3 +135,18 @@ test "the pinned plan's own tides are read and marked, in a year when they give 
   expect hours_readings(tab, "2029")[1] == "◆ 209 h in the pinned plan"
   expect tab.count(css(".pinned-tide")) == 0
 }
+
+test "the charts and that longer reading are in sight on a laptop, and fit a phone" {
+  tab = open_with_pinned_storm()
+  tab.resize(1366, 900)
+  if each(false, true) { tab.click("Swap") }
+  expect hours_readings(tab, "2029")[1].contains("whose tides give")
+  boxes = tab.bounding_boxes(css(".chart, .reading, .second-reading, .pinned-reading"))
+  expect boxes.size == 10 and tab.bounding_box(css("h1")).y >= 0.0
+  for box in boxes {
+    expect box.y + box.height <= 900.0 and box.x + box.width <= 1366.0
+  }
+
+  tab.resize(390, 800)
+  expect not tab.overflows_horizontally(css("html"))
+}
