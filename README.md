@@ -8,11 +8,6 @@ An almanac for a woman who cuts rockweed by hand in five coves, and has to decid
     stet test --scripts # also checks the built page's colours
     stet release        # writes the site to site/dist
 
-## Open questions
-
-1. **Does the moon change how many tides a job takes?** The page says yes. The moon changes her hours but not her number of tides, so it's taken to lengthen or shorten each low water. Otherwise the opening plan's 2033 would show 84 tides worked, when she can work 80.
-2. **Which cove gets a tide that two of them share?** The page gives it to the nearer, where the tide began, so that the coves add up to the whole shore. A farther cove whose work all fits in the rest of that tide then shows hours but 0 tides, which the usual fetch and carry is too long to allow. Rounding each cove up instead could show 81 tides among the coves in a season of 80.
-
 ## Using it
 
 - Under each cove, set the **knife** height, the years of **rest** and the first year to cut. A line there says what cutting 5 cm lower would win or lose, or "No gain" if you leave weed above the knife in every year that the cove is due. It blames the promise if that stops you even once, and otherwise your hours.
@@ -40,9 +35,19 @@ The coves and their numbers are invented. A bed has one height, and weighs in pr
 
 A plan that stops at the promise ends the year's cutting when the landing equals it. A cove that isn't needed costs no hours, has no setback and waits for its next turn, and a shortfall isn't made up later. The hours needed are those she'd work that year if its tides set no limit. So a cove can be missed in a year that still keeps the promise, if she has too few hours to reach it but enough for a later one.
 
-Tides are counted from the hours, fetching and carrying included, and change no weight or hour. A low water lasts the minutes that she guesses, changed by that year's moon. She goes on to the next cove on the same tide, and the year's last part tide counts as one.
+Tides are counted from the hours, fetching and carrying included, and change no weight or hour. A low water lasts the minutes that she guesses, lengthened or shortened by that year's moon. So **the moon changes the tides that a job takes,** and not the number that she can work. She goes on to the next cove on the same tide, and the year's last part tide counts as one. **A tide that two coves share is the nearer cove's,** so a farther cove whose work all fits in the rest of it shows hours but 0 tides.
 
-Weights are whole tenths of a tonne, so printed sums are exact. That sets a limit on small beds. A full weight under 10 t is refused, and a bed near 10 t can stall in the rounding: it may stay at 20 cm where a large bed reaches 29.
+Weights are whole tenths of a tonne, so printed sums are exact.
+
+## Limits
+
+- **A plan that stops may break a smaller promise** than the one that it's good for, since even the lightest cut sets a bed back. Write in the promise that you mean to sign.
+- **A small bed can stall** in the rounding. One near 10 t may stay at 20 cm where a large bed reaches 29, and a full weight under 10 t is refused.
+- **"No tide is left" means too few hours to fetch, carry and cut there.** The ledger may still show tides that aren't worked.
+- **A year short of tides may keep the promise.** The tides needed are for the nearest coves first, and a farther one may make up for one that she can't reach. A plan that takes all may also have landed enough before its hours run out.
+- **Suggest may fall well short of the best plan.** On one shore its leanest year was 41.4 t, where 79.0 t could be had.
+- **High-contrast themes aren't catered for.** They hide the years cut, for one.
+- The warning that fair weather breaks a promise is about the present plan and the promise that's written in. The pinned plan's "Years short", and what a plan is good for, go by the weather chosen.
 
 ## The rules
 
@@ -69,7 +74,7 @@ These proofs say that an answer is right. They don't rule out a panic in its pla
 The promise:
 
 - **A plan keeps the promise that it's called good for, in the weather that she chose.** It's the largest such promise from 1 to 500 t. Moving or lifting the storm can break it.
-- For a plan that stops, the second promise given is the largest that also leaves the shore as a whole no poorer. Either is left out only if there is none. Such a plan can still break a smaller promise, since even the lightest cut sets a bed back.
+- For a plan that stops, the second promise given is the largest that also leaves the shore as a whole no poorer. Either is left out only if there is none.
 - **A warning is due just when her storm keeps a promise that fair weather breaks,** and it names just the years that fair weather leaves short.
 - **A promise is called safe from one storm just when it's kept in fair weather, and with a storm in any one of the ten years.** The worst storm is the one that leaves the leanest year, and the earliest wins a tie.
 
@@ -117,4 +122,4 @@ The proofs rely on the limits of the plan and the guesses. A number that she typ
 
 In site/src, rules/ has the model and its claims, drawing/ has the geometry, almanac.stet has the state, views/ has the page, and agreement/ has the tests that compare the page with the forecast. The `spec` functions in rules/ restate the model on purpose, so don't merge them with the code.
 
-The page uses Stet's look, data_table, dialog, tabs, toasts, tooltips, shortcuts, undo and icons, restyled in site/style.css. The rule of years is radio buttons and not the tabs widget, since it has no one panel and each year holds a storm button. The charts are drawn here, as this copy of Stet has no part for them.
+The page uses Stet's look, data_table, dialog, tabs, toasts, tooltips, shortcuts, undo and icons, restyled in site/style.css. The rule of years is radio buttons and not the tabs widget, since it has no one panel and each year holds a storm button. The sliders are the browser's own, since widgets/range_slider is for two thumbs. The charts are drawn here, as this copy of Stet has no part for them.
