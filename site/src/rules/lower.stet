@@ -102,13 +102,9 @@ spec fn is_slightly_lower(plan: Plan, cove: Cove, knife: Knife) -> Bool {
   1 <= plan.cuts[Int(cove)].knife - knife <= 5
 }
 
-fn gain_with(knife: Knife, cove: Cove, plan: Plan, guesses: Guesses, promise: Promise) -> Int {
-  claim result
-    == forecast(with_knife(plan, cove, knife), guesses, promise).sum(it => it.landed())
-      - forecast(plan, guesses, promise).sum(it => it.landed())
-
-  after = outcome_of(forecast(with_knife(plan, cove, knife), guesses, promise))
-  after.total_landed - outcome_of(forecast(plan, guesses, promise)).total_landed
+spec fn gain_with(knife: Knife, cove: Cove, plan: Plan, guesses: Guesses, promise: Promise) -> Int {
+  forecast(with_knife(plan, cove, knife), guesses, promise).sum(it => it.landed())
+    - forecast(plan, guesses, promise).sum(it => it.landed())
 }
 
 // A knife can pay where one that's lower still doesn't, so each is tried.
@@ -136,9 +132,11 @@ pub fn better_knife(plan: Plan, guesses: Guesses, promise: Promise, cove: Cove) 
   }
 
   height = plan.cuts[Int(cove)].knife
+  landed = outcome_of(forecast(plan, guesses, promise)).total_landed
   var best: BetterKnife? = none
   for knife in reverse max(lowest_knife, height - trial_depth)..height {
-    gain = gain_with(knife, cove, plan, guesses, promise)
+    lowered = with_knife(plan, cove, knife)
+    gain = outcome_of(forecast(lowered, guesses, promise)).total_landed - landed
     if gain > (best?.gain else 0) { best = BetterKnife { cove, knife, gain } }
   }
 
