@@ -3,7 +3,7 @@ import ../rules/coves { Cove }
 import ../rules/guesses { Guesses }
 import ../rules/notebook { Notebook }
 import ../rules/plan { Cut, Plan }
-import ./ruler { Mark, Ruler, Span, level_across, through_middles }
+import ./ruler { Mark, Ruler, Span, left_edge, level_across, through_middles }
 import ./truth { Truth, in_tonnes, on_every_notebook, on_notebooks, yearly }
 
 with test_tabs
@@ -38,7 +38,7 @@ fn expect_years(chart: Ruler, wanted: Truth) {
 }
 
 pub fn expect_standing_chart(tab: BrowserTab, wanted: Truth) {
-  chart = Ruler(tab, "standing", 10)
+  chart = Ruler(tab, :standing)
   expect_years(chart, wanted)
   chart.expect_figures(yearly(wanted.seasons, it => it.standing).map(in_tonnes), _ => false)
   chart.expect_pinned(yearly(wanted.pinned, it => it.standing))
@@ -57,7 +57,7 @@ pub fn expect_standing_chart(tab: BrowserTab, wanted: Truth) {
 }
 
 pub fn expect_landed_chart(tab: BrowserTab, wanted: Truth) {
-  chart = Ruler(tab, "landed", 10)
+  chart = Ruler(tab, :landed)
   (landed, promised) = (yearly(wanted.seasons, it => it.landed), wanted.book.promise * 10)
   expect_years(chart, wanted)
   chart.expect_figures(landed.map(in_tonnes), year => landed[year] < promised)
@@ -76,7 +76,7 @@ pub fn expect_landed_chart(tab: BrowserTab, wanted: Truth) {
 }
 
 pub fn expect_hours_chart(tab: BrowserTab, wanted: Truth) {
-  chart = Ruler(tab, "hours", 1)
+  chart = Ruler(tab, :hours)
   needed = yearly(wanted.seasons, it => it.hours_needed)
   given = wanted.seasons.map(it => Int(it.tide_hours))
 
@@ -102,7 +102,7 @@ fn expect_pinned_tides(chart: Ruler, wanted: Truth) {
   for year, season in wanted.pinned {
     if season.tide_hours == wanted.seasons[year].tide_hours { continue }
     ends = [year, year + 1].map(edge => Mark { years: F64(edge), amount: season.tide_hours })
-    chart.expect_line(".pinned-tide[points^='{30 + 32 * year},']", ends)
+    chart.expect_line(".pinned-tide[points^='{left_edge(year)},']", ends)
     marked += 1
   }
 

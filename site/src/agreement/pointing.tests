@@ -2,6 +2,7 @@ import test_tabs { BrowserTab, css, wait }
 import ../drawing/fronds { highest_level }
 import ../rules/coves { Cove }
 import ../rules/guesses { Bed }
+import ./ruler { left_edge }
 import ./truth { Truth, in_tonnes, on_every_notebook, yearly }
 
 with test_tabs
@@ -39,7 +40,7 @@ fn expect_readings(tab: BrowserTab, wanted: Truth, year: Int) {
   }
 
   name = wanted.book.guesses.first_year + year
-  expect tab.count(css(".chart .pointed[x='{30 + 32 * year}']")) == 3
+  expect tab.count(css(".chart .pointed[x='{left_edge(year)}']")) == 3
   expect tab.texts(css(".reading")) == [
     "{name}: {in_tonnes(standing)} t left standing",
     "{name}: {in_tonnes(landed)} t landed, {against_promise}",

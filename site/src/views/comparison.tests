@@ -1,6 +1,6 @@
 import test_tabs { BrowserTab, css, open_tab }
+import ../agreement/ruler { Ruler, left_edge }
 import ../trying { open_plain_shore, promise_field, stop_box, write_in }
-import ./charts { line_amounts }
 
 with test_tabs
 
@@ -9,9 +9,9 @@ test "a pinned plan stays on the charts and the coves while another is tried" {
   tab.click("Pin this plan")
   tab.type("Cutting height at Home Strand", "20")
   expect tab.texts(css(".chart-landed .figure"))[0] == "40.0"
-  expect line_amounts(tab, "landed", ".pinned polyline")[..3] == ["30", "40", "48"]
-  expect line_amounts(tab, "standing", ".pinned polyline")[..2] == ["270", "277"]
-  expect line_amounts(tab, "hours", ".pinned polyline")[..3] == ["130", "169", "203"]
+  expect Ruler(tab, :landed).read_line(".pinned polyline")[..3] == [30, 40, 48]
+  expect Ruler(tab, :standing).read_line(".pinned polyline")[..2] == [270, 277]
+  expect Ruler(tab, :hours).read_line(".pinned polyline")[..3] == [130, 169, 203]
   expect tab.texts(css(".pinned-reading"))
     == ["270.0 t", "30.0 t", "130 h"].map(it => "◆ {it} in the pinned plan")
   expect tab.texts(css(".was")) == ["◆ 30 cm, rest 4, from 2027"]
@@ -43,11 +43,11 @@ test "the pinned plan keeps its own weather, unless she shares the storm" {
   tab.click("Pin this plan")
   tab.click("Storm in 2027")
   expect tab.is_visible("The pinned plan has no storm.")
-  expect line_amounts(tab, "landed", ".pinned polyline")[0] == "30"
+  expect Ruler(tab, :landed).read_line(".pinned polyline")[0] == 30
 
   tab.click("Same weather for both")
   expect not tab.is_visible("The pinned plan has no storm.")
-  expect line_amounts(tab, "landed", ".pinned polyline")[0] == "14"
+  expect Ruler(tab, :landed).read_line(".pinned polyline")[0] == 14
   tab.click("Swap")
   expect tab.attribute("Storm in 2027", "aria-pressed") == "true"
 }
@@ -122,14 +122,14 @@ test "the pinned plan's own tides are read and marked, in a year when they give 
   ]
   expect hours_readings(tab, "2030")[1] == "◆ 135 h in the pinned plan"
   expect tab.count(css(".pinned-tide")) == 1
-  expect line_amounts(tab, "hours", ".pinned-tide[points^='94,']") == ["201", "201"]
+  expect Ruler(tab, :hours).read_line(".pinned-tide[points^='{left_edge(2)},']") == [201, 201]
 
   tab.click("Swap")
   expect hours_readings(tab, "2029") == [
     "2029: 209 h needed, and the tides give 201 h",
     "◆ 303 h in the pinned plan, whose tides give 237 h",
   ]
-  expect line_amounts(tab, "hours", ".pinned-tide") == ["237", "237"]
+  expect Ruler(tab, :hours).read_line(".pinned-tide") == [237, 237]
 
   tab.click("Same weather for both")
   expect hours_readings(tab, "2029")[1] == "◆ 209 h in the pinned plan"

@@ -1,7 +1,7 @@
 import test_tabs { css }
+import ../agreement/ruler { Ruler }
 import ../rules/plan { Cut, Plan }
 import ../trying { open_plain_shore }
-import ./charts { line_amounts }
 
 with test_tabs
 
@@ -27,9 +27,9 @@ test "there's one storm, which can be moved and lifted" {
   tab.click("Storm in 2027")
   tab.click("Storm in 2029")
   expect tab.attribute("Storm in 2027", "aria-pressed") == "false"
-  expect tab.attribute(css(".chart-hours .storm"), "x") == "94"
+  Ruler(tab, :hours).expect_band(".storm", 2)
   expect tab.is_checked("2029")
-  expect line_amounts(tab, "hours", ".tide")[3..7] == ["240", "204", "204", "240"]
+  expect Ruler(tab, :hours).read_line(".tide")[3..7] == [240, 204, 204, 240]
 
   tab.click("Storm in 2029")
   expect tab.count(css(".chart .storm")) == 0
