@@ -1,9 +1,12 @@
 import json
 import test_tabs { css, open_blank_tab, open_tab }
+import ./helpers/reading {
+  expect_in_sight, laptop_height, laptop_width, saved_notebook, saved_text, verdict,
+}
 import ./rules/guesses { Guesses }
 import ./rules/notebook { Notebook }
 import ./rules/plan { Cut, Plan }
-import ./trying { promise_field, stop_box, write_in }
+import ./helpers/trying { promise_field, stop_box, write_in }
 
 with test_tabs
 
@@ -59,7 +62,7 @@ test "a notebook from before the tick opens with neither plan stopping, and noth
 
   var cuts = Plan {}.cuts
   cuts[0] = Cut { knife: 44, rest: 2, first: 1 }
-  expect json.decode<Notebook>(tab.stored(:unsent, "notebook") else `{}`) == Notebook {
+  expect saved_notebook(tab) == Notebook {
     promise: 77,
     plan: Plan { cuts, storm: 3, stops: true },
     pinned: Plan { cuts, storm: 5, stops: false },
@@ -108,7 +111,7 @@ test "a saved notebook that breaks the limits gives way to a fresh one, and she'
   expect tab.has_text(css("#storm-note"), "Ten fair years")
   expect tab.has_text(css("main"), "Your saved work couldn’t be read")
 
-  unread = tab.stored(:unsent, "notebook")
+  unread = saved_text(tab)
   tab.click("Pin this plan")
   expect not tab.has_text(css("main"), "Your saved work couldn’t be read")
   expect tab.stored(:unsent, "notebook.unread") == unread
@@ -135,19 +138,16 @@ test "the promise comes before the charts on a phone, and heads the margin on a 
   write_in(tab, promise_field, "1")
   expect tab.is_visible("Kept in all ten years.")
 
-  tab.resize(1366, 900)
+  tab.resize(laptop_width, laptop_height)
   expect tab.count(css(".verdict")) == 1 and tab.is_visible(css(".margin > .verdict:first-child"))
   expect tab.value(promise_field) == "1"
 }
 
 test "the tick and the whole verdict are in sight with the charts, or above them on a phone" {
   tab = open_tab("/")
-  tab.resize(1366, 900)
+  tab.resize(laptop_width, laptop_height)
   tab.click(stop_box)
-  expect tab.count(css(".verdict [type=checkbox], .verdict p, .chart")) == 7
-  for box in tab.bounding_boxes(css(".verdict, .verdict [type=checkbox], .chart")) {
-    expect 0.0 <= box.y and box.y + box.height <= 900.0 and box.x + box.width <= 1366.0
-  }
+  expect_in_sight(tab, ".verdict, .verdict [type=checkbox], .verdict p, .chart", 8)
 
   tab.resize(390, 800)
   chart = tab.bounding_box(css(".chart-standing"))

@@ -1,12 +1,12 @@
 // Scrolling never changes her plan.
 import random
 import test_tabs { BrowserTab, css, open_blank_tab }
+import ./helpers/reading { saved_text }
 import ./rules/coves { Cove }
-import ./trying { promise_field, stop_box }
+import ./helpers/trying { promise_field, stop_box, strand_knife }
 
 with test_tabs
 
-const knife = "Cutting height at Home Strand"
 const rest = "Years of rest at Home Strand"
 
 // The page is scrolled a little, so that a swipe down can move it too.
@@ -33,25 +33,25 @@ fn swipe(tab: BrowserTab, target: Str, share: F64, right: F64, down: F64) -> F64
 test "a swipe that starts on a slider scrolls the page, and changes nothing" {
   set_time_limit(120s)
   tab = open_phone()
-  (slider, share) = each((knife, 0.85), (knife, 0.2), (rest, 0.85), (rest, 0.53))
+  (slider, share) = each((strand_knife, 0.85), (strand_knife, 0.2), (rest, 0.85), (rest, 0.53))
   down = each(-200.0, 200.0)
   expect swipe(tab, slider, share, 0.0, down) * down < 0.0
-  expect tab.value(knife) == "20" and tab.value(rest) == "3" and tab.is_disabled("Undo")
+  expect tab.value(strand_knife) == "20" and tab.value(rest) == "3" and tab.is_disabled("Undo")
   expect tab.has_text(css(".verdict"), "good for 21 t")
   tab.reload()
-  expect tab.value(knife) == "20" and tab.value(rest) == "3"
+  expect tab.value(strand_knife) == "20" and tab.value(rest) == "3"
 }
 
 test "a finger drags the knob in one step, which Redo brings back even after a swipe" {
   tab = open_phone()
-  expect swipe(tab, knife, 0.18, 60.0, 0.0) == 0.0
-  raised = tab.value(knife)
+  expect swipe(tab, strand_knife, 0.18, 60.0, 0.0) == 0.0
+  raised = tab.value(strand_knife)
   expect (raised.to_int() else 0) > 40
   tab.click("Undo")
-  expect tab.value(knife) == "20" and tab.is_disabled("Undo")
-  expect swipe(tab, knife, 0.85, 0.0, -200.0) > 0.0
+  expect tab.value(strand_knife) == "20" and tab.is_disabled("Undo")
+  expect swipe(tab, strand_knife, 0.85, 0.0, -200.0) > 0.0
   tab.click("Redo")
-  expect tab.value(knife) == raised
+  expect tab.value(strand_knife) == raised
 }
 
 // Every slider, and one of each other kind of control that can change her work.
@@ -80,14 +80,14 @@ test "no swipe or turn of the wheel changes her work, whichever control it start
   var rng = random.new(1)
   tab = open_phone()
   for button in ["Pin this plan", "Storm in 2030", "Undo"] { tab.click(button) }
-  saved = tab.stored(:unsent, "notebook")
+  saved = saved_text(tab)
 
   for control in controls() {
     tab.focus(control)
     box = tab.bounding_box(control)
     (x, y) = (box.width * (0.1 + 0.8 * rng.float()), box.height / 2.0)
     tab.finger_down(control, x, y)
-    expect tab.stored(:unsent, "notebook") == saved
+    expect saved_text(tab) == saved
 
     // Her finger may wander before it sets off for the farther edge, and seldom goes straight.
     wandered = x + 24.0 * (rng.float() - 0.5)
@@ -96,7 +96,7 @@ test "no swipe or turn of the wheel changes her work, whichever control it start
     tab.finger_move(control, wandered + 40.0 * (rng.float() - 0.5), y + down)
     tab.finger_up()
     tab.scroll_by(control, 0.0, down)
-    expect tab.stored(:unsent, "notebook") == saved
+    expect saved_text(tab) == saved
   }
 
   tab.click("Redo")
@@ -107,19 +107,19 @@ test "no swipe or turn of the wheel changes her work, whichever control it start
 
 test "a tap sets a slider as one step, and the keys and the mouse still work after a swipe" {
   tab = open_phone()
-  expect swipe(tab, knife, 0.85, 0.0, 0.0) == 0.0
-  expect tab.value(knife) == "72"
-  _ = swipe(tab, knife, 0.5, 0.0, 100.0)
-  tab.press_in(knife, "right")
-  expect tab.value(knife) == "73"
-  _ = swipe(tab, knife, 0.5, 0.0, -100.0)
-  tab.click(knife)
+  expect swipe(tab, strand_knife, 0.85, 0.0, 0.0) == 0.0
+  expect tab.value(strand_knife) == "72"
+  _ = swipe(tab, strand_knife, 0.5, 0.0, 100.0)
+  tab.press_in(strand_knife, "right")
+  expect tab.value(strand_knife) == "73"
+  _ = swipe(tab, strand_knife, 0.5, 0.0, -100.0)
+  tab.click(strand_knife)
   for height in ["45", "73", "72"] {
-    expect tab.value(knife) == height
+    expect tab.value(strand_knife) == height
     tab.click("Undo")
   }
 
-  expect tab.value(knife) == "20" and tab.is_disabled("Undo")
+  expect tab.value(strand_knife) == "20" and tab.is_disabled("Undo")
 }
 
 test "a finger that lands beside the knob and drags onto it changes nothing" {
@@ -134,7 +134,7 @@ test "a swipe over a slider doesn't split the number that she's typing into two 
   tab = open_phone()
   tab.type(promise_field, "4")
   tab.scroll_by(promise_field, 0.0, -2000.0)
-  expect swipe(tab, knife, 0.85, 0.0, -200.0) > 0.0
+  expect swipe(tab, strand_knife, 0.85, 0.0, -200.0) > 0.0
   tab.press("5")
   expect tab.value(promise_field) == "45"
   tab.click("Undo")

@@ -1,22 +1,17 @@
 // What the page shows of a plan that stops at the promise, on the usual shore.
-import test_tabs { BrowserTab, css }
-import ./trying { open_stopping, promise_field, write_in }
+import test_tabs { css }
+import ./helpers/reading { caption, hours_lines, ledger_column, ledger_figure, tide_note, verdict }
+import ./helpers/trying { open_stopping, promise_field, write_in }
 
 with test_tabs
 
 const stops_above = "5 cm lower? No gain: you stop above the knife."
 
-fn caption(tab: BrowserTab, cove: Str) -> Text { tab.texts(css(".cove-{cove} .caption"))[0] }
-fn hours(tab: BrowserTab) -> Text { tab.texts(css(".chart-hours .reading"))[0] }
-fn tide_note(tab: BrowserTab) -> Text { tab.texts(css("#tide-note p"))[0] }
-
-fn verdict(tab: BrowserTab) -> Text { tab.texts(css(".verdict p")).join(" ") }
-
 test "stopping, the opening plan lands just its promise, with hours to spare" {
   tab = open_stopping()
   expect tab.texts(css(".chart-landed .figure")) == List.filled(10, "30.0")
   expect tab.texts(css(".chart-standing .figure"))[9] == "235.9"
-  worked = tab.texts(css(".ledger tbody tr > :nth-child(8)"))
+  worked = ledger_column(tab, :hours)
   expect worked.sum(it => it.to_int() else panic("not a figure")) == 1387
   expect tide_note(tab) == "There is low water enough for every cut."
   expect tab.texts(css(".lower"))
@@ -27,19 +22,19 @@ test "stopping, the opening plan lands just its promise, with hours to spare" {
 test "the captions say where she stops, and the ledger still has all that was due" {
   tab = open_stopping()
   expect caption(tab, "strand") == "Stopped at 34 cm, for 30.0 t"
-  expect hours(tab) == "2027: 128 h needed, and the tides give 230 h"
+  expect hours_lines(tab)[0] == "2027: 128 h needed, and the tides give 230 h"
 
   tab.hover("2031")
   expect caption(tab, "strand") == "Stopped at 20 cm, for 30.0 t"
   expect caption(tab, "point") == "Not needed, at 76 cm"
-  expect tab.texts(css(".ledger tr.shown > :nth-child(7)")) == ["67.3"]
+  expect ledger_figure(tab, :ready) == "67.3"
   expect tab.has_text(css(".ledger .margin"), "your hours ran out or you stopped at the promise")
-  expect hours(tab) == "2031: 128 h needed, and the tides give 247 h"
+  expect hours_lines(tab)[0] == "2031: 128 h needed, and the tides give 247 h"
 
   tab.hover("2035")
   expect caption(tab, "strand") == "Cut to 20 cm, for 17.9 t"
   expect caption(tab, "point") == "Stopped at 66 cm, for 12.1 t"
-  expect hours(tab) == "2035: 153 h needed, and the tides give 252 h"
+  expect hours_lines(tab)[0] == "2035: 153 h needed, and the tides give 252 h"
 }
 
 test "where her hours and her promise end together, it's the promise that stops her" {
@@ -47,10 +42,10 @@ test "where her hours and her promise end together, it's the promise that stops 
   write_in(tab, promise_field, "58")
   tab.hover("2033")
   expect caption(tab, "bay") == "Stopped at 27 cm, for 58.0 t"
-  expect hours(tab) == "2033: 252 h needed, and the tides give 252 h"
+  expect hours_lines(tab)[0] == "2033: 252 h needed, and the tides give 252 h"
   tab.hover("2029")
   expect caption(tab, "bay") == "Part cut to 40 cm, for 54.2 t"
-  expect hours(tab) == "2029: 252 h needed, and the tides give 237 h"
+  expect hours_lines(tab)[0] == "2029: 252 h needed, and the tides give 237 h"
   expect tide_note(tab) == "Your hours run out in 2029 and 2031, with weed still above the knife."
   expect tab.texts(css(".cove-bay .lower")) == [stops_above]
 
@@ -78,7 +73,7 @@ test "a cove that isn't needed isn't missed, but one that's needed and not reach
   write_in(tab, promise_field, "60")
   tab.hover("2030")
   expect tab.texts(css(".chart-landed .figure"))[3] == "55.5"
-  expect hours(tab) == "2030: 260 h needed, and the tides give 242 h"
+  expect hours_lines(tab)[0] == "2030: 260 h needed, and the tides give 242 h"
   expect caption(tab, "skerry") == "No tide left to cut it, at 90 cm"
   expect tab.has_text(css("#tide-note"), "No tide is left for Long Skerry in 2030 and 2034.")
 }

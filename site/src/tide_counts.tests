@@ -1,7 +1,10 @@
 // What the page shows of her work in tides, on the usual shore.
 import test_tabs { BrowserTab, css, open_tab, role }
+import ./helpers/reading {
+  expect_in_sight, hours_lines_in, laptop_height, laptop_width, ledger_cells, ledger_figure,
+}
 import ./rules/coves { Cove }
-import ./trying { promise_field, stop_box, write_in }
+import ./helpers/trying { promise_field, stop_box, write_in }
 
 with test_tabs
 
@@ -10,12 +13,6 @@ fn open_moonless() -> BrowserTab {
   tab = open_tab("/")
   write_in(tab, "The moon swings your hours by", "0")
   tab
-}
-
-// Points at a year, and reads the lines under the hours chart.
-fn readings(tab: BrowserTab, year: Int) -> List<Text> {
-  tab.hover("{year}")
-  tab.texts(css(".chart-hours > p"))
 }
 
 // The ledger's tides for the year pointed at: each cove's from left to right, and the whole
@@ -27,12 +24,12 @@ fn worked(tab: BrowserTab) -> Text {
 
 fn worked_at(tab: BrowserTab, account: Str) -> Text {
   tab.click(role(:tab, account))
-  tab.texts(css(".ledger tr.shown > :nth-child(9)"))[0]
+  ledger_figure(tab, :tides)
 }
 
 test "the hours of the year pointed at are given in tides too" {
   tab = open_tab("/")
-  expect readings(tab, 2030)
+  expect hours_lines_in(tab, 2030)
     == ["2030: 222 h needed, and the tides give 242 h", "In tides: 74 needed, and you can work 80"]
   expect worked(tab) == "0 + 0 + 0 + 74 + 0 = 74"
 }
@@ -40,52 +37,52 @@ test "the hours of the year pointed at are given in tides too" {
 // The moon makes a low water 172.8 minutes in 2027, and 189 in 2033.
 test "the moon changes the length of her tides, so those that she needs agree with the hours" {
   tab = open_tab("/")
-  expect readings(tab, 2027)
+  expect hours_lines_in(tab, 2027)
     == ["2027: 163 h needed, and the tides give 230 h", "In tides: 57 needed, and you can work 80"]
   tab.click(stop_box)
   write_in(tab, promise_field, "58")
-  expect readings(tab, 2033)
+  expect hours_lines_in(tab, 2033)
     == ["2033: 252 h needed, and the tides give 252 h", "In tides: 80 needed, and you can work 80"]
   expect worked_at(tab, "The whole shore") == "80"
 }
 
 test "a part tide counts as one, and longer low waters make fewer" {
   tab = open_moonless()
-  expect readings(tab, 2027)
+  expect hours_lines_in(tab, 2027)
     == ["2027: 163 h needed, and the tides give 240 h", "In tides: 55 needed, and you can work 80"]
-  expect readings(tab, 2028)
+  expect hours_lines_in(tab, 2028)
     == ["2028: 177 h needed, and the tides give 240 h", "In tides: 59 needed, and you can work 80"]
-  expect readings(tab, 2029)
+  expect hours_lines_in(tab, 2029)
     == ["2029: 303 h needed, and the tides give 240 h", "In tides: 101 needed, and you can work 80"]
   expect worked(tab) == "0 + 0 + 80 + 0 + 0 = 80"
-  expect tab.texts(css(".ledger tr.shown > :nth-child(8)")) == ["240"]
+  expect ledger_figure(tab, :hours) == "240"
 
   write_in(tab, "Each low water lasts", "240")
-  expect readings(tab, 2027)[1] == "In tides: 41 needed, and you can work 80"
-  expect readings(tab, 2029)[1] == "In tides: 76 needed, and you can work 80"
+  expect hours_lines_in(tab, 2027)[1] == "In tides: 41 needed, and you can work 80"
+  expect hours_lines_in(tab, 2029)[1] == "In tides: 76 needed, and you can work 80"
   expect worked(tab) == "0 + 0 + 76 + 0 + 0 = 76"
 }
 
 test "a storm costs her tides in its own year, but no more than she has" {
   tab = open_moonless()
   tab.click("Storm in 2029")
-  expect readings(tab, 2029)[1] == "In tides: 70 needed, and you can work 68"
+  expect hours_lines_in(tab, 2029)[1] == "In tides: 70 needed, and you can work 68"
   expect worked(tab) == "0 + 0 + 68 + 0 + 0 = 68"
-  expect readings(tab, 2030)[1] == "In tides: 45 needed, and you can work 80"
+  expect hours_lines_in(tab, 2030)[1] == "In tides: 45 needed, and you can work 80"
 
   tab.click("Storm in 2029")
   tab.click("Storm in 2027")
   write_in(tab, "In a season you can work", "10")
-  expect readings(tab, 2027)[1].ends_with(" needed, and you can work 0")
+  expect hours_lines_in(tab, 2027)[1].ends_with(" needed, and you can work 0")
   expect worked(tab) == "0 + 0 + 0 + 0 + 0 = 0"
 }
 
 test "a year of rest needs no tides, and a missed cove's are still needed" {
   tab = open_moonless()
   tab.click("Cut Kiln Bay first in 2030")
-  expect readings(tab, 2029)[1] == "In tides: 0 needed, and you can work 80"
+  expect hours_lines_in(tab, 2029)[1] == "In tides: 0 needed, and you can work 80"
   expect worked(tab) == "0 + 0 + 0 + 0 + 0 = 0"
-  expect readings(tab, 2030)[1] == "In tides: 188 needed, and you can work 80"
+  expect hours_lines_in(tab, 2030)[1] == "In tides: 188 needed, and you can work 80"
   expect worked(tab) == "0 + 0 + 80 + 0 + 0 = 80"
 }
 
@@ -93,7 +90,7 @@ test "the tides are the present plan's, and the pinned plan's hours come after t
   tab = open_moonless()
   tab.click("Pin this plan")
   tab.click(stop_box)
-  expect readings(tab, 2027) == [
+  expect hours_lines_in(tab, 2027) == [
     "2027: 128 h needed, and the tides give 240 h",
     "In tides: 43 needed, and you can work 80",
     "◆ 163 h in the pinned plan",
@@ -103,7 +100,7 @@ test "the tides are the present plan's, and the pinned plan's hours come after t
   expect worked(tab) == "43 + 0 + 0 + 0 + 0 = 43"
 
   tab.click("Swap")
-  expect readings(tab, 2027)[1] == "In tides: 55 needed, and you can work 80"
+  expect hours_lines_in(tab, 2027)[1] == "In tides: 55 needed, and you can work 80"
 }
 
 test "a single hour's work takes a tide" {
@@ -112,20 +109,16 @@ test "a single hour's work takes a tide" {
   write_in(tab, promise_field, "1")
   write_in(tab, "In an hour you cut", "1000")
   write_in(tab, "Fetch and carry at Home Strand", "0")
-  expect readings(tab, 2027)
+  expect hours_lines_in(tab, 2027)
     == ["2027: 1 h needed, and the tides give 240 h", "In tides: 1 needed, and you can work 80"]
   expect worked(tab) == "1 + 0 + 0 + 0 + 0 = 1"
 }
 
 test "the three charts and the line of tides are in sight, with a pinned plan or without" {
   tab = open_tab("/")
-  tab.resize(1366, 900)
+  tab.resize(laptop_width, laptop_height)
   if each(false, true) { tab.click("Pin this plan") }
-  boxes = tab.bounding_boxes(css(".chart, .second-reading"))
-  expect boxes.size == 4
-  for box in boxes {
-    expect 0.0 <= box.y and box.y + box.height <= 900.0 and box.x + box.width <= 1366.0
-  }
+  expect_in_sight(tab, ".chart, .second-reading", 4)
 }
 
 test "on a laptop the tides worked show without scrolling the ledger, even beside a storm" {
@@ -133,7 +126,7 @@ test "on a laptop the tides worked show without scrolling the ledger, even besid
   tab.click("Storm in 2030")
   for width in [1280, 1366] {
     tab.resize(width, 900)
-    last = tab.bounding_box(css(".ledger thead th:nth-child(9)"))
+    last = tab.bounding_box(ledger_cells(:tides, rows: "thead tr"))
     frame = tab.bounding_box(css(".ledger div:has(> table)"))
     expect last.x + last.width <= frame.x + frame.width
   }
@@ -143,7 +136,7 @@ test "on a phone the ledger scrolls to the tides worked, and the page stays wher
   tab = open_tab("/")
   tab.resize(390, 800)
   tab.scroll_by(css(".ledger div:has(> table)"), 1000.0, 0.0)
-  boxes = tab.bounding_boxes(css(".ledger tr > :nth-child(9)"))
+  boxes = tab.bounding_boxes(ledger_cells(:tides, rows: "tr"))
   expect boxes.size == 11 and boxes.all(it => 0.0 <= it.x and it.x + it.width <= 390.0)
   expect not tab.overflows_horizontally(css("html"))
 }

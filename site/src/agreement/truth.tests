@@ -1,6 +1,5 @@
 // "All charts agree." Each test in this folder reads one part of the page, and compares it with
 // the proved forecast. They add up the coves for themselves, and use none of the views' helpers.
-import json
 import test_tabs { BrowserTab, open_tab }
 import ../rules/bed { BedYear }
 import ../rules/decade { Season, forecast }
@@ -8,6 +7,7 @@ import ../rules/guesses { Guesses }
 import ../rules/notebook { Notebook }
 import ../rules/samples { varied_notebooks }
 import ../rules/tides { hours_in }
+import ../helpers/trying { store_notebook }
 
 // What the page ought to show. `pinned` is empty while nothing is pinned.
 pub data Truth { book: Notebook, seasons: List<Season>, pinned: List<Season> }
@@ -65,7 +65,7 @@ pub fn on_every_notebook(look: fn(BrowserTab, Truth)) { on_notebooks(varied_note
 pub fn on_notebooks(books: [Notebook], look: fn(BrowserTab, Truth)) {
   tab = open_tab("/")
   for book in books {
-    tab.store(:unsent, "notebook", json.encode(book))
+    store_notebook(tab, book)
     look(tab, Truth(book))
   }
 }

@@ -1,12 +1,12 @@
 // She works the controls in two tabs, and a plain model of her notebook follows along.
-import json
 import random
 import test_tabs { BrowserTab, open_tab }
+import ../helpers/reading { saved_notebook }
 import ../rules/coves { Cove }
 import ../rules/guesses { Guesses }
 import ../rules/notebook { Notebook }
 import ../rules/samples { in_turn }
-import ../trying { dropped_step_notice, promise_field, stop_box, write_in }
+import ../helpers/trying { dropped_step_notice, promise_field, stop_box, store_notebook, write_in }
 import ./charts { expect_hours_chart, expect_landed_chart, expect_standing_chart }
 import ./ledger { expect_ledgers }
 import ./margin { expect_margin }
@@ -117,7 +117,7 @@ test "after any changes, undone or redone, both tabs show the notebook that's sa
       }
     }
 
-    expect json.decode<Notebook>(tab.stored(:unsent, "notebook") else `{}`) == books[at]
+    expect saved_notebook(tab) == books[at]
 
     // Now and then she reads the whole page, and moves to the other tab, which has nothing to undo.
     if step % 30 == 0 {
@@ -135,14 +135,13 @@ test "any change in a tab that's behind is either added to the newer work, or sh
   shown = Notebook { pinned: in_turn, guesses: Guesses { setback: 9 } }
   newer = Notebook { ..shown, guesses: Guesses { setback: 77 } }
   tab = open_tab("/")
-  tab.store(:unsent, "notebook", json.encode(shown))
-  tab.store(:unsent, "notebook", json.encode(newer), is_heard: false)
+  store_notebook(tab, shown)
+  store_notebook(tab, newer, is_heard: false)
 
   var rng = random.new(1)
   changed = make(each(Change.all), tab, newer, edit rng)
   expect changed != newer
-  expect json.decode<Notebook>(tab.stored(:unsent, "notebook") else `{}`)
-    == (if tab.is_visible(dropped_step_notice) { newer } else { changed })
+  expect saved_notebook(tab) == (if tab.is_visible(dropped_step_notice) { newer } else { changed })
 }
 
 fn expect_page(tab: BrowserTab, wanted: Truth, year: Int) {

@@ -6,7 +6,8 @@ import ./notebook { Notebook }
 import ./plan { Cut, Plan }
 import ./revising { BedGuess, ShoreGuess }
 
-const plain_bed = Bed {
+// A centimetre of this bed weighs a tonne, which keeps the sums easy to do by hand.
+pub const plain_bed = Bed {
   start_height: 50,
   full_height: 100,
   full_tonnes: 100,
@@ -15,8 +16,8 @@ const plain_bed = Bed {
   access_hours: 10,
 }
 
-// A centimetre of each bed weighs a tonne, and each grows from 50 cm to 60 in the first spring.
-// She has 240 hours a season, and cuts a tonne in four.
+// Each bed grows from 50 cm to 60 in the first spring. She has 240 hours a season, and cuts a tonne
+// in four.
 pub const plain_shore = Guesses { beds: [plain_bed; 5], winter_wear: 0, setback: 0, moon_swing: 0 }
 
 // One cove is cut to 30 cm each year, so each is cut twice.

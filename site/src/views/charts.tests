@@ -1,7 +1,8 @@
-import test_tabs { BrowserTab, css }
+import test_tabs { css }
 import ../agreement/ruler { Ruler }
+import ../helpers/reading { hours_lines }
 import ../rules/samples { all_at_once }
-import ../trying { open_plain_shore }
+import ../helpers/trying { open_plain_shore }
 
 with test_tabs
 
@@ -29,7 +30,7 @@ test "when the tide runs out, the hours and the landings both show it" {
   expect Ruler(tab, :hours).read_bar(0, "wanting") == (240, 650)
   expect Ruler(tab, :hours).read_line(".tide") == List.filled(20, 240)
   expect tab.texts(css(".chart-hours .figure"))[..2] == ["650", "0"]
-  expect tab.texts(css(".chart-hours .reading")) == ["2027: 650 h needed, and the tides give 240 h"]
+  expect hours_lines(tab)[0] == "2027: 650 h needed, and the tides give 240 h"
   expect Ruler(tab, :landed).read_bar(0, "pool") == (30, 55)
 }
 

@@ -1,6 +1,9 @@
 import test_tabs { BrowserTab, css, open_tab }
 import ../agreement/ruler { Ruler, left_edge }
-import ../trying { open_plain_shore, promise_field, stop_box, write_in }
+import ../helpers/reading {
+  expect_in_sight, hours_lines, hours_lines_in, laptop_height, laptop_width,
+}
+import ../helpers/trying { open_plain_shore, promise_field, stop_box, write_in }
 
 with test_tabs
 
@@ -109,43 +112,37 @@ fn open_with_pinned_storm() -> BrowserTab {
   tab
 }
 
-fn hours_readings(tab: BrowserTab, year: Str) -> List<Text> {
-  tab.click(year)
-  tab.texts(css(".chart-hours .reading, .chart-hours .pinned-reading"))
-}
-
 test "the pinned plan's own tides are read and marked, in a year when they give other hours" {
   tab = open_with_pinned_storm()
-  expect hours_readings(tab, "2029") == [
+  tab.click("2029")
+  expect hours_lines(tab) == [
     "2029: 303 h needed, and the tides give 237 h",
+    "In tides: 103 needed, and you can work 80",
     "◆ 209 h in the pinned plan, whose tides give 201 h",
   ]
-  expect hours_readings(tab, "2030")[1] == "◆ 135 h in the pinned plan"
+  expect hours_lines_in(tab, 2030)[2] == "◆ 135 h in the pinned plan"
   expect tab.count(css(".pinned-tide")) == 1
   expect Ruler(tab, :hours).read_line(".pinned-tide[points^='{left_edge(2)},']") == [201, 201]
 
   tab.click("Swap")
-  expect hours_readings(tab, "2029") == [
+  expect hours_lines_in(tab, 2029) == [
     "2029: 209 h needed, and the tides give 201 h",
+    "In tides: 71 needed, and you can work 68",
     "◆ 303 h in the pinned plan, whose tides give 237 h",
   ]
   expect Ruler(tab, :hours).read_line(".pinned-tide") == [237, 237]
 
   tab.click("Same weather for both")
-  expect hours_readings(tab, "2029")[1] == "◆ 209 h in the pinned plan"
+  expect hours_lines_in(tab, 2029)[2] == "◆ 209 h in the pinned plan"
   expect tab.count(css(".pinned-tide")) == 0
 }
 
 test "the charts and that longer reading are in sight on a laptop, and fit a phone" {
   tab = open_with_pinned_storm()
-  tab.resize(1366, 900)
+  tab.resize(laptop_width, laptop_height)
   if each(false, true) { tab.click("Swap") }
-  expect hours_readings(tab, "2029")[1].contains("whose tides give")
-  boxes = tab.bounding_boxes(css(".chart, .reading, .second-reading, .pinned-reading"))
-  expect boxes.size == 10 and tab.bounding_box(css("h1")).y >= 0.0
-  for box in boxes {
-    expect box.y + box.height <= 900.0 and box.x + box.width <= 1366.0
-  }
+  expect hours_lines_in(tab, 2029)[2].contains("whose tides give")
+  expect_in_sight(tab, "h1, .chart, .reading, .second-reading, .pinned-reading", 11)
 
   tab.resize(390, 800)
   expect not tab.overflows_horizontally(css("html"))

@@ -1,6 +1,6 @@
 import test_tabs { css }
 import ../rules/samples { all_at_once }
-import ../trying { open_plain_shore }
+import ../helpers/trying { open_plain_shore }
 
 with test_tabs
 

@@ -1,8 +1,7 @@
-import json
 import test_tabs { css, open_tab }
+import ../helpers/reading { saved_notebook, saved_text }
 import ../rules/guesses { Bed, Guesses }
-import ../rules/notebook { Notebook }
-import ../trying { dropped_step_notice, open_plain_shore, write_in }
+import ../helpers/trying { dropped_step_notice, open_plain_shore, write_in }
 
 with test_tabs
 
@@ -61,16 +60,16 @@ test "Restore asks first, and any answer but yes changes nothing" {
   set_time_limit(120s)
   tab = open_tab("/")
   write_in(tab, pace, "300")
-  written = tab.stored(:unsent, "notebook")
+  written = saved_text(tab)
   tab.click("Restore the guesses")
   expect tab.is_visible(question) and tab.is_focused("Keep mine")
   expect tab.texts(css("dialog button")) == ["Keep mine", "Restore"]
-  expect tab.stored(:unsent, "notebook") == written
+  expect saved_text(tab) == written
 
   each(tab.press("escape"), tab.press("enter"), tab.click("Keep mine"), tab.reload())
   expect not tab.is_visible(question) and tab.value(pace) == "300"
   tab.reload()
-  expect tab.value(pace) == "300" and tab.stored(:unsent, "notebook") == written
+  expect tab.value(pace) == "300" and saved_text(tab) == written
 }
 
 test "Restore can be asked for again, and is one step of Undo" {
@@ -155,6 +154,5 @@ test "each blank fills in the guess that its words name" {
     access_hours: 9,
   }
 
-  saved = tab.stored(:unsent, "notebook") else panic("nothing was saved")
-  expect json.decode<Notebook>(saved).guesses == written
+  expect saved_notebook(tab).guesses == written
 }

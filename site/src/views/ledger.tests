@@ -1,16 +1,12 @@
-import json
 import test_tabs { BrowserTab, css, open_tab, role }
+import ../helpers/reading { LedgerColumn, ledger_column }
 import ../rules/samples { all_at_once, odd_notebook }
-import ../trying { open_plain_shore }
+import ../helpers/trying { open_plain_shore, store_notebook }
 
 with test_tabs
 
-fn column(tab: BrowserTab, position: Int) -> List<Text> {
-  tab.texts(css(".ledger tbody tr > :nth-child({position})"))
-}
-
-fn tenths(tab: BrowserTab, position: Int) -> List<Int> {
-  column(tab, position).map(text => text.replace(".", "").to_int() else panic("not a figure"))
+fn tenths(tab: BrowserTab, column: LedgerColumn) -> List<Int> {
+  ledger_column(tab, column).map(text => text.replace(".", "").to_int() else panic("not a figure"))
 }
 
 test "the ledger has a line for the whole shore, or for one cove" {
@@ -30,18 +26,18 @@ test "the ledger has a line for the whole shore, or for one cove" {
 // Home Strand's 130 hours end one hour into her 44th tide, and Heron Pool has the other two.
 test "a tide that two coves share is counted once, for the nearer" {
   tab = open_plain_shore(chosen: all_at_once)
-  expect (column(tab, 8)[0], column(tab, 9)[0]) == ("240", "80")
+  expect (ledger_column(tab, :hours)[0], ledger_column(tab, :tides)[0]) == ("240", "80")
   tab.click(role(:tab, "Home Strand"))
-  expect (column(tab, 8)[0], column(tab, 9)[0]) == ("130", "44")
+  expect (ledger_column(tab, :hours)[0], ledger_column(tab, :tides)[0]) == ("130", "44")
   tab.click(role(:tab, "Heron Pool"))
-  expect (column(tab, 8)[0], column(tab, 9)[0]) == ("110", "36")
+  expect (ledger_column(tab, :hours)[0], ledger_column(tab, :tides)[0]) == ("110", "36")
 }
 
 test "the tides worked come after the hours, and can be sorted" {
   tab = open_plain_shore(chosen: all_at_once)
-  expect tab.texts(css(".ledger thead th"))[7..] == ["Hours worked", "Tides worked"]
+  expect tab.texts(css(".ledger thead th")) == LedgerColumn.all.map(it => "{it.heading}")
   tab.click("Tides worked")
-  expect column(tab, 9) == List<Text>.filled(8, "0") + ["80", "80"]
+  expect ledger_column(tab, :tides) == List<Text>.filled(8, "0") + ["80", "80"]
 }
 
 // The notebooks share a tab, since opening one for each generated input takes too long.
@@ -49,17 +45,17 @@ test "whatever she has written, the ledger adds up and the charts agree" {
   set_time_limit(120s)
   tab = open_tab("/")
   for seed in 0..40 {
-    tab.store(:unsent, "notebook", json.encode(odd_notebook(seed)))
+    store_notebook(tab, odd_notebook(seed))
     expect_agreement(tab)
   }
 }
 
 fn expect_agreement(tab: BrowserTab) {
-  expect tab.texts(css(".chart-landed .figure")) == column(tab, 5)
-  expect tab.texts(css(".chart-standing .figure")) == column(tab, 6)
+  expect tab.texts(css(".chart-landed .figure")) == ledger_column(tab, :landed)
+  expect tab.texts(css(".chart-standing .figure")) == ledger_column(tab, :standing)
 
-  (before, grown, lost) = (tenths(tab, 2), tenths(tab, 3), tenths(tab, 4))
-  (landed, standing, ready) = (tenths(tab, 5), tenths(tab, 6), tenths(tab, 7))
+  (before, grown, lost) = (tenths(tab, :before), tenths(tab, :grown), tenths(tab, :lost))
+  (landed, standing, ready) = (tenths(tab, :landed), tenths(tab, :standing), tenths(tab, :ready))
   expect before[1..] == standing[..9]
   for year in 0..10 {
     expect standing[year] == before[year] + grown[year] - lost[year] - landed[year]

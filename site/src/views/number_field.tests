@@ -1,10 +1,10 @@
-import json
 import random
 import test_tabs { BrowserTab, css, open_tab }
+import ../helpers/reading { saved_notebook, saved_text }
 import ../rules/coves { Cove }
 import ../rules/notebook { Notebook }
 import ../rules/revising { BedGuess, ShoreGuess }
-import ../trying { promise_field, write_in }
+import ../helpers/trying { promise_field, write_in }
 
 with test_tabs
 
@@ -36,13 +36,13 @@ test "a number in any blank is saved before she leaves it" {
   blanks = every_blank()
   expect tab.count(css("input[role=spinbutton][inputmode=numeric]")) == blanks.size
   for blank in blanks {
-    before = tab.stored(:unsent, "notebook")
+    before = saved_text(tab)
     number = tab.value(blank).to_int() else panic("no number")
     tab.type(blank, "{number + 1}")
-    typed = tab.stored(:unsent, "notebook")
+    typed = saved_text(tab)
     tab.press("tab")
     expect typed != before
-    expect typed == tab.stored(:unsent, "notebook") and tab.value(blank) == "{number + 1}"
+    expect typed == saved_text(tab) and tab.value(blank) == "{number + 1}"
   }
 }
 
@@ -149,7 +149,7 @@ test "every blank holds just what she entered, and takes it only if it's a whole
     text = "{digits[..at]}{strays[turn % strays.size]}{digits[at..]}"
     if turn % 2 == 0 { key_in(tab, blank, text) } else { paste_in(tab, blank, text) }
     expect tab.value(blank) == text and tab.attribute(blank, "aria-invalid") == "true"
-    expect json.decode<Notebook>(tab.stored(:unsent, "notebook") else `{}`) == Notebook {}
+    expect saved_notebook(tab) == Notebook {}
     tab.press("tab")
     expect tab.value(blank) == kept and tab.is_disabled("Undo")
   }

@@ -1,7 +1,7 @@
 import test_tabs { BrowserTab, css, open_tab, wait }
 import ../drawing/fronds { highest_level }
 import ../rules/coves { Cove }
-import ../trying { stop_box }
+import ../helpers/trying { stop_box }
 
 with test_tabs
 

@@ -1,7 +1,7 @@
 import test_tabs { css }
 import ../agreement/ruler { Ruler }
 import ../rules/plan { Cut, Plan }
-import ../trying { open_plain_shore }
+import ../helpers/trying { open_plain_shore }
 
 with test_tabs
 

@@ -1,5 +1,5 @@
 import test_tabs { css, open_tab, wait }
-import ../trying { open_stopping, promise_field, stop_box, write_in }
+import ../helpers/trying { open_stopping, promise_field, stop_box, write_in }
 
 with test_tabs
 

@@ -1,8 +1,9 @@
 import test_tabs { css, open_tab }
+import ../helpers/reading { ledger_column }
 import ../rules/coves { Cove }
 import ../rules/plan { Cut, Plan }
 import ../rules/samples { all_at_once }
-import ../trying { open_plain_shore, promise_field, write_in }
+import ../helpers/trying { open_plain_shore, promise_field, write_in }
 
 with test_tabs
 
@@ -57,8 +58,8 @@ test "a cove that ends level isn't poorer, and one that's a centimetre short is"
 
   for (title, weight) in [("Kiln Bay", "61.6"), ("Long Skerry", "52.0")] {
     tab.click(css(".ledger [role=tab]", text: title))
-    expect tab.texts(css(".ledger tbody tr:first-child > :nth-child(2)")) == [weight]
-    expect tab.texts(css(".ledger tbody tr:last-child > :nth-child(6)")) == [weight]
+    expect ledger_column(tab, :before)[0] == weight
+    expect ledger_column(tab, :standing)[9] == weight
   }
 
   expect tab.has_text(css("#weed-note"), "no poorer. No cove is left poorer.")

@@ -1,6 +1,6 @@
 import test_tabs { BrowserTab, css, open_tab }
 import ../rules/plan { Cut, Plan }
-import ../trying { open_plain_shore }
+import ../helpers/trying { open_plain_shore }
 
 with test_tabs
 

@@ -1,23 +1,25 @@
-// Helpers for the page tests.
+// How the page tests open the page and work its controls.
 import json
 import test_tabs { BrowserTab, open_tab }
-import ./rules/notebook { Notebook }
-import ./rules/plan { Plan }
-import ./rules/samples { in_turn, plain_shore }
+import ../rules/notebook { Notebook }
+import ../rules/plan { Plan }
+import ../rules/samples { in_turn, plain_shore }
+
+// Saves a notebook as another tab would.
+pub fn store_notebook(tab: BrowserTab, book: Notebook, is_heard: Bool = true) {
+  tab.store(:unsent, "notebook", json.encode(book), is_heard: is_heard)
+}
 
 // Opens the page on the shore whose sums are easy to do by hand.
 pub fn open_plain_shore(chosen: Plan = in_turn) -> BrowserTab {
   tab = open_tab("/")
-  tab.store(:unsent, "notebook", json.encode(Notebook {
-    promise: 35,
-    plan: chosen,
-    guesses: plain_shore,
-  }))
-
+  store_notebook(tab, Notebook { promise: 35, plan: chosen, guesses: plain_shore })
   tab
 }
 
 pub const promise_field = "Promised to the buyer, in wet tonnes a year"
+
+pub const strand_knife = "Cutting height at Home Strand"
 
 pub const stop_box = "Stop at the promise"
 
