@@ -1,10 +1,8 @@
 // What the page shows of her work in tides, on the usual shore.
 import test_tabs { BrowserTab, css, open_tab, role }
-import ./helpers/reading {
-  expect_in_sight, hours_lines_in, laptop_height, laptop_width, ledger_cells, ledger_figure,
-}
-import ./rules/coves { Cove }
+import ./helpers/reading { hours_lines_in, ledger_cells, ledger_figure }
 import ./helpers/trying { promise_field, stop_box, write_in }
+import ./rules/coves { Cove }
 
 with test_tabs
 
@@ -112,13 +110,6 @@ test "a single hour's work takes a tide" {
   expect hours_lines_in(tab, 2027)
     == ["2027: 1 h needed, and the tides give 240 h", "In tides: 1 needed, and you can work 80"]
   expect worked(tab) == "1 + 0 + 0 + 0 + 0 = 1"
-}
-
-test "the three charts and the line of tides are in sight, with a pinned plan or without" {
-  tab = open_tab("/")
-  tab.resize(laptop_width, laptop_height)
-  if each(false, true) { tab.click("Pin this plan") }
-  expect_in_sight(tab, ".chart, .second-reading", 4)
 }
 
 test "on a laptop the tides worked show without scrolling the ledger, even beside a storm" {

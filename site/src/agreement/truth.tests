@@ -1,13 +1,13 @@
 // "All charts agree." Each test in this folder reads one part of the page, and compares it with
 // the proved forecast. They add up the coves for themselves, and use none of the views' helpers.
 import test_tabs { BrowserTab, open_tab }
+import ../helpers/trying { store_notebook }
 import ../rules/bed { BedYear }
 import ../rules/decade { Season, forecast }
 import ../rules/guesses { Guesses }
 import ../rules/notebook { Notebook }
 import ../rules/samples { varied_notebooks }
 import ../rules/tides { hours_in }
-import ../helpers/trying { store_notebook }
 
 // What the page ought to show. `pinned` is empty while nothing is pinned.
 pub data Truth { book: Notebook, seasons: List<Season>, pinned: List<Season> }

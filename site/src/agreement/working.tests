@@ -2,11 +2,11 @@
 import random
 import test_tabs { BrowserTab, open_tab }
 import ../helpers/reading { saved_notebook }
+import ../helpers/trying { dropped_step_notice, promise_field, stop_box, store_notebook, write_in }
 import ../rules/coves { Cove }
 import ../rules/guesses { Guesses }
 import ../rules/notebook { Notebook }
 import ../rules/samples { in_turn }
-import ../helpers/trying { dropped_step_notice, promise_field, stop_box, store_notebook, write_in }
 import ./charts { expect_hours_chart, expect_landed_chart, expect_standing_chart }
 import ./ledger { expect_ledgers }
 import ./margin { expect_margin }

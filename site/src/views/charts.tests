@@ -1,8 +1,8 @@
 import test_tabs { css }
 import ../agreement/ruler { Ruler }
 import ../helpers/reading { hours_lines }
-import ../rules/samples { all_at_once }
 import ../helpers/trying { open_plain_shore }
+import ../rules/samples { all_at_once }
 
 with test_tabs
 

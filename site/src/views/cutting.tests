@@ -1,6 +1,6 @@
 import test_tabs { css }
-import ../rules/samples { all_at_once }
 import ../helpers/trying { open_plain_shore }
+import ../rules/samples { all_at_once }
 
 with test_tabs
 

@@ -1,7 +1,7 @@
 import test_tabs { css, open_tab }
 import ../helpers/reading { saved_notebook, saved_text }
-import ../rules/guesses { Bed, Guesses }
 import ../helpers/trying { dropped_step_notice, open_plain_shore, write_in }
+import ../rules/guesses { Bed, Guesses }
 
 with test_tabs
 

@@ -1,7 +1,7 @@
 import test_tabs { BrowserTab, css, open_tab, role }
 import ../helpers/reading { LedgerColumn, ledger_column }
-import ../rules/samples { all_at_once, odd_notebook }
 import ../helpers/trying { open_plain_shore, store_notebook }
+import ../rules/samples { all_at_once, odd_notebook }
 
 with test_tabs
 

@@ -1,10 +1,10 @@
 import random
 import test_tabs { BrowserTab, css, open_tab }
 import ../helpers/reading { saved_notebook, saved_text }
+import ../helpers/trying { promise_field, write_in }
 import ../rules/coves { Cove }
 import ../rules/notebook { Notebook }
 import ../rules/revising { BedGuess, ShoreGuess }
-import ../helpers/trying { promise_field, write_in }
 
 with test_tabs
 

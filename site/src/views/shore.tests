@@ -1,7 +1,7 @@
 import test_tabs { BrowserTab, css, open_tab, wait }
 import ../drawing/fronds { highest_level }
-import ../rules/coves { Cove }
 import ../helpers/trying { stop_box }
+import ../rules/coves { Cove }
 
 with test_tabs
 

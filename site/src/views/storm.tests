@@ -1,7 +1,7 @@
 import test_tabs { css }
 import ../agreement/ruler { Ruler }
-import ../rules/plan { Cut, Plan }
 import ../helpers/trying { open_plain_shore }
+import ../rules/plan { Cut, Plan }
 
 with test_tabs
 

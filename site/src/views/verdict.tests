@@ -1,9 +1,9 @@
 import test_tabs { css, open_tab }
 import ../helpers/reading { ledger_column }
+import ../helpers/trying { open_plain_shore, promise_field, stop_box, write_in }
 import ../rules/coves { Cove }
 import ../rules/plan { Cut, Plan }
 import ../rules/samples { all_at_once }
-import ../helpers/trying { open_plain_shore, promise_field, write_in }
 
 with test_tabs
 
@@ -171,4 +171,18 @@ test "a promise that only her storm keeps ends with the year that fair weather b
     leanest,
     "At worst, a storm in 2033 leaves a leanest year of 0.0 t.",
   ]
+}
+
+test "the tick is off at first, works by the keyboard, is saved, and is one step of Undo" {
+  tab = open_tab("/")
+  expect not tab.is_checked(stop_box)
+  tab.focus(promise_field)
+  tab.press("tab")
+  tab.press("space")
+  expect tab.is_checked(stop_box) and tab.is_visible("Kept in all ten years.")
+  tab.press("ctrl+z")
+  expect not tab.is_checked(stop_box) and tab.is_disabled("Undo")
+  tab.click("Redo")
+  tab.reload()
+  expect tab.is_checked(stop_box)
 }

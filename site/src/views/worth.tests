@@ -1,6 +1,6 @@
 import test_tabs { BrowserTab, css, open_tab }
-import ../rules/plan { Cut, Plan }
 import ../helpers/trying { open_plain_shore, open_stopping, promise_field, write_in }
+import ../rules/plan { Cut, Plan }
 
 with test_tabs
 

@@ -1,9 +1,9 @@
-// Scrolling never changes her plan.
+// Scrolling never changes her plan, on a slider or on any other control.
 import random
 import test_tabs { BrowserTab, css, open_blank_tab }
-import ./helpers/reading { saved_text }
-import ./rules/coves { Cove }
-import ./helpers/trying { promise_field, stop_box, strand_knife }
+import ../helpers/reading { saved_text }
+import ../helpers/trying { promise_field, stop_box, strand_knife }
+import ../rules/coves { Cove }
 
 with test_tabs
 
