@@ -3,7 +3,7 @@ import json
 import test_tabs { BrowserTab, css }
 import ../rules/notebook { Notebook }
 
-pub fn caption(tab: BrowserTab, cove: Str) -> Text { tab.texts(css(".cove-{cove} .caption"))[0] }
+pub fn caption_at(tab: BrowserTab, cove: Str) -> Text { tab.texts(css(".cove-{cove} .caption"))[0] }
 pub fn verdict(tab: BrowserTab) -> Text { tab.texts(css(".verdict p")).join(" ") }
 pub fn tide_note(tab: BrowserTab) -> Text { tab.texts(css("#tide-note p"))[0] }
 

@@ -1,6 +1,5 @@
 import test_tabs { css }
 import ../helpers/trying { open_plain_shore }
-import ../rules/samples { all_at_once }
 
 with test_tabs
 
@@ -22,13 +21,4 @@ test "the rest and the first year decide which years are marked for cutting" {
   tab.click("Cut Kiln Bay first in 2032")
   expect tab.texts(css(".cove-bay .rotation .due")) == ["32", "34", "36"]
   expect tab.texts(css(".cove-bay .slider b")) == ["30 cm", "1 year"]
-}
-
-test "the captions say where the tide ran out" {
-  tab = open_plain_shore(chosen: all_at_once)
-  expect tab.texts(css(".caption"))[..3] == [
-    "Cut to 30 cm, for 30.0 t",
-    "Part cut to 35 cm, for 25.0 t",
-    "No tide left to cut it, at 60 cm",
-  ]
 }

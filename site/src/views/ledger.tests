@@ -1,5 +1,5 @@
 import test_tabs { BrowserTab, css, open_tab, role }
-import ../helpers/reading { LedgerColumn, ledger_column }
+import ../helpers/reading { LedgerColumn, ledger_cells, ledger_column }
 import ../helpers/trying { open_plain_shore, store_notebook }
 import ../rules/samples { all_at_once, odd_notebook }
 
@@ -61,4 +61,24 @@ fn expect_agreement(tab: BrowserTab) {
     expect standing[year] == before[year] + grown[year] - lost[year] - landed[year]
     expect landed[year] <= ready[year]
   }
+}
+
+test "on a laptop the tides worked show without scrolling the ledger, even beside a storm" {
+  tab = open_tab("/")
+  tab.click("Storm in 2030")
+  for width in [1280, 1366] {
+    tab.resize(width, 900)
+    last = tab.bounding_box(ledger_cells(:tides, rows: "thead tr"))
+    frame = tab.bounding_box(css(".ledger div:has(> table)"))
+    expect last.x + last.width <= frame.x + frame.width
+  }
+}
+
+test "on a phone the ledger scrolls to the tides worked, and the page stays where it is" {
+  tab = open_tab("/")
+  tab.resize(390, 800)
+  tab.scroll_by(css(".ledger div:has(> table)"), 1000.0, 0.0)
+  boxes = tab.bounding_boxes(ledger_cells(:tides, rows: "tr"))
+  expect boxes.size == 11 and boxes.all(it => 0.0 <= it.x and it.x + it.width <= 390.0)
+  expect not tab.overflows_horizontally(css("html"))
 }

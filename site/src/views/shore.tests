@@ -1,7 +1,9 @@
 import test_tabs { BrowserTab, css, open_tab, wait }
 import ../drawing/fronds { highest_level }
-import ../helpers/trying { stop_box }
+import ../helpers/reading { caption_at, hours_lines, ledger_figure, tide_note }
+import ../helpers/trying { open_plain_shore, open_stopping, promise_field, stop_box, write_in }
 import ../rules/coves { Cove }
+import ../rules/samples { all_at_once }
 
 with test_tabs
 
@@ -79,4 +81,70 @@ test "the rule of years stays where it is, however long a caption gets" {
     tab.hover("{year}")
     expect tab.bounding_box(css(".years")) == rule
   }
+}
+
+test "the captions say where the tide ran out" {
+  tab = open_plain_shore(chosen: all_at_once)
+  expect tab.texts(css(".caption"))[..3] == [
+    "Cut to 30 cm, for 30.0 t",
+    "Part cut to 35 cm, for 25.0 t",
+    "No tide left to cut it, at 60 cm",
+  ]
+}
+
+test "the captions say where she stops, and the ledger still has all that was due" {
+  tab = open_stopping()
+  expect caption_at(tab, "strand") == "Stopped at 34 cm, for 30.0 t"
+  expect hours_lines(tab)[0] == "2027: 128 h needed, and the tides give 230 h"
+
+  tab.hover("2031")
+  expect caption_at(tab, "strand") == "Stopped at 20 cm, for 30.0 t"
+  expect caption_at(tab, "point") == "Not needed, at 76 cm"
+  expect ledger_figure(tab, :ready) == "67.3"
+  expect tab.has_text(css(".ledger .margin"), "your hours ran out or you stopped at the promise")
+  expect hours_lines(tab)[0] == "2031: 128 h needed, and the tides give 247 h"
+
+  tab.hover("2035")
+  expect caption_at(tab, "strand") == "Cut to 20 cm, for 17.9 t"
+  expect caption_at(tab, "point") == "Stopped at 66 cm, for 12.1 t"
+  expect hours_lines(tab)[0] == "2035: 153 h needed, and the tides give 252 h"
+}
+
+test "where her hours and her promise end together, it's the promise that stops her" {
+  tab = open_stopping()
+  write_in(tab, promise_field, "58")
+  tab.hover("2033")
+  expect caption_at(tab, "bay") == "Stopped at 27 cm, for 58.0 t"
+  expect hours_lines(tab)[0] == "2033: 252 h needed, and the tides give 252 h"
+  tab.hover("2029")
+  expect caption_at(tab, "bay") == "Part cut to 40 cm, for 54.2 t"
+  expect hours_lines(tab)[0] == "2029: 252 h needed, and the tides give 237 h"
+  expect tide_note(tab) == "Your hours run out in 2029 and 2031, with weed still above the knife."
+
+  write_in(tab, promise_field, "60")
+  expect tide_note(tab)
+    == "Your hours run out in 2029, 2031 and 2033, with weed still above the knife."
+}
+
+test "a cove that meets the promise just at the knife is cut, and not stopped" {
+  tab = open_stopping()
+  write_in(tab, promise_field, "32")
+  tab.type("Cutting height at Home Strand", "31")
+  expect caption_at(tab, "strand") == "Cut to 31 cm, for 32.0 t"
+}
+
+test "a cove that isn't needed isn't missed, but one that's needed and not reached is" {
+  tab = open_stopping()
+  tab.click("Cut Kiln Bay first in 2030")
+  tab.hover("2030")
+  expect tab.texts(css(".chart-landed .reading")) == ["2030: 30.0 t landed, just as promised"]
+  expect caption_at(tab, "skerry") == "Not needed, at 90 cm"
+  expect tide_note(tab) == "There is low water enough for every cut."
+
+  write_in(tab, promise_field, "60")
+  tab.hover("2030")
+  expect tab.texts(css(".chart-landed .figure"))[3] == "55.5"
+  expect hours_lines(tab)[0] == "2030: 260 h needed, and the tides give 242 h"
+  expect caption_at(tab, "skerry") == "No tide left to cut it, at 90 cm"
+  expect tab.has_text(css("#tide-note"), "No tide is left for Long Skerry in 2030 and 2034.")
 }

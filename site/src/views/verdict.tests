@@ -1,6 +1,6 @@
 import test_tabs { css, open_tab }
-import ../helpers/reading { ledger_column }
-import ../helpers/trying { open_plain_shore, promise_field, stop_box, write_in }
+import ../helpers/reading { ledger_column, verdict }
+import ../helpers/trying { open_plain_shore, open_stopping, promise_field, stop_box, write_in }
 import ../rules/coves { Cove }
 import ../rules/plan { Cut, Plan }
 import ../rules/samples { all_at_once }
@@ -185,4 +185,58 @@ test "the tick is off at first, works by the keyboard, is saved, and is one step
   tab.click("Redo")
   tab.reload()
   expect tab.is_checked(stop_box)
+}
+
+const good_for_31 =
+  "This plan is good for 31 t a year, or 30 t with the shore as a whole no poorer."
+
+const worst_in_2034 = "At worst, a storm in 2034 leaves a leanest year of 17.2 t."
+
+test "the plan is good for the same promises, whichever is written in" {
+  tab = open_stopping()
+  expect verdict(tab) == "Kept in all ten years. {good_for_31} {worst_in_2034}"
+  write_in(tab, promise_field, "31")
+  expect tab.is_visible("Kept in all ten years.") and tab.is_visible(good_for_31)
+  expect tab.texts(css(".chart-standing .figure"))[9] == "226.5"
+  write_in(tab, promise_field, "32")
+  expect verdict(tab) == "Broken in 2036. {good_for_31}"
+}
+
+test "in hard winters, no promise spares the shore" {
+  tab = open_stopping()
+  write_in(tab, promise_field, "20")
+  write_in(tab, "An ordinary winter wears away", "25")
+  expect tab.is_visible("This plan is good for 8 t a year, but leaves the shore poorer.")
+}
+
+test "with a year when no cove is due, the plan can promise nothing" {
+  tab = open_stopping()
+  tab.click("Cut Kiln Bay first in 2030")
+  expect verdict(tab) == "Broken in 2029 and 2033. This plan can promise nothing."
+}
+
+test "what the plan is good for is reckoned in her weather, and the worst storm in place of hers" {
+  tab = open_stopping()
+  tab.click("Storm in 2030")
+  expect verdict(tab)
+    == "Broken in 2030 and 2034. "
+      + "This plan is good for 21 t a year, with the shore as a whole no poorer. {worst_in_2034}"
+  tab.click("Storm in 2036")
+  expect verdict(tab)
+    == "Kept in all ten years. "
+      + "This plan is good for 30 t a year, or 18 t with the shore as a whole no poorer. "
+      + worst_in_2034
+}
+
+test "where the verdict says that any one storm can be borne, no cloud breaks the promise" {
+  tab = open_stopping()
+  write_in(tab, promise_field, "21")
+  expect tab.texts(css(".verdict .worst"))
+    == ["At worst, a storm in 2034 leaves a leanest year of 19.9 t."]
+  write_in(tab, promise_field, "20")
+  for year in 2027..=2036 {
+    expect tab.texts(css(".verdict .worst")) == ["Wherever one storm falls, the promise is kept."]
+    tab.click("Storm in {year}")
+    expect tab.is_visible("Kept in all ten years.")
+  }
 }

@@ -65,6 +65,20 @@ test "a bed that's too short to cut isn't blamed on her hours" {
     == ["5 cm lower? +1.1 t at first, +1.1 t in all, −0.6 t standing."]
 }
 
+const stops_above = "5 cm lower? No gain: you stop above the knife."
+
+// At 58 t, her hours and her promise end together at Kiln Bay in 2033.
+test "no gain is blamed on the promise if that stops her even once, and otherwise on her hours" {
+  tab = open_stopping()
+  expect tab.texts(css(".lower"))
+    == ["5 cm lower? 0.0 t at first, 0.0 t in all, −0.9 t standing."]
+      + List<Text>.filled(4, stops_above)
+  write_in(tab, promise_field, "58")
+  expect tab.texts(css(".cove-bay .lower")) == [stops_above]
+  write_in(tab, promise_field, "60")
+  expect tab.texts(css(".cove-bay .lower")) == [no_gain]
+}
+
 fn expect_named(tab: BrowserTab, coves: Str) {
   expect tab.texts(css("#knife-note p")) == [
     "Taking one cove at a time, a slightly lower knife lands more over the decade at {coves}. "
