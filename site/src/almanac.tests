@@ -1,7 +1,7 @@
 // Saving her notebook, opening it again, and sharing it with another tab.
 import json
 import test_tabs { css, open_blank_tab, open_tab, wait }
-import ./helpers/reading { saved_notebook, saved_text }
+import ./helpers/reading { caption_at, saved_notebook, saved_text }
 import ./helpers/trying {
   dropped_step_notice, open_plain_shore, promise_field, stop_box, strand_knife,
 }
@@ -81,7 +81,7 @@ test "a saved notebook that breaks the limits gives way to a fresh one, and she'
     ),
   )
   tab.reload()
-  expect tab.texts(css(".cove-strand .caption")) == ["Cut to 20 cm, for 38.6 t"]
+  expect caption_at(tab, "strand") == "Cut to 20 cm, for 38.6 t"
   expect tab.has_text(css("#storm-note"), "Ten fair years")
   expect tab.has_text(css("main"), "Your saved work couldn’t be read")
 

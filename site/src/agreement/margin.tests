@@ -1,4 +1,5 @@
 import test_tabs { BrowserTab, css }
+import ../helpers/reading { tide_note }
 import ../rules/coves { Cove }
 import ../rules/decade { Season, forecast }
 import ../rules/plan { Plan }
@@ -141,7 +142,7 @@ fn expect_tide_note(tab: BrowserTab, wanted: Truth) {
     "Your hours run out in {years}, with weed still above the knife."
   }
 
-  expect tab.texts(css("#tide-note p")) == [note + missed_sentences(wanted)]
+  expect tide_note(tab) == note + missed_sentences(wanted)
   expect tab.is_visible(css("#tide-note.amiss")) != years.is_empty()
 }
 

@@ -1,5 +1,6 @@
 import test_tabs { BrowserTab, css, wait }
 import ../drawing/fronds { highest_level }
+import ../helpers/reading { caption_at }
 import ../rules/coves { Cove }
 import ../rules/guesses { Bed }
 import ./ruler { left_edge }
@@ -25,7 +26,7 @@ pub fn expect_year(tab: BrowserTab, wanted: Truth, year: Int) {
   expect_readings(tab, wanted, year)
   for cove in Cove.all {
     expect_plate(tab, wanted, year, cove)
-    expect tab.texts(css(".cove-{cove.name} .caption")) == [caption(wanted, year, Int(cove))]
+    expect caption_at(tab, cove.name) == caption(wanted, year, Int(cove))
   }
 }
 

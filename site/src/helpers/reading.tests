@@ -3,9 +3,19 @@ import json
 import test_tabs { BrowserTab, css }
 import ../rules/notebook { Notebook }
 
-pub fn caption_at(tab: BrowserTab, cove: Str) -> Text { tab.texts(css(".cove-{cove} .caption"))[0] }
+// The text of a target that's on the page just once.
+fn only_text(tab: BrowserTab, target: Str) -> Text {
+  texts = tab.texts(target)
+  expect texts.size == 1
+  texts[0]
+}
+
+pub fn caption_at(tab: BrowserTab, cove: Str) -> Text {
+  only_text(tab, css(".cove-{cove} .caption"))
+}
+
 pub fn verdict(tab: BrowserTab) -> Text { tab.texts(css(".verdict p")).join(" ") }
-pub fn tide_note(tab: BrowserTab) -> Text { tab.texts(css("#tide-note p"))[0] }
+pub fn tide_note(tab: BrowserTab) -> Text { only_text(tab, css("#tide-note p")) }
 
 // The lines under the hours chart: her hours, her tides, and then any pinned plan's hours.
 pub fn hours_lines(tab: BrowserTab) -> List<Text> { tab.texts(css(".chart-hours > p")) }
@@ -40,9 +50,7 @@ pub fn ledger_column(tab: BrowserTab, column: LedgerColumn) -> List<Text> {
 
 // The figure for the year that's pointed at.
 pub fn ledger_figure(tab: BrowserTab, column: LedgerColumn) -> Text {
-  cells = tab.texts(ledger_cells(column, rows: "tr.shown"))
-  expect cells.size == 1
-  cells[0]
+  only_text(tab, ledger_cells(column, rows: "tr.shown"))
 }
 
 pub fn saved_text(tab: BrowserTab) -> Text? { tab.stored(:unsent, "notebook") }

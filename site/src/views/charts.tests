@@ -1,6 +1,8 @@
 import test_tabs { BrowserTab, css, open_tab, role }
 import ../agreement/ruler { Ruler }
-import ../helpers/reading { hours_lines, hours_lines_in, ledger_column, ledger_figure, tide_note }
+import ../helpers/reading {
+  caption_at, hours_lines, hours_lines_in, ledger_column, ledger_figure, tide_note,
+}
 import ../helpers/trying { open_plain_shore, open_stopping, promise_field, stop_box, write_in }
 import ../rules/coves { Cove }
 import ../rules/samples { all_at_once }
@@ -47,7 +49,7 @@ test "pointing at a year on any chart moves the others, the rule and the coves" 
   ]
   Ruler(tab, :landed).expect_band(".pointed", 2)
   expect tab.is_checked("2029")
-  expect tab.texts(css(".cove-bay .caption")) == ["Cut to 30 cm, for 48.1 t"]
+  expect caption_at(tab, "bay") == "Cut to 30 cm, for 48.1 t"
 }
 
 test "stopping, the opening plan lands just its promise, with hours to spare" {

@@ -1,4 +1,5 @@
 import test_tabs { css }
+import ../helpers/reading { caption_at }
 import ../helpers/trying { open_plain_shore }
 
 with test_tabs
@@ -11,7 +12,7 @@ test "moving the knife changes that cove's cut, and its line on the plate" {
   expect tab.attribute(css(".cove-pool .knife line"), "y1") == "561"
 
   tab.type("Cutting height at Home Strand", "80")
-  expect tab.texts(css(".cove-strand .caption")) == ["Too short to cut, at 60 cm"]
+  expect caption_at(tab, "strand") == "Too short to cut, at 60 cm"
 }
 
 test "the rest and the first year decide which years are marked for cutting" {

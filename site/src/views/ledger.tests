@@ -1,5 +1,5 @@
 import test_tabs { BrowserTab, css, open_tab, role }
-import ../helpers/reading { LedgerColumn, ledger_cells, ledger_column }
+import ../helpers/reading { LedgerColumn, caption_at, ledger_cells, ledger_column }
 import ../helpers/trying { open_plain_shore, store_notebook }
 import ../rules/samples { all_at_once, odd_notebook }
 
@@ -20,7 +20,7 @@ test "the ledger has a line for the whole shore, or for one cove" {
   tab.hover(css(".ledger tbody tr > *", text: "2031"))
   expect tab.texts(css(".ledger tr.shown > *"))
     == ["2031", "84.9", "5.1", "0.0", "57.5", "32.5", "60.0", "240", "80"]
-  expect tab.texts(css(".cove-point .caption")) == ["Part cut to 33 cm, for 57.5 t"]
+  expect caption_at(tab, "point") == "Part cut to 33 cm, for 57.5 t"
 }
 
 // Home Strand's 130 hours end one hour into her 44th tide, and Heron Pool has the other two.

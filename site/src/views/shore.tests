@@ -17,12 +17,12 @@ fn drawn_rise(tab: BrowserTab, weed: Str) -> Int? {
 // The next year that wears to 11.2 and, set back by the cut, grows to 14.0, which is 23 cm.
 test "pointing at a year redraws the fronds at that year's height" {
   tab = open_tab("/")
-  expect tab.texts(css(".cove-strand .caption")) == ["Cut to 20 cm, for 38.6 t"]
+  expect caption_at(tab, "strand") == "Cut to 20 cm, for 38.6 t"
   expect drawn_rise(tab, ".cove-strand .living") == 106
 
   tab.hover("2028")
   wait(1s)
-  expect tab.texts(css(".cove-strand .caption")) == ["Resting, at 23 cm"]
+  expect caption_at(tab, "strand") == "Resting, at 23 cm"
   expect drawn_rise(tab, ".cove-strand .living") == 122
 }
 
@@ -45,7 +45,7 @@ test "each cove is drawn by its own measures, with the weed that was taken behin
   for (cove, height, rise) in [
     ("pool", 74, 392), ("bay", 67, 355), ("skerry", 73, 387), ("point", 58, 307),
   ] {
-    expect tab.texts(css(".cove-{cove} .caption")) == ["Resting, at {height} cm"]
+    expect caption_at(tab, cove) == "Resting, at {height} cm"
     expect drawn_rise(tab, ".cove-{cove} .living") == rise
   }
 

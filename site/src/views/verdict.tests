@@ -1,5 +1,5 @@
 import test_tabs { css, open_tab }
-import ../helpers/reading { ledger_column, verdict }
+import ../helpers/reading { ledger_column, tide_note, verdict }
 import ../helpers/trying { open_plain_shore, open_stopping, promise_field, stop_box, write_in }
 import ../rules/coves { Cove }
 import ../rules/plan { Cut, Plan }
@@ -35,8 +35,7 @@ test "the notes tell of a poorer shore and of hours that run out" {
     "The rocks bear 250.0 t today, and 241.9 t after ten years. You leave the shore poorer. "
       + "Poorer than today: Kiln Bay at 95%, Long Skerry at 76% and Widow’s Point at 60%.",
   ]
-  expect tab.texts(css("#tide-note p"))
-    == ["Your hours run out in 2031, with weed still above the knife."]
+  expect tide_note(tab) == "Your hours run out in 2031, with weed still above the knife."
 }
 
 test "the opening plan leaves every cove poorer" {
@@ -72,25 +71,23 @@ test "a cove that ends level isn't poorer, and one that's a centimetre short is"
 
 test "a cove that gives nothing for want of tide is named, and a part cut isn't" {
   tab = open_tab("/")
-  expect tab.texts(css("#tide-note p"))
-    == ["Your hours run out in 2029, 2031 and 2033, with weed still above the knife."]
+  expect tide_note(tab)
+    == "Your hours run out in 2029, 2031 and 2033, with weed still above the knife."
   tab.click("Cut Kiln Bay first in 2030")
-  expect tab.texts(css("#tide-note p")) == [
-    "Your hours run out in 2030, 2031 and 2034, with weed still above the knife. "
-      + "No tide is left for Long Skerry in 2030 and 2034. A missed cove waits for its next turn.",
-  ]
+  expect tide_note(tab)
+    == "Your hours run out in 2030, 2031 and 2034, with weed still above the knife. "
+      + "No tide is left for Long Skerry in 2030 and 2034. A missed cove waits for its next turn."
   expect tab.has_text(css("#weed-note"), "Poorer than today: Home Strand")
   expect not tab.has_text(css("#weed-note"), "Long Skerry")
 }
 
 // In 2027 Heron Pool gets a part cut. By 2034 Home Strand has enough to take all her hours.
 test "each missed cove has its sentence, and she's told once that they wait" {
-  expect open_plain_shore(chosen: all_at_once).texts(css("#tide-note p")) == [
-    "Your hours run out in 2027 and 2034, with weed still above the knife. "
+  expect tide_note(open_plain_shore(chosen: all_at_once))
+    == "Your hours run out in 2027 and 2034, with weed still above the knife. "
       + "No tide is left for Heron Pool in 2034. No tide is left for Kiln Bay in 2027 and 2034. "
       + "No tide is left for Long Skerry in 2027 and 2034. "
-      + "No tide is left for Widow’s Point in 2027 and 2034. A missed cove waits for its next turn.",
-  ]
+      + "No tide is left for Widow’s Point in 2027 and 2034. A missed cove waits for its next turn."
 }
 
 test "a bed that's too short to cut isn't missed" {
@@ -99,8 +96,7 @@ test "a bed that's too short to cut isn't missed" {
   tab.type("Years of rest at Widow’s Point", "6")
   tab.hover("2031")
   expect tab.has_text(css(".cove-point .caption"), "Too short to cut")
-  expect tab.texts(css("#tide-note p"))
-    == ["Your hours run out in 2029 and 2033, with weed still above the knife."]
+  expect tide_note(tab) == "Your hours run out in 2029 and 2033, with weed still above the knife."
 }
 
 test "a gentle plan gets no warnings" {
@@ -109,7 +105,7 @@ test "a gentle plan gets no warnings" {
     "The rocks bear 250.0 t today, and 400.0 t after ten years. "
       + "You leave the shore as a whole no poorer. No cove is left poorer.",
   ]
-  expect tab.texts(css("#tide-note p")) == ["There is low water enough for every cut."]
+  expect tide_note(tab) == "There is low water enough for every cut."
 }
 
 test "a plan with an empty year can promise nothing" {
