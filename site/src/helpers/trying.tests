@@ -1,6 +1,7 @@
 // How the page tests open the page and work its controls.
 import json
 import test_tabs { BrowserTab, open_tab }
+import ../rules/coves { Cove }
 import ../rules/notebook { Notebook }
 import ../rules/plan { Plan }
 import ../rules/samples { in_turn, plain_shore }
@@ -37,4 +38,13 @@ pub const dropped_step_notice =
 pub fn write_in(tab: BrowserTab, field: Str, text: Str) {
   tab.type(field, text)
   tab.press("tab")
+}
+
+// Sets each cove's knife, its rest and the calendar year of its first cut, from left to right.
+pub fn set_cuts(tab: BrowserTab, knives: [Int], rests: [Int], firsts: [Int]) {
+  for index, cove in Cove.all {
+    tab.type("Cutting height at {cove.title}", "{knives[index]}")
+    tab.type("Years of rest at {cove.title}", "{rests[index]}")
+    tab.click("Cut {cove.title} first in {firsts[index]}")
+  }
 }

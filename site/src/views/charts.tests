@@ -3,7 +3,9 @@ import ../agreement/ruler { Ruler }
 import ../helpers/reading {
   caption_at, hours_lines, hours_lines_in, ledger_column, ledger_figure, tide_note,
 }
-import ../helpers/trying { open_plain_shore, open_stopping, promise_field, stop_box, write_in }
+import ../helpers/trying {
+  open_plain_shore, open_stopping, promise_field, set_cuts, stop_box, write_in,
+}
 import ../rules/coves { Cove }
 import ../rules/samples { all_at_once }
 
@@ -165,4 +167,14 @@ test "a single hour's work takes a tide" {
   expect hours_lines_in(tab, 2027)
     == ["2027: 1 h needed, and the tides give 240 h", "In tides: 1 needed, and you can work 80"]
   expect tides_worked(tab) == "1 + 0 + 0 + 0 + 0 = 1"
+}
+
+test "a year that's short of tides can keep the promise, when a farther cove makes it up" {
+  tab = open_stopping()
+  write_in(tab, promise_field, "46")
+  set_cuts(tab, [31, 36, 29, 17, 29], [2, 6, 0, 1, 1], [2029, 2028, 2027, 2029, 2027])
+  expect hours_lines_in(tab, 2029)[1] == "In tides: 82 needed, and you can work 80"
+  expect tab.texts(css(".chart-landed .reading")) == ["2029: 46.0 t landed, just as promised"]
+  expect caption_at(tab, "skerry") == "No tide left to cut it, at 86 cm"
+  expect caption_at(tab, "point") == "Stopped at 61 cm, for 0.9 t"
 }

@@ -137,6 +137,22 @@ test "the pinned plan's own tides are read and marked, in a year when they give 
   expect tab.count(css(".pinned-tide")) == 0
 }
 
+test "with a storm in each plan, both years are marked, unless a storm costs no tides" {
+  tab = open_tab("/")
+  for button in ["Storm in 2029", "Pin this plan", "Storm in 2033"] { tab.click(button) }
+  chart = Ruler(tab, :hours)
+  expect chart.count(".pinned-tide") == 2
+  expect chart.read_line(".pinned-tide[points^='{left_edge(2)},']") == [201, 201]
+  expect chart.read_line(".pinned-tide[points^='{left_edge(6)},']") == [252, 252]
+  lines = hours_lines_in(tab, 2033)
+  expect lines[0] == "2033: 180 h needed, and the tides give 214 h"
+  expect lines[2] == "◆ 187 h in the pinned plan, whose tides give 252 h"
+
+  write_in(tab, "A storm keeps you home for", "0")
+  expect tab.count(css(".pinned-tide")) == 0
+  expect hours_lines_in(tab, 2033)[2] == "◆ 174 h in the pinned plan"
+}
+
 test "the charts and that longer reading are in sight on a laptop, and fit a phone" {
   tab = open_with_pinned_storm()
   tab.resize(laptop_width, laptop_height)

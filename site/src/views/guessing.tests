@@ -1,5 +1,5 @@
 import test_tabs { css, open_tab }
-import ../helpers/reading { saved_notebook, saved_text }
+import ../helpers/reading { caption_at, saved_notebook, saved_text }
 import ../helpers/trying { dropped_step_notice, open_plain_shore, write_in }
 import ../rules/guesses { Bed, Guesses }
 
@@ -155,4 +155,24 @@ test "each blank fills in the guess that its words name" {
   }
 
   expect saved_notebook(tab).guesses == written
+}
+
+test "a small bed stalls in the rounding, where a large one goes on growing" {
+  tab = open_tab("/")
+  write_in(tab, "Height today at Widow’s Point", "10")
+  write_in(tab, "Best growth at Widow’s Point", "3")
+  tab.type("Cutting height at Widow’s Point", "80")
+  for (tonnes, height) in [("500", 15), ("10", 11)] {
+    write_in(tab, "Full weight at Widow’s Point", tonnes)
+    tab.hover("2036")
+    expect caption_at(tab, "point") == "Resting, at {height} cm"
+  }
+}
+
+test "a decade can run into the next century" {
+  tab = open_tab("/")
+  write_in(tab, "The decade begins in", "2098")
+  expect tab.texts(css(".masthead .year-span")) == ["2098 to 2107"]
+  expect tab.is_visible("Broken in 2103, 2105 and 2107.")
+  expect tab.texts(css(".cove-strand .rotation .due")) == ["98", "02", "06"]
 }

@@ -180,3 +180,14 @@ test "an arrow key in a red blank steps from the number that stands" {
   tab.click("Undo")
   expect tab.value(promise_field) == "30" and tab.is_disabled("Undo")
 }
+
+test "an arrow key stops quietly where a bed's two heights meet, and adds no step of Undo" {
+  tab = open_tab("/")
+  (today, full) = ("Height today at Widow’s Point", "Full height at Widow’s Point")
+  write_in(tab, today, "90")
+  tab.press_in(today, "up")
+  tab.press_in(full, "down")
+  expect tab.value(today) == "90" and tab.value(full) == "90" and not tab.is_visible(css(".toast"))
+  tab.click("Undo")
+  expect tab.value(today) == "50" and tab.is_disabled("Undo")
+}

@@ -1,6 +1,8 @@
 import test_tabs { css, open_tab }
-import ../helpers/reading { ledger_column, tide_note, verdict }
-import ../helpers/trying { open_plain_shore, open_stopping, promise_field, stop_box, write_in }
+import ../helpers/reading { hours_lines_in, ledger_column, ledger_figure, tide_note, verdict }
+import ../helpers/trying {
+  open_plain_shore, open_stopping, promise_field, set_cuts, stop_box, write_in,
+}
 import ../rules/coves { Cove }
 import ../rules/plan { Cut, Plan }
 import ../rules/samples { all_at_once }
@@ -48,13 +50,7 @@ test "the opening plan leaves every cove poorer" {
 
 test "a cove that ends level isn't poorer, and one that's a centimetre short is" {
   tab = open_tab("/")
-  for index, (knife, first) in [(72, 2027), (54, 2027), (55, 2028), (65, 2028), (47, 2027)] {
-    title = Cove.all[index].title
-    tab.type("Years of rest at {title}", "1")
-    tab.type("Cutting height at {title}", "{knife}")
-    tab.click("Cut {title} first in {first}")
-  }
-
+  set_cuts(tab, [72, 54, 55, 65, 47], [1; 5], [2027, 2027, 2028, 2028, 2027])
   for (title, weight) in [("Kiln Bay", "61.6"), ("Long Skerry", "52.0")] {
     tab.click(css(".ledger [role=tab]", text: title))
     expect ledger_column(tab, :before)[0] == weight
@@ -131,11 +127,9 @@ test "on a vast shore, a plan that takes all is good for no more than she can wr
     write_in(tab, "Full height at {cove.title}", "40")
     write_in(tab, "Full weight at {cove.title}", "500")
     write_in(tab, "Best growth at {cove.title}", "40")
-    tab.type("Cutting height at {cove.title}", "20")
-    tab.type("Years of rest at {cove.title}", "0")
-    tab.click("Cut {cove.title} first in 2027")
   }
 
+  set_cuts(tab, [20; 5], [0; 5], [2027; 5])
   write_in(tab, "In an hour you cut", "1000")
   write_in(tab, "In a season you can work", "400")
   expect tab.is_visible("The leanest year lands 715.0 t, so this plan is good for 500 t a year.")
@@ -235,4 +229,40 @@ test "where the verdict says that any one storm can be borne, no cloud breaks th
     tab.click("Storm in {year}")
     expect tab.is_visible("Kept in all ten years.")
   }
+}
+
+test "a promise can be settled as the README shows" {
+  tab = open_tab("/")
+  expect verdict(tab)
+    == "Broken in 2032, 2034 and 2036. "
+      + "The leanest year lands 21.3 t, so this plan is good for 21 t a year."
+  tab.click(stop_box)
+  expect verdict(tab) == "Kept in all ten years. {good_for_31} {worst_in_2034}"
+  write_in(tab, promise_field, "20")
+  expect verdict(tab)
+    == "Kept in all ten years. {good_for_31} Wherever one storm falls, the promise is kept."
+  tab.click("Storm in 2030")
+  expect tab.is_visible("Kept in all ten years.")
+  expect tab.texts(css("#storm-note p"))
+    == ["The storm of 2030 tears away 88.7 t, and over the decade you land the same."]
+}
+
+test "a plan that stops can break a smaller promise than the one that it's good for" {
+  tab = open_stopping()
+  write_in(tab, "A cut slows next spring’s growth by", "80")
+  set_cuts(tab, [70, 20, 80, 55, 25], [0, 0, 0, 1, 1], [2027, 2027, 2027, 2028, 2027])
+  kept = "Kept in all ten years."
+  good_for_17 = "This plan is good for 17 t a year, or 13 t with the shore as a whole no poorer."
+  for (tonnes, status) in [("13", kept), ("15", "Broken in 2036."), ("17", kept)] {
+    write_in(tab, promise_field, tonnes)
+    expect tab.texts(css(".verdict p"))[..2] == [status, good_for_17]
+  }
+}
+
+test "no tide may be left for a cove though some aren't worked, if they're too few to reach it" {
+  tab = open_tab("/")
+  tab.click("Cut Widow’s Point first in 2030")
+  expect tide_note(tab).contains("No tide is left for Widow’s Point in 2030.")
+  expect hours_lines_in(tab, 2030)[1] == "In tides: 128 needed, and you can work 80"
+  expect (ledger_figure(tab, :hours), ledger_figure(tab, :tides)) == ("222", "74")
 }
