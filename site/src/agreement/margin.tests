@@ -122,9 +122,9 @@ fn missed_sentences(wanted: Truth) -> Text {
   var told = ""
   for index, cove in Cove.all {
     years = name_years(wanted, year => {
-      passed = wanted.seasons[year].beds[index]
+      bed_year = wanted.seasons[year].beds[index]
       wanted.book.plan.cuts[index].is_due(year)
-        and passed.landed == 0
+        and bed_year.landed == 0
         and wanted.runs_out_at(year, index)
     })
 

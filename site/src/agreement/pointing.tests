@@ -70,14 +70,14 @@ fn centimetres(bed: Bed, weight: Int) -> Int {
 }
 
 fn caption(wanted: Truth, year: Int, cove: Int) -> Text {
-  passed = wanted.seasons[year].beds[cove]
-  height = centimetres(wanted.book.guesses.beds[cove], passed.standing)
+  bed_year = wanted.seasons[year].beds[cove]
+  height = centimetres(wanted.book.guesses.beds[cove], bed_year.standing)
   is_due = wanted.book.plan.cuts[cove].is_due(year)
   has_stopped = wanted.has_stopped(year, cove)
-  match (passed.landed > 0, passed.landed < passed.ready) {
-    (true, false) => "Cut to {height} cm, for {in_tonnes(passed.landed)} t"
-    (true, true) if has_stopped => "Stopped at {height} cm, for {in_tonnes(passed.landed)} t"
-    (true, true) => "Part cut to {height} cm, for {in_tonnes(passed.landed)} t"
+  match (bed_year.landed > 0, bed_year.landed < bed_year.ready) {
+    (true, false) => "Cut to {height} cm, for {in_tonnes(bed_year.landed)} t"
+    (true, true) if has_stopped => "Stopped at {height} cm, for {in_tonnes(bed_year.landed)} t"
+    (true, true) => "Part cut to {height} cm, for {in_tonnes(bed_year.landed)} t"
     (false, true) if has_stopped => "Not needed, at {height} cm"
     (false, true) => "No tide left to cut it, at {height} cm"
     (false, false) if is_due => "Too short to cut, at {height} cm"
@@ -97,7 +97,7 @@ fn tallest_stem(tab: BrowserTab, weed: Str) -> Int? {
 
 fn expect_plate(tab: BrowserTab, wanted: Truth, year: Int, cove: Cove) {
   plate = ".cove-{cove.name} .plate"
-  (bed, passed) = (wanted.book.guesses.beds[Int(cove)], wanted.seasons[year].beds[Int(cove)])
+  (bed, bed_year) = (wanted.book.guesses.beds[Int(cove)], wanted.seasons[year].beds[Int(cove)])
   top = tab.texts(css("{plate} .staff text")).last()?.to_int() else panic("no staff")
   expect tab.attribute(css("{plate} .staff path:last-of-type"), "d") == "M0 {level(top, top)}h16"
 
@@ -105,13 +105,13 @@ fn expect_plate(tab: BrowserTab, wanted: Truth, year: Int, cove: Cove) {
   summers = (wanted.seasons + wanted.pinned).map(season => season.beds[Int(cove)])
   expect summers.all(it => centimetres(bed, it.standing + it.landed) <= top)
 
-  left = centimetres(bed, passed.standing)
+  left = centimetres(bed, bed_year.standing)
   expect tab.attribute(css(plate), "aria-label")
     == "{cove.title} in {wanted.book.guesses.first_year + year}, with fronds {left} cm tall"
   expect tallest_stem(tab, "{plate} .living")
     == (if left > 0 { some(level(left, top)) } else { none })
 
-  grown = centimetres(bed, passed.standing + passed.landed)
+  grown = centimetres(bed, bed_year.standing + bed_year.landed)
   expect tab.is_visible(css("{plate} .taken")) == (grown > left)
   if grown > left {
     expect tallest_stem(tab, "{plate} .taken") == level(grown, top)
@@ -122,7 +122,7 @@ fn expect_plate(tab: BrowserTab, wanted: Truth, year: Int, cove: Cove) {
 
   torn = tab.texts(css("{plate} .torn"))
   expect if wanted.book.plan.storm == year {
-    torn == ["{in_tonnes(passed.torn)} t torn away"]
+    torn == ["{in_tonnes(bed_year.torn)} t torn away"]
   } else {
     torn.is_empty()
   }

@@ -29,8 +29,8 @@ pub fn Truth.has_stopped(self, year: Int, cove: Int) -> Bool {
 
 // This goes by the weed and not the hours: she leaves some above the knife, and hasn't stopped.
 pub fn Truth.runs_out_at(self, year: Int, cove: Int) -> Bool {
-  passed = @seasons[year].beds[cove]
-  passed.landed < passed.ready and not @has_stopped(year, cove)
+  bed_year = @seasons[year].beds[cove]
+  bed_year.landed < bed_year.ready and not @has_stopped(year, cove)
 }
 
 pub fn Truth.runs_out_in(self, year: Int) -> Bool {

@@ -21,12 +21,12 @@ fn expect_no_gain_line(tab: BrowserTab, wanted: Truth, cove: Cove) {
   cut = wanted.book.plan.cuts[Int(cove)]
   var leaves_weed = true, ever_stops = false
   for year in cut.first..10 by cut.rest + 1 {
-    passed = wanted.seasons[year].beds[Int(cove)]
+    bed_year = wanted.seasons[year].beds[Int(cove)]
     if wanted.book.plan.stops {
-      leaves_weed = leaves_weed and passed.landed < passed.ready
+      leaves_weed = leaves_weed and bed_year.landed < bed_year.ready
       ever_stops = ever_stops or wanted.has_stopped(year, Int(cove))
     } else {
-      leaves_weed = leaves_weed and passed.hours_worked < passed.hours_needed
+      leaves_weed = leaves_weed and bed_year.hours_worked < bed_year.hours_needed
     }
   }
 

@@ -93,19 +93,21 @@ fn most_landed_in(bed: Bed, pace: Pace, hours: Size) -> Int {
 }
 
 // The rules are stated without the helpers above, so that a slip in one of those can't hide.
-pub spec fn is_balanced(year: BedYear) -> Bool {
-  year.standing == year.before + year.grown - year.landed - year.worn - year.torn
+pub spec fn is_balanced(bed_year: BedYear) -> Bool {
+  bed_year.standing
+    == bed_year.before + bed_year.grown - bed_year.landed - bed_year.worn - bed_year.torn
 }
 
 // A resting bed gives nothing, and one that's cut is left at least as tall as the knife.
-pub spec fn spares_stubble(year: BedYear, bed: Bed, knife: Knife?) -> Bool {
-  year.landed == 0
-    or (knife is some(height) and year.standing * bed.full_height >= height * bed.full_tonnes * 10)
+pub spec fn spares_stubble(bed_year: BedYear, bed: Bed, knife: Knife?) -> Bool {
+  bed_year.landed == 0
+    or (knife is some(height)
+      and bed_year.standing * bed.full_height >= height * bed.full_tonnes * 10)
 }
 
 // The hours that she worked were enough to reach the cove, and to cut every kilo that she landed.
-pub spec fn is_earned(year: BedYear, bed: Bed, pace: Pace) -> Bool {
-  year.landed == 0 or year.landed * 100 <= (year.hours_worked - bed.access_hours) * pace
+pub spec fn is_earned(bed_year: BedYear, bed: Bed, pace: Pace) -> Bool {
+  bed_year.landed == 0 or bed_year.landed * 100 <= (bed_year.hours_worked - bed.access_hours) * pace
 }
 
 // A fraction to the nearest whole number, with a half going up.
@@ -125,29 +127,34 @@ pub spec fn weight_when(bed: Bed, height: Int) -> Int {
 }
 
 // Winter wears its share of all the weed. A storm then tears its share of what's long enough.
-pub spec fn loses_as_guessed(year: BedYear, bed: Bed, guesses: Guesses, is_stormy: Bool) -> Bool {
+pub spec fn loses_as_guessed(
+  bed_year: BedYear,
+  bed: Bed,
+  guesses: Guesses,
+  is_stormy: Bool,
+) -> Bool {
   opaque
-  exposed = year.before - year.worn - weight_when(bed, guesses.storm_proof_height)
-  year.worn == rounded(year.before * guesses.winter_wear, 100)
-    and year.torn
+  exposed = bed_year.before - bed_year.worn - weight_when(bed, guesses.storm_proof_height)
+  bed_year.worn == rounded(bed_year.before * guesses.winter_wear, 100)
+    and bed_year.torn
       == (if is_stormy and exposed > 0 { rounded(exposed * bed.exposure, 100) } else { 0 })
 }
 
 // A bed that winter leaves at a share s of its full height gains 4s(1 − s) of its best growth, or
 // as much of that as it has room for. After a cut it misses the setback's share of this.
-pub spec fn grows_as_guessed(year: BedYear, bed: Bed, guesses: Guesses, was_cut: Bool) -> Bool {
+pub spec fn grows_as_guessed(bed_year: BedYear, bed: Bed, guesses: Guesses, was_cut: Bool) -> Bool {
   opaque
-  (left, full) = (year.before - year.worn - year.torn, bed.full_tonnes * 10)
+  (left, full) = (bed_year.before - bed_year.worn - bed_year.torn, bed.full_tonnes * 10)
   if not (0 <= left <= full) { return false }
   gain =
     min(full - left, rounded(4 * bed.best_growth * left * (full - left), bed.full_height * full))
-  year.grown == gain - (if was_cut { rounded(gain * guesses.setback, 100) } else { 0 })
+  bed_year.grown == gain - (if was_cut { rounded(gain * guesses.setback, 100) } else { 0 })
 }
 
 // All that's above the knife is due, and she wants it all, or as much as is owed. She lands what
 // she wants, unless one more tenth of a tonne would take longer than the hours that she has left.
 pub spec fn takes_all_she_can(
-  year: BedYear,
+  bed_year: BedYear,
   bed: Bed,
   pace: Pace,
   knife: Knife?,
@@ -155,12 +162,13 @@ pub spec fn takes_all_she_can(
   owed: Owed?,
 ) -> Bool {
   opaque
-  in_summer = year.standing + year.landed
-  year.ready
+  in_summer = bed_year.standing + bed_year.landed
+  bed_year.ready
       == (if knife is some(height) { max(0, in_summer - weight_when(bed, height)) } else { 0 })
-    and year.wanted == (if owed is some(left) { min(year.ready, left.now) } else { year.ready })
-    and (year.landed == year.wanted
-      or (year.landed + 1) * 100 > (hours_left - bed.access_hours) * pace)
+    and bed_year.wanted
+      == (if owed is some(left) { min(bed_year.ready, left.now) } else { bed_year.ready })
+    and (bed_year.landed == bed_year.wanted
+      or (bed_year.landed + 1) * 100 > (hours_left - bed.access_hours) * pace)
 }
 
 // She could reach the cove and cut this weight in these hours, but not in one fewer.
@@ -171,11 +179,16 @@ spec fn is_just_long_enough(hours: Int, weight: Int, bed: Bed, pace: Pace) -> Bo
 
 // The hours needed are those for what she'd land if the tides set no limit, and the hours worked
 // are those for what she does land.
-pub spec fn wastes_no_hour(year: BedYear, bed: Bed, pace: Pace, owed: Owed?) -> Bool {
+pub spec fn wastes_no_hour(bed_year: BedYear, bed: Bed, pace: Pace, owed: Owed?) -> Bool {
   opaque
-  unhurried = if owed is some(left) { min(year.ready, left.with_time_enough) } else { year.ready }
-  is_just_long_enough(year.hours_needed, unhurried, bed, pace)
-    and is_just_long_enough(year.hours_worked, year.landed, bed, pace)
+  unhurried = if owed is some(left) {
+    min(bed_year.ready, left.with_time_enough)
+  } else {
+    bed_year.ready
+  }
+
+  is_just_long_enough(bed_year.hours_needed, unhurried, bed, pace)
+    and is_just_long_enough(bed_year.hours_worked, bed_year.landed, bed, pace)
 }
 
 // `knife` is none in a year of rest, and `owed` is none if she doesn't stop at the promise. If she

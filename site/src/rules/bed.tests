@@ -12,9 +12,10 @@ test "a quick bed stops at its full height" {
 }
 
 test "a resting bed wears and grows, and takes none of her time" {
-  year = pass_year(plain_bed, Guesses { winter_wear: 20 }, Autumn { weight: 500 }, none, false, 200)
-  expect (year.worn, year.grown, year.landed, year.standing) == (100, 96, 0, 496)
-  expect year.hours_needed == 0
+  bed_year =
+    pass_year(plain_bed, Guesses { winter_wear: 20 }, Autumn { weight: 500 }, none, false, 200)
+  expect (bed_year.worn, bed_year.grown, bed_year.landed, bed_year.standing) == (100, 96, 0, 496)
+  expect bed_year.hours_needed == 0
 }
 
 test "a bed grows less in the spring after a cut" {
@@ -23,24 +24,24 @@ test "a bed grows less in the spring after a cut" {
 }
 
 test "with time in hand, she cuts down to the knife" {
-  year = pass_year(plain_bed, mild, Autumn { weight: 500 }, 30, false, 200)
-  expect (year.landed, year.standing, year.hours_worked) == (300, 300, 130)
+  bed_year = pass_year(plain_bed, mild, Autumn { weight: 500 }, 30, false, 200)
+  expect (bed_year.landed, bed_year.standing, bed_year.hours_worked) == (300, 300, 130)
 }
 
 test "short of hours, she leaves weed above the knife" {
-  year = pass_year(plain_bed, mild, Autumn { weight: 500 }, 30, false, 50)
-  expect (year.ready, year.landed, year.standing) == (300, 100, 500)
-  expect (year.hours_needed, year.hours_worked) == (130, 50)
+  bed_year = pass_year(plain_bed, mild, Autumn { weight: 500 }, 30, false, 50)
+  expect (bed_year.ready, bed_year.landed, bed_year.standing) == (300, 100, 500)
+  expect (bed_year.hours_needed, bed_year.hours_worked) == (130, 50)
 }
 
 test "she doesn't set out if getting there would take all her hours" {
-  year = pass_year(plain_bed, mild, Autumn { weight: 500 }, 30, false, 10)
-  expect (year.landed, year.hours_needed, year.hours_worked) == (0, 130, 0)
+  bed_year = pass_year(plain_bed, mild, Autumn { weight: 500 }, 30, false, 10)
+  expect (bed_year.landed, bed_year.hours_needed, bed_year.hours_worked) == (0, 130, 0)
 }
 
 test "she doesn't set out if the weed is shorter than the knife" {
-  year = pass_year(plain_bed, mild, Autumn { weight: 500 }, 80, false, 200)
-  expect (year.landed, year.hours_needed, year.standing) == (0, 0, 600)
+  bed_year = pass_year(plain_bed, mild, Autumn { weight: 500 }, 80, false, 200)
+  expect (bed_year.landed, bed_year.hours_needed, bed_year.standing) == (0, 0, 600)
 }
 
 test "a storm tears only the weed above the storm-proof height" {

@@ -13,8 +13,8 @@ pub type Season { pub readonly beds: List<BedYear>, pub readonly tide_hours: Siz
   claim @beds.size == cove_count
   // In all the coves together, she never works more hours than the tides give.
   claim @beds.sum(it => it.hours_worked) <= @tide_hours
-  claim every year in @beds { is_balanced(year) }
-  claim every year in @beds { year.landed <= year.wanted <= year.ready }
+  claim every bed_year in @beds { is_balanced(bed_year) }
+  claim every bed_year in @beds { bed_year.landed <= bed_year.wanted <= bed_year.ready }
   // The hours and the landings tell one story: weed that she wants is left just when the tide runs
   // out.
   claim (@beds.sum(it => it.landed) < @beds.sum(it => it.wanted))
@@ -69,12 +69,12 @@ spec fn is_fully_cut(
 ) -> Bool {
   require beds.size <= cove_count
 
-  every cove, passed in beds {
-    (guess, knife) = (guesses.beds[cove], plan.cuts[cove].knife_in(year))
+  every cove, bed_year in beds {
+    (bed, knife) = (guesses.beds[cove], plan.cuts[cove].knife_in(year))
     hours_left = tide_hours - beds[..cove].sum(it => it.hours_worked)
     owed = owed_after(beds[..cove], plan, promise)
-    takes_all_she_can(passed, guess, guesses.kilos_an_hour, knife, hours_left, owed)
-      and wastes_no_hour(passed, guess, guesses.kilos_an_hour, owed)
+    takes_all_she_can(bed_year, bed, guesses.kilos_an_hour, knife, hours_left, owed)
+      and wastes_no_hour(bed_year, bed, guesses.kilos_an_hour, owed)
   }
 }
 
@@ -148,15 +148,15 @@ fn pass_season(
     }
 
     knife = plan.cuts[cove].knife_in(year)
-    passed =
+    bed_year =
       pass_year(guesses.beds[cove], guesses, autumns[cove], knife, is_stormy, hours_left, owed)
-    hours_left -= passed.hours_worked
+    hours_left -= bed_year.hours_worked
     if edit owed is some(left) {
-      left.now -= passed.landed
-      left.with_time_enough -= min(left.with_time_enough, passed.ready)
+      left.now -= bed_year.landed
+      left.with_time_enough -= min(left.with_time_enough, bed_year.ready)
     }
 
-    beds.push(passed)
+    beds.push(bed_year)
   }
 
   Season { beds, tide_hours }
@@ -190,8 +190,8 @@ pub fn forecast(plan: Plan, guesses: Guesses, promise: Promise) -> List<Season> 
   }
 
   // The decade begins with the weed that she guesses is there today.
-  claim every cove, guess in guesses.beds {
-    result[0].beds[cove].before == weight_when(guess, guess.start_height)
+  claim every cove, bed in guesses.beds {
+    result[0].beds[cove].before == weight_when(bed, bed.start_height)
   }
 
   // Each year begins with just the weed that the last one left.
@@ -212,9 +212,9 @@ pub fn forecast(plan: Plan, guesses: Guesses, promise: Promise) -> List<Season> 
 
   // Fair weather tears nothing away, and no bed ever holds more than its rocks can bear.
   claim every year in 0..year_count {
-    every cove, passed in result[year].beds {
-      (plan.storm == year or passed.torn == 0)
-        and passed.standing + passed.landed <= guesses.beds[cove].full_tonnes * 10
+    every cove, bed_year in result[year].beds {
+      (plan.storm == year or bed_year.torn == 0)
+        and bed_year.standing + bed_year.landed <= guesses.beds[cove].full_tonnes * 10
     }
   }
 

@@ -34,8 +34,8 @@ spec fn leaves_weed_at_every_turn(seasons: [Season], cove: Cove, cut: Cut) -> Bo
 spec fn ever_stops_at(seasons: [Season], cove: Cove) -> Bool {
   opaque
   any season in seasons {
-    passed = season.beds[Int(cove)]
-    passed.landed == passed.wanted and passed.wanted < passed.ready
+    bed_year = season.beds[Int(cove)]
+    bed_year.landed == bed_year.wanted and bed_year.wanted < bed_year.ready
   }
 }
 
@@ -44,8 +44,8 @@ fn why_no_gain(seasons: [Season], cove: Cove, cut: Cut) -> NoGain? {
   claim if result is some(reason) { (reason == :promise) == ever_stops_at(seasons, cove) }
 
   for year, season in seasons {
-    passed = season.beds[Int(cove)]
-    if cut.is_due(year) and passed.landed == passed.ready { return none }
+    bed_year = season.beds[Int(cove)]
+    if cut.is_due(year) and bed_year.landed == bed_year.ready { return none }
   }
 
   if seasons.any(season => season.beds[Int(cove)].is_stopped()) { :promise } else { :hours }

@@ -16,9 +16,12 @@ spec fn is_alike(ours: BedYear, theirs: BedYear) -> Bool {
 }
 
 // The knife is the same, or else it's lower in a year when she doesn't even reach ours.
-spec fn is_no_nearer(passed: BedYear, ours: Knife?, theirs: Knife?) -> Bool {
+spec fn is_no_nearer(bed_year: BedYear, ours: Knife?, theirs: Knife?) -> Bool {
   ours == theirs
-    or (ours is some(high) and theirs is some(low) and low <= high and passed.landed < passed.ready)
+    or (ours is some(high)
+      and theirs is some(low)
+      and low <= high
+      and bed_year.landed < bed_year.ready)
 }
 
 // The plans have the same weather and the same tick. They differ only in knives that she doesn't
@@ -59,17 +62,17 @@ proof fn grows_alike(
 }
 
 spec fn is_cut(
-  passed: BedYear,
+  bed_year: BedYear,
   bed: Bed,
   pace: Pace,
   knife: Knife?,
   hours_left: Int,
   owed: Owed?,
 ) -> Bool {
-  takes_all_she_can(passed, bed, pace, knife, hours_left, owed)
-    and wastes_no_hour(passed, bed, pace, owed)
-    and passed.landed <= passed.wanted
-    and passed.hours_worked <= hours_left
+  takes_all_she_can(bed_year, bed, pace, knife, hours_left, owed)
+    and wastes_no_hour(bed_year, bed, pace, owed)
+    and bed_year.landed <= bed_year.wanted
+    and bed_year.hours_worked <= hours_left
 }
 
 proof fn is_cut_alike(
@@ -120,15 +123,17 @@ proof fn coves_are_alike(
   if count == 0 { return }
   cove = count - 1
   coves_are_alike(plan, lowered, guesses, promise, their_promise, year, cove)
-  (our_bed, their_bed, bed) = (ours[year].beds[cove], theirs[year].beds[cove], guesses.beds[cove])
+  (our_bed_year, their_bed_year, bed) =
+    (ours[year].beds[cove], theirs[year].beds[cove], guesses.beds[cove])
   was_cut = year > 0 and ours[year - 1].beds[cove].landed > 0
-  grows_alike(our_bed, their_bed, bed, guesses, plan.storm == year, was_cut)
+  grows_alike(our_bed_year, their_bed_year, bed, guesses, plan.storm == year, was_cut)
   hours_left = ours[year].tide_hours - ours[year].beds[..cove].sum(it => it.hours_worked)
   (high, low) = (plan.cuts[cove].knife_in(year), lowered.cuts[cove].knife_in(year))
   we_owe = owed_after(ours[year].beds[..cove], plan, promise)
   they_owe = owed_after(theirs[year].beds[..cove], lowered, their_promise)
   is_cut_alike(
-    our_bed, their_bed, bed, guesses.kilos_an_hour, high, low, hours_left, we_owe, they_owe,
+    our_bed_year, their_bed_year, bed, guesses.kilos_an_hour, high, low, hours_left, we_owe,
+    they_owe,
   )
 }
 

@@ -85,8 +85,8 @@ pub fn years_out_of_tide(seasons: [Season]) -> List<Int> {
 // The years in which the cove has weed that she wants above the knife, and gives nothing.
 pub fn years_missed(seasons: [Season], cove: Cove) -> List<Int> {
   claim every year in 0..seasons.size {
-    passed = seasons[year].beds[Int(cove)]
-    result.has(year) == (passed.wanted > 0 and passed.landed == 0)
+    bed_year = seasons[year].beds[Int(cove)]
+    result.has(year) == (bed_year.wanted > 0 and bed_year.landed == 0)
   }
 
   // She's told that no tide is left only in a year that needs more hours than she has.
@@ -95,8 +95,8 @@ pub fn years_missed(seasons: [Season], cove: Cove) -> List<Int> {
   }
 
   years_when(seasons, season => {
-    passed = season.beds[Int(cove)]
-    passed.wanted > 0 and passed.landed == 0
+    bed_year = season.beds[Int(cove)]
+    bed_year.wanted > 0 and bed_year.landed == 0
   })
 }
 

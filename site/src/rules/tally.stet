@@ -26,7 +26,7 @@ pub fn tally_of(season: Season, plan: Plan, guesses: Guesses, year: YearIndex) -
 
   // She goes on to the next cove on the same tide, so each cove has the tides that begin there.
   var worked = List<Int>(), hours = 0
-  for cove, passed in season.beds {
+  for cove, bed_year in season.beds {
     invariant worked.size == cove and hours == season.beds[..cove].sum(it => it.hours_worked)
     invariant are_just_enough(worked.sum(), hours, guesses, year)
     invariant every count in 0..=cove {
@@ -34,7 +34,7 @@ pub fn tally_of(season: Season, plan: Plan, guesses: Guesses, year: YearIndex) -
       are_just_enough(worked[..count].sum(), so_far, guesses, year)
     }
 
-    hours += passed.hours_worked
+    hours += bed_year.hours_worked
     worked.push(tides_for(guesses, year, hours) - worked.sum())
   }
 

@@ -9,10 +9,10 @@ import ../words { tonnes }
 const growing_ms = 260.0
 
 pub view Plate(cove: Cove, top: Int) {
-  live guess = almanac.shore.beds[Int(cove)]
-  live year = almanac.season.beds[Int(cove)]
-  live left = height_at(@guess, @year.standing)
-  live grown = height_at(@guess, @year.standing + @year.landed)
+  live bed = almanac.shore.beds[Int(cove)]
+  live bed_year = almanac.season.beds[Int(cove)]
+  live left = height_at(@bed, @bed_year.standing)
+  live grown = height_at(@bed, @bed_year.standing + @bed_year.landed)
 
   <svg
     class="plate"
@@ -22,10 +22,10 @@ pub view Plate(cove: Cove, top: Int) {
   >
     <Scenery cove={cove}/>
     <Weed seed={Int(cove)} stand={Stand { grown: F64(@grown), left: F64(@left) }} top={top}/>
-    if almanac.current.storm == almanac.year { <Storm torn={@year.torn}/> }
+    if almanac.current.storm == almanac.year { <Storm torn={@bed_year.torn}/> }
     <Staff top={top}/>
     if almanac.pinned_seasons.get(almanac.year) is some(pinned) {
-      <PinnedHeight height={height_at(@guess, pinned.beds[Int(cove)].standing)} top={top}/>
+      <PinnedHeight height={height_at(@bed, pinned.beds[Int(cove)].standing)} top={top}/>
     }
     <KnifeLine height={almanac.current.cuts[Int(cove)].knife} top={top}/>
   </svg>

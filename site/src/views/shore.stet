@@ -16,23 +16,23 @@ live top = scale_top(almanac.seasons + almanac.pinned_seasons, almanac.shore)
 fn scale_top(seasons: [Season], shore: Guesses) -> Int {
   var tallest = 100
   for season in seasons {
-    for cove, year in season.beds {
-      tallest = max(tallest, height_at(shore.beds[cove], year.standing + year.landed))
+    for cove, bed_year in season.beds {
+      tallest = max(tallest, height_at(shore.beds[cove], bed_year.standing + bed_year.landed))
     }
   }
 
   tallest.ceil_div(20) * 20
 }
 
-fn caption(guess: Bed, year: BedYear, is_due: Bool) -> Text {
-  height = "{height_at(guess, year.standing)} cm"
+fn caption(bed: Bed, bed_year: BedYear, is_due: Bool) -> Text {
+  height = "{height_at(bed, bed_year.standing)} cm"
   if not is_due { return "Resting, at {height}" }
-  if year.ready == 0 { return "Too short to cut, at {height}" }
-  if year.wanted == 0 { return "Not needed, at {height}" }
-  if year.landed == 0 { return "No tide left to cut it, at {height}" }
-  if year.is_stopped() { return "Stopped at {height}, for {tonnes(year.landed)}" }
-  verb = if year.landed < year.ready { "Part cut" } else { "Cut" }
-  "{verb} to {height}, for {tonnes(year.landed)}"
+  if bed_year.ready == 0 { return "Too short to cut, at {height}" }
+  if bed_year.wanted == 0 { return "Not needed, at {height}" }
+  if bed_year.landed == 0 { return "No tide left to cut it, at {height}" }
+  if bed_year.is_stopped() { return "Stopped at {height}, for {tonnes(bed_year.landed)}" }
+  verb = if bed_year.landed < bed_year.ready { "Part cut" } else { "Cut" }
+  "{verb} to {height}, for {tonnes(bed_year.landed)}"
 }
 
 pub view Shore() {
