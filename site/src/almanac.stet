@@ -35,30 +35,33 @@ pub live can_redo = @history.can_redo() and not @is_mid_step
 pub var year: YearIndex = 0
 
 pub live promise = @saved.value.promise
-pub live promised = @promise * tenths_a_tonne
-pub live shore = @saved.value.guesses
-pub live current = @saved.value.plan
-pub live seasons = forecast(@current, @shore, @promise)
-pub live totals = outcome_of(@seasons)
-pub live lower_cuts = Cove.all.map(cove => try_lower(@current, @shore, @promise, cove))
+
+// The promise is written in whole tonnes, and every weight that it's set against is in tenths.
+pub live promise_in_tenths = @promise * tenths_a_tonne
+
+pub live guesses = @saved.value.guesses
+pub live plan = @saved.value.plan
+pub live seasons = forecast(@plan, @guesses, @promise)
+pub live outcome = outcome_of(@seasons)
+pub live lower_cuts = Cove.all.map(cove => try_lower(@plan, @guesses, @promise, cove))
 pub live season = @seasons[@year]
 
 pub live tallies =
-  List.filled_by(year_count, index => tally_of(@seasons[index], @current, @shore, index))
+  List.filled_by(year_count, year => tally_of(@seasons[year], @plan, @guesses, year))
 
 pub live pinned = @saved.value.compared()
 pub live shares_storm = @saved.value.shares_storm
 
 // This is empty while nothing is pinned.
 pub live pinned_seasons = if @pinned is some(other) {
-  forecast(other, @shore, @promise)
+  forecast(other, @guesses, @promise)
 } else {
   List<Season>()
 }
 
-pub fn calendar_year(index: Int) -> Int { @shore.first_year + index }
+pub fn calendar_year(year: Int) -> Int { @guesses.first_year + year }
 
-pub fn point_at(index: YearIndex) { @year = index }
+pub fn point_at(year: YearIndex) { @year = year }
 
 // Takes in any work of another tab's that this one hasn't yet heard of.
 pub fn read_again() { @saved.read_again() }
@@ -125,9 +128,9 @@ pub fn set_promise(tonnes: Promise) { write_part(book => book.promise = tonnes) 
 pub fn set_stopping(stops: Bool) { write(book => book.plan.stops = stops) }
 
 // Drops the storm on a year, or lifts it if it's there already.
-pub fn toggle_storm(index: YearIndex) {
-  write(book => book.plan.storm = if book.plan.storm == index { none } else { index })
-  point_at(index)
+pub fn toggle_storm(year: YearIndex) {
+  write(book => book.plan.storm = if book.plan.storm == year { none } else { year })
+  point_at(year)
 }
 
 pub fn pin() { write(book => book.pinned = book.plan) }
@@ -143,7 +146,7 @@ pub fn adopt(suggested: Plan) -> Bool {
     book.plan = suggested
   })
 
-  @current == suggested
+  @plan == suggested
 }
 
 pub fn revise_bed(cove: Cove, guess: BedGuess, number: Int) {

@@ -58,10 +58,10 @@ pub fn expect_standing_chart(tab: BrowserTab, wanted: Truth) {
 
 pub fn expect_landed_chart(tab: BrowserTab, wanted: Truth) {
   chart = Ruler(tab, :landed)
-  (landed, promised) = (yearly(wanted.seasons, it => it.landed), wanted.book.promise * 10)
+  (landed, promise_in_tenths) = (yearly(wanted.seasons, it => it.landed), wanted.book.promise * 10)
   expect_years(chart, wanted)
-  chart.expect_figures(landed.map(in_tonnes), year => landed[year] < promised)
-  chart.expect_line(".promise", level_across(List.filled(10, promised)))
+  chart.expect_figures(landed.map(in_tonnes), year => landed[year] < promise_in_tenths)
+  chart.expect_line(".promise", level_across(List.filled(10, promise_in_tenths)))
   chart.expect_pinned(yearly(wanted.pinned, it => it.landed))
   for year, season in wanted.seasons {
     var spans = List<Span>(), below = 0
@@ -71,7 +71,7 @@ pub fn expect_landed_chart(tab: BrowserTab, wanted: Truth) {
       below = above
     }
 
-    chart.expect_bars(year, spans + [Span { shade: "wanting", from: below, to: promised }])
+    chart.expect_bars(year, spans + [Span { shade: "wanting", from: below, to: promise_in_tenths }])
   }
 }
 

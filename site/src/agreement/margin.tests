@@ -67,8 +67,8 @@ fn promises_sentence(wanted: Truth) -> Text {
 // This has one sentence, or none if the promise is broken both in her weather and in fair.
 fn storm_sentences(wanted: Truth) -> List<Text> {
   book = wanted.book
-  calm = forecast(Plan { ..book.plan, storm: none }, book.guesses, book.promise)
-  broken = name_years(wanted, year => yearly(calm, it => it.landed)[year] < book.promise * 10)
+  fair = forecast(Plan { ..book.plan, storm: none }, book.guesses, book.promise)
+  broken = name_years(wanted, year => yearly(fair, it => it.landed)[year] < book.promise * 10)
   if not broken.is_empty() {
     if leanest_of(wanted.seasons) < book.promise * 10 { return [] }
     return ["Without this storm, the promise is broken in {broken}."]
@@ -150,8 +150,8 @@ fn expect_storm_note(tab: BrowserTab, wanted: Truth) {
   book = wanted.book
   expect tab.has_text(css("#storm-note"), "The storm of") == (book.plan.storm is not none)
   year = book.plan.storm else return
-  calm = forecast(Plan { ..book.plan, storm: none }, book.guesses, book.promise)
-  change = yearly(wanted.seasons, it => it.landed).sum() - yearly(calm, it => it.landed).sum()
+  fair = forecast(Plan { ..book.plan, storm: none }, book.guesses, book.promise)
+  change = yearly(wanted.seasons, it => it.landed).sum() - yearly(fair, it => it.landed).sum()
   torn = in_tonnes(yearly(wanted.seasons, it => it.torn).sum())
   tearing = "The storm of {book.guesses.first_year + year} tears away {torn} t"
   expect tab.texts(css("#storm-note p"))
@@ -161,9 +161,11 @@ fn expect_storm_note(tab: BrowserTab, wanted: Truth) {
 fn expect_comparison(tab: BrowserTab, wanted: Truth) {
   expect tab.is_visible(css(".comparison")) != wanted.pinned.is_empty()
   if wanted.pinned.is_empty() { return }
-  promised = wanted.book.promise * 10
-  expect tab.texts(css(".comparison tbody tr > :nth-child(2)")) == column(wanted.seasons, promised)
-  expect tab.texts(css(".comparison tbody tr > :nth-child(3)")) == column(wanted.pinned, promised)
+  promise_in_tenths = wanted.book.promise * 10
+  expect tab.texts(css(".comparison tbody tr > :nth-child(2)"))
+    == column(wanted.seasons, promise_in_tenths)
+  expect tab.texts(css(".comparison tbody tr > :nth-child(3)"))
+    == column(wanted.pinned, promise_in_tenths)
   expect tab.texts(css(".comparison .stopping")).join("")
     == match (wanted.book.plan.stops, wanted.book.pinned?.stops == true) {
       (false, true) => "The pinned plan stops at the promise."
@@ -172,13 +174,13 @@ fn expect_comparison(tab: BrowserTab, wanted: Truth) {
     }
 }
 
-fn column(seasons: [Season], promised: Int) -> List<Text> {
+fn column(seasons: [Season], promise_in_tenths: Int) -> List<Text> {
   landed = yearly(seasons, it => it.landed)
   [
     in_tonnes(landed.sum()),
     in_tonnes(landed.sorted()[0]),
     in_tonnes(yearly(seasons, it => it.standing)[9]),
     yearly(seasons, it => it.hours_worked).sum().with_commas(),
-    "{landed.count(it => it < promised)}",
+    "{landed.count(it => it < promise_in_tenths)}",
   ]
 }

@@ -12,9 +12,9 @@ pub fn store_notebook(tab: BrowserTab, book: Notebook, is_heard: Bool = true) {
 }
 
 // Opens the page on the shore whose sums are easy to do by hand.
-pub fn open_plain_shore(chosen: Plan = in_turn) -> BrowserTab {
+pub fn open_plain_shore(plan: Plan = in_turn) -> BrowserTab {
   tab = open_tab("/")
-  store_notebook(tab, Notebook { promise: 35, plan: chosen, guesses: plain_shore })
+  store_notebook(tab, Notebook { promise: 35, plan: plan, guesses: plain_shore })
   tab
 }
 

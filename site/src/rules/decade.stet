@@ -122,9 +122,9 @@ fn pass_season(
   tide_hours = tides.hours_in(guesses, year, is_stormy)
   var beds = List<BedYear>()
   var hours_left: Size = tide_hours
-  promised = promise * tenths_a_tonne
+  promise_in_tenths = promise * tenths_a_tonne
   var owed: Owed? = if plan.stops {
-    Owed { now: promised, with_time_enough: promised }
+    Owed { now: promise_in_tenths, with_time_enough: promise_in_tenths }
   } else {
     none
   }
@@ -140,11 +140,11 @@ fn pass_season(
 
     invariant owed == owed_after(beds, plan, promise)
     invariant plan.stops or beds.all(it => it.wanted == it.ready)
-    invariant if plan.stops { beds.sum(it => it.landed) <= promised }
+    invariant if plan.stops { beds.sum(it => it.landed) <= promise_in_tenths }
 
     // Until her hours cut a cove short, she has landed just what she would with time enough.
     invariant if plan.stops and beds.sum(it => it.landed) >= beds.sum(it => it.wanted) {
-      beds.sum(it => it.landed) == min(promised, beds.sum(it => it.ready))
+      beds.sum(it => it.landed) == min(promise_in_tenths, beds.sum(it => it.ready))
     }
 
     knife = plan.cuts[cove].knife_in(year)

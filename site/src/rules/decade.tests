@@ -20,26 +20,26 @@ test "a cut sets a bed back for one spring, and only if she really got to it" {
 }
 
 test "a storm strikes in its own year, and changes nothing before it" {
-  calm = forecast(in_turn, plain_shore, 30)
+  fair = forecast(in_turn, plain_shore, 30)
   stormy = forecast(Plan { ..in_turn, storm: 1 }, plain_shore, 30)
-  expect stormy[0] == calm[0]
+  expect stormy[0] == fair[0]
   expect stormy.map(it => it.torn()) == [0, 50 + 4 * 200, 0, 0, 0, 0, 0, 0, 0, 0]
   expect stormy[..3].map(it => it.tide_hours) == [240, 204, 240]
 }
 
 test "the whole shore keeps the rules, whatever the plan and the guesses" (
-  chosen: Plan,
-  shore: Guesses,
+  plan: Plan,
+  guesses: Guesses,
   promise: Promise,
 ) {
-  seasons = forecast(chosen, shore, promise)
+  seasons = forecast(plan, guesses, promise)
   var standing = seasons[0].before()
   for season in seasons {
     standing += season.grown() - season.landed() - season.lost()
     expect season.standing() == standing
-    expect season.landed() * 100 <= season.tide_hours * shore.kilos_an_hour
+    expect season.landed() * 100 <= season.tide_hours * guesses.kilos_an_hour
     is_out_of_tide = season.hours_needed() > season.tide_hours
-    if chosen.stops {
+    if plan.stops {
       expect season.landed() <= promise * 10
       expect season.landed() == min(promise * 10, season.ready()) or is_out_of_tide
     } else {
@@ -71,9 +71,9 @@ test "the hours needed are those that would meet the promise if the tides set no
 }
 
 test "if her hours won't reach the next cove, a later one can still meet the promise" {
-  var shore = Guesses { ..plain_shore, tides_a_season: 60 }
-  shore.beds[1].access_hours = 50
-  season = forecast(stopping, shore, 35)[0]
+  var guesses = Guesses { ..plain_shore, tides_a_season: 60 }
+  guesses.beds[1].access_hours = 50
+  season = forecast(stopping, guesses, 35)[0]
   expect season.beds.map(it => it.landed) == [300, 0, 50, 0, 0]
   expect season.beds.map(it => it.hours_worked) == [130, 0, 30, 0, 0]
   expect (season.hours_needed(), season.tide_hours) == (200, 180)

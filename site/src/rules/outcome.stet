@@ -64,11 +64,14 @@ pub fn poorer_coves(seasons: [Season]) -> List<PoorerCove> {
   found
 }
 
-pub fn years_short_of(seasons: [Season], promised: Int) -> List<Int> {
-  claim every year in 0..seasons.size { result.has(year) == (seasons[year].landed() < promised) }
-  claim result.size == seasons.count(it => it.landed() < promised)
+pub fn years_short_of(seasons: [Season], promise_in_tenths: Int) -> List<Int> {
+  claim every year in 0..seasons.size {
+    result.has(year) == (seasons[year].landed() < promise_in_tenths)
+  }
 
-  years_when(seasons, season => season.landed() < promised)
+  claim result.size == seasons.count(it => it.landed() < promise_in_tenths)
+
+  years_when(seasons, season => season.landed() < promise_in_tenths)
 }
 
 pub fn years_out_of_tide(seasons: [Season]) -> List<Int> {

@@ -17,8 +17,8 @@ test "a leanest year meets its whole tonnes, up to the most that she can write i
 }
 
 test "a promise that's broken doesn't hide a larger one that's kept" {
-  (chosen, shore) = (stopping_notebook(176).plan, Guesses { setback: 100 })
-  expect [18, 19, 20, 21, 22].map(promise => is_kept(chosen, shore, promise))
+  (plan, guesses) = (stopping_notebook(176).plan, Guesses { setback: 100 })
+  expect [18, 19, 20, 21, 22].map(promise => is_kept(plan, guesses, promise))
     == [true, false, false, true, true]
-  expect good_for(chosen, shore).largest == 22
+  expect good_for(plan, guesses).largest == 22
 }

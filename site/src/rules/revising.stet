@@ -66,39 +66,39 @@ pub fn BedGuess.write(self, edit bed: Bed, number: Int) {
   }
 }
 
-pub fn ShoreGuess.read(self, shore: Guesses) -> Int {
+pub fn ShoreGuess.read(self, guesses: Guesses) -> Int {
   // No number that the guesses can hold is refused.
   claim @low <= result <= @high
 
   match self {
-    :winter_wear => shore.winter_wear
-    :setback => shore.setback
-    :storm_proof_height => shore.storm_proof_height
-    :kilos_an_hour => shore.kilos_an_hour
-    :first_year => shore.first_year
-    :tides_a_season => shore.tides_a_season
-    :minutes_a_tide => shore.minutes_a_tide
-    :moon_swing => shore.moon_swing
-    :tides_lost_to_storm => shore.tides_lost_to_storm
+    :winter_wear => guesses.winter_wear
+    :setback => guesses.setback
+    :storm_proof_height => guesses.storm_proof_height
+    :kilos_an_hour => guesses.kilos_an_hour
+    :first_year => guesses.first_year
+    :tides_a_season => guesses.tides_a_season
+    :minutes_a_tide => guesses.minutes_a_tide
+    :moon_swing => guesses.moon_swing
+    :tides_lost_to_storm => guesses.tides_lost_to_storm
   }
 }
 
-pub fn ShoreGuess.write(self, edit shore: Guesses, number: Int) {
+pub fn ShoreGuess.write(self, edit guesses: Guesses, number: Int) {
   require @low <= number <= @high
-  claim shore.beds == old shore.beds
+  claim guesses.beds == old guesses.beds
   claim every other: ShoreGuess {
-    other.read(shore) == (if other == self { number } else { other.read(old shore) })
+    other.read(guesses) == (if other == self { number } else { other.read(old guesses) })
   }
 
   match self {
-    :winter_wear => shore.winter_wear = number
-    :setback => shore.setback = number
-    :storm_proof_height => shore.storm_proof_height = number
-    :kilos_an_hour => shore.kilos_an_hour = number
-    :first_year => shore.first_year = number
-    :tides_a_season => shore.tides_a_season = number
-    :minutes_a_tide => shore.minutes_a_tide = number
-    :moon_swing => shore.moon_swing = number
-    :tides_lost_to_storm => shore.tides_lost_to_storm = number
+    :winter_wear => guesses.winter_wear = number
+    :setback => guesses.setback = number
+    :storm_proof_height => guesses.storm_proof_height = number
+    :kilos_an_hour => guesses.kilos_an_hour = number
+    :first_year => guesses.first_year = number
+    :tides_a_season => guesses.tides_a_season = number
+    :minutes_a_tide => guesses.minutes_a_tide = number
+    :moon_swing => guesses.moon_swing = number
+    :tides_lost_to_storm => guesses.tides_lost_to_storm = number
   }
 }

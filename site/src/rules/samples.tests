@@ -65,13 +65,13 @@ pub fn odd_notebook(seed: Int) -> Notebook {
 }
 
 fn busy_plan(edit rng: random.Rng) -> Plan {
-  var chosen = Plan {}
-  if rng.chance(0.6) { chosen.storm = pick(edit rng, 0, 9) }
-  for edit cut in chosen.cuts {
+  var plan = Plan {}
+  if rng.chance(0.6) { plan.storm = pick(edit rng, 0, 9) }
+  for edit cut in plan.cuts {
     cut = Cut { knife: 10 + rng.below(50), rest: rng.below(7), first: rng.below(6) }
   }
 
-  chosen
+  plan
 }
 
 // Most odd shores soon die. This one keeps most of the usual guesses, and so stays worth cutting,
@@ -226,8 +226,8 @@ pub fn storm_kept_notebooks(stops: Bool, count: Int) -> List<Notebook> {
     }
 
     while years_short(book) > 0 and book.promise > 1 { book.promise -= 1 }
-    calm = Notebook { ..book, plan: Plan { ..book.plan, storm: none } }
-    if years_short(book) == 0 and years_short(calm) > 0 { found.push(book) }
+    fair = Notebook { ..book, plan: Plan { ..book.plan, storm: none } }
+    if years_short(book) == 0 and years_short(fair) > 0 { found.push(book) }
   }
 
   found

@@ -51,9 +51,9 @@ pub fn storm_risk(plan: Plan, guesses: Guesses, promise: Promise) -> StormRisk {
 
   claim (result is :kept_only_by_storm(_)) == (is_kept and not is_kept_in_fair_weather)
   claim if result is :kept_only_by_storm(years) {
-    calm = forecast(Plan { ..plan, storm: none }, guesses, promise)
-    years.size == calm.count(it => it.landed() < promise * 10)
-      and every year in 0..year_count { years.has(year) == (calm[year].landed() < promise * 10) }
+    fair = forecast(Plan { ..plan, storm: none }, guesses, promise)
+    years.size == fair.count(it => it.landed() < promise * 10)
+      and every year in 0..year_count { years.has(year) == (fair[year].landed() < promise * 10) }
   }
 
   // She's told that it's safe just when no cloud breaks the promise.
@@ -63,16 +63,16 @@ pub fn storm_risk(plan: Plan, guesses: Guesses, promise: Promise) -> StormRisk {
 
   claim if result is :at_worst(storm) { storm == worst_storm(plan, guesses, promise) }
 
-  promised = promise * tenths_a_tonne
-  if leanest_with(none, plan, guesses, promise) < promised {
-    if leanest_with(plan.storm, plan, guesses, promise) < promised {
+  promise_in_tenths = promise * tenths_a_tonne
+  if leanest_with(none, plan, guesses, promise) < promise_in_tenths {
+    if leanest_with(plan.storm, plan, guesses, promise) < promise_in_tenths {
       return :broken_in_fair_weather_too
     }
 
-    calm = forecast(Plan { ..plan, storm: none }, guesses, promise)
-    return :kept_only_by_storm(years_short_of(calm, promised))
+    fair = forecast(Plan { ..plan, storm: none }, guesses, promise)
+    return :kept_only_by_storm(years_short_of(fair, promise_in_tenths))
   }
 
   worst = worst_storm(plan, guesses, promise)
-  if worst.leanest_landing < promised { :at_worst(worst) } else { :safe }
+  if worst.leanest_landing < promise_in_tenths { :at_worst(worst) } else { :safe }
 }

@@ -2,16 +2,16 @@ import ./guesses { Bed }
 import ./plan { Cut }
 import ./samples { all_at_once, plain_shore }
 
-fn first_tally(chosen: Plan, shore: Guesses, promise: Promise) -> Tally {
-  tally_of(forecast(chosen, shore, promise)[0], chosen, shore, 0)
+fn first_tally(plan: Plan, guesses: Guesses, promise: Promise) -> Tally {
+  tally_of(forecast(plan, guesses, promise)[0], plan, guesses, 0)
 }
 
 // Home Strand takes 131 hours, which leaves four of her 27th tide for one tonne at Heron Pool.
 test "a cove whose work fits in the rest of a nearer one's tide has no tide of its own" {
-  var shore = Guesses { ..plain_shore, minutes_a_tide: 300 }
-  shore.beds[0].access_hours = 11
-  shore.beds[1].access_hours = 0
-  expect first_tally(Plan { ..all_at_once, stops: true }, shore, 31)
+  var guesses = Guesses { ..plain_shore, minutes_a_tide: 300 }
+  guesses.beds[0].access_hours = 11
+  guesses.beds[1].access_hours = 0
+  expect first_tally(Plan { ..all_at_once, stops: true }, guesses, 31)
     == Tally { needed: 27, workable: 80, worked: [27, 0, 0, 0, 0] }
 }
 
@@ -27,7 +27,7 @@ test "the most work on the shortest tides is still counted" {
     access_hours: 100,
   }
 
-  shore = Guesses {
+  guesses = Guesses {
     beds: [bed; 5],
     winter_wear: 0,
     kilos_an_hour: 50,
@@ -37,6 +37,6 @@ test "the most work on the shortest tides is still counted" {
     first_year: 2025,
   }
 
-  expect first_tally(Plan { cuts: [Cut { knife: 10, rest: 0, first: 0 }; 5] }, shore, 500)
+  expect first_tally(Plan { cuts: [Cut { knife: 10, rest: 0, first: 0 }; 5] }, guesses, 500)
     == Tally { needed: 137_143, workable: 400, worked: [400, 0, 0, 0, 0] }
 }

@@ -53,7 +53,7 @@ pub view Chart(
         height={plot_bottom - plot_top}
       />
       <rect class="pointed" x={year_left(almanac.year)} width={year_width} height={chart_height}/>
-      if almanac.current.storm is some(year) {
+      if almanac.plan.storm is some(year) {
         <rect
           class="storm"
           x={year_left(year)}

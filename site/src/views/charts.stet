@@ -47,22 +47,22 @@ view StandingChart() {
   </Chart>
 }
 
-fn landed_reading(landed: Int, promised: Int) -> Text {
-  if landed == promised { return "{tonnes(landed)} landed, just as promised" }
-  side = if landed < promised { "short of" } else { "over" }
-  "{tonnes(landed)} landed, {tonnes((landed - promised).abs())} {side} the promise"
+fn landed_reading(landed: Int, promise_in_tenths: Int) -> Text {
+  if landed == promise_in_tenths { return "{tonnes(landed)} landed, just as promised" }
+  side = if landed < promise_in_tenths { "short of" } else { "over" }
+  "{tonnes(landed)} landed, {tonnes((landed - promise_in_tenths).abs())} {side} the promise"
 }
 
 view LandedChart() {
   live landed = almanac.seasons.map(it => it.landed())
   live pinned = almanac.pinned_seasons.map(it => it.landed())
-  live axis = axis_for(@landed + @pinned + [almanac.promised])
+  live axis = axis_for(@landed + @pinned + [almanac.promise_in_tenths])
 
   <Chart
     name="landed"
     title="Weed landed"
     legend="wet tonnes, against the red line of your promise"
-    reading={landed_reading(almanac.season.landed(), almanac.promised)}
+    reading={landed_reading(almanac.season.landed(), almanac.promise_in_tenths)}
     axis={@axis}
     unit={:tonne}
     pinned={@pinned}
@@ -84,13 +84,16 @@ view LandedChart() {
           axis={@axis}
           year={year}
           from={season.landed()}
-          to={almanac.promised}
+          to={almanac.promise_in_tenths}
         />
       </g>
     }
-    <polyline class="promise" points={@axis.steps(List.filled(year_count, almanac.promised))}/>
+    <polyline
+      class="promise"
+      points={@axis.steps(List.filled(year_count, almanac.promise_in_tenths))}
+    />
     for year, amount in @landed key year {
-      <Figure year={year} text={figure(amount)} is_amiss={amount < almanac.promised}/>
+      <Figure year={year} text={figure(amount)} is_amiss={amount < almanac.promise_in_tenths}/>
     }
   </Chart>
 }

@@ -30,7 +30,7 @@ test "the landed chart shows each year's cut against the promise" {
 }
 
 test "when the tide runs out, the hours and the landings both show it" {
-  tab = open_plain_shore(chosen: all_at_once)
+  tab = open_plain_shore(plan: all_at_once)
   expect Ruler(tab, :hours).read_bar(0, "sea") == (0, 240)
   expect Ruler(tab, :hours).read_bar(0, "wanting") == (240, 650)
   expect Ruler(tab, :hours).read_line(".tide") == List.filled(20, 240)

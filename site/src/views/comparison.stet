@@ -11,7 +11,7 @@ import ../words { figure }
 pub data Measure { name: Text, present: Text, pinned: Text }
 pub Measure is fields.Fields
 
-fn measures(present: [Season], pinned: [Season], promised: Int) -> List<Measure> {
+fn measures(present: [Season], pinned: [Season], promise_in_tenths: Int) -> List<Measure> {
   (ours, theirs) = (outcome_of(present), outcome_of(pinned))
   [
     weights("Landed in all, t", ours.total_landed, theirs.total_landed),
@@ -20,8 +20,8 @@ fn measures(present: [Season], pinned: [Season], promised: Int) -> List<Measure>
     counts("Hours worked", ours.hours_worked, theirs.hours_worked),
     counts(
       "Years short",
-      years_short_of(present, promised).size,
-      years_short_of(pinned, promised).size,
+      years_short_of(present, promise_in_tenths).size,
+      years_short_of(pinned, promise_in_tenths).size,
     ),
   ]
 }
@@ -49,8 +49,11 @@ pub view Comparison(pinned: Plan) {
     data_table.column("present", "Now", sortable: false, numeric: true),
     data_table.column("pinned", "◆ Pinned", sortable: false, numeric: true),
   ]
-  live rows =
-    measures(almanac.seasons, forecast(pinned, almanac.shore, almanac.promise), almanac.promised)
+  live rows = measures(
+    almanac.seasons,
+    forecast(pinned, almanac.guesses, almanac.promise),
+    almanac.promise_in_tenths,
+  )
   live table = data_table.table(@rows, row => row.name, @columns)
 
   <div class="comparison">
@@ -63,7 +66,7 @@ pub view Comparison(pinned: Plan) {
       />
       "Same weather for both"
     </label>
-    if pinned.storm != almanac.current.storm {
+    if pinned.storm != almanac.plan.storm {
       <p class="weather">
         if pinned.storm is some(year) {
           "The pinned plan has its storm in {almanac.calendar_year(year)}."
@@ -72,7 +75,7 @@ pub view Comparison(pinned: Plan) {
         }
       </p>
     }
-    if pinned.stops != almanac.current.stops {
+    if pinned.stops != almanac.plan.stops {
       <p class="stopping">
         if pinned.stops {
           "The pinned plan stops at the promise."

@@ -5,7 +5,7 @@ import ../rules/plan { Cut, year_count }
 import ./slider { Slider }
 
 pub view Cutting(cove: Cove) {
-  live cut = almanac.current.cuts[Int(cove)]
+  live cut = almanac.plan.cuts[Int(cove)]
 
   <label class="slider">
     <span>"Knife"</span>

@@ -42,15 +42,15 @@ pub view Guessing() {
         <h2 class="leaf-title">
           "The Guesses" <small>"write over any that you know better"</small>
         </h2>
-        <button class="end" disabled={almanac.shore == Guesses {}} on.click={ask_to_restore()}>
+        <button class="end" disabled={almanac.guesses == Guesses {}} on.click={ask_to_restore()}>
           "Restore the guesses"
         </button>
       </header>
       <p class="effect">
-        "On these guesses your plan lands " <b>{tonnes(almanac.totals.total_landed)}</b>
-        " in all and " <b>{tonnes(almanac.totals.leanest_landing)}</b>
+        "On these guesses your plan lands " <b>{tonnes(almanac.outcome.total_landed)}</b>
+        " in all and " <b>{tonnes(almanac.outcome.leanest_landing)}</b>
         " in its leanest year, and leaves "
-        <b>{tonnes(almanac.totals.standing_at_end)}</b>
+        <b>{tonnes(almanac.outcome.standing_at_end)}</b>
         " standing."
       </p>
       <BedGuesses/>
@@ -65,7 +65,7 @@ view BedGuesses() {
 
   <data_table.Table table={@table} label="Guesses for each cove">
     view cell(row, field) {
-      bed = almanac.shore.beds[Int(row.cove)]
+      bed = almanac.guesses.beds[Int(row.cove)]
       if BedGuess.from_name(field) is some(guess) {
         <Blank
           label="{guess.label} at {row.cove.title}"
@@ -89,7 +89,7 @@ view ShoreGuesses() {
         <span class="leader"></span>
         <Blank
           label={guess.label}
-          number={guess.read(almanac.shore)}
+          number={guess.read(almanac.guesses)}
           unit={guess.unit}
           limits={(guess.low, guess.high)}
           on.fill={almanac.revise_shore(guess, value)}

@@ -143,7 +143,7 @@ view Entries(account: Account) {
       >
         view cell(entry, field) {
           if field == "year" {
-            if almanac.current.storm == entry.year { <i class="wide-only">"storm of "</i> }
+            if almanac.plan.storm == entry.year { <i class="wide-only">"storm of "</i> }
             "{almanac.calendar_year(entry.year)}"
           } else {
             {entry.print(field)}

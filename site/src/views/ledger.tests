@@ -25,7 +25,7 @@ test "the ledger has a line for the whole shore, or for one cove" {
 
 // Home Strand's 130 hours end one hour into her 44th tide, and Heron Pool has the other two.
 test "a tide that two coves share is counted once, for the nearer" {
-  tab = open_plain_shore(chosen: all_at_once)
+  tab = open_plain_shore(plan: all_at_once)
   expect (ledger_column(tab, :hours)[0], ledger_column(tab, :tides)[0]) == ("240", "80")
   tab.click(role(:tab, "Home Strand"))
   expect (ledger_column(tab, :hours)[0], ledger_column(tab, :tides)[0]) == ("130", "44")
@@ -34,7 +34,7 @@ test "a tide that two coves share is counted once, for the nearer" {
 }
 
 test "the tides worked come after the hours, and can be sorted" {
-  tab = open_plain_shore(chosen: all_at_once)
+  tab = open_plain_shore(plan: all_at_once)
   expect tab.texts(css(".ledger thead th")) == LedgerColumn.all.map(it => "{it.heading}")
   tab.click("Tides worked")
   expect ledger_column(tab, :tides) == List<Text>.filled(8, "0") + ["80", "80"]

@@ -9,7 +9,7 @@ import ../words { tonnes }
 const growing_ms = 260.0
 
 pub view Plate(cove: Cove, top: Int) {
-  live bed = almanac.shore.beds[Int(cove)]
+  live bed = almanac.guesses.beds[Int(cove)]
   live bed_year = almanac.season.beds[Int(cove)]
   live left = height_at(@bed, @bed_year.standing)
   live grown = height_at(@bed, @bed_year.standing + @bed_year.landed)
@@ -22,12 +22,12 @@ pub view Plate(cove: Cove, top: Int) {
   >
     <Scenery cove={cove}/>
     <Weed seed={Int(cove)} stand={Stand { grown: F64(@grown), left: F64(@left) }} top={top}/>
-    if almanac.current.storm == almanac.year { <Storm torn={@bed_year.torn}/> }
+    if almanac.plan.storm == almanac.year { <Storm torn={@bed_year.torn}/> }
     <Staff top={top}/>
     if almanac.pinned_seasons.get(almanac.year) is some(pinned) {
       <PinnedHeight height={height_at(@bed, pinned.beds[Int(cove)].standing)} top={top}/>
     }
-    <KnifeLine height={almanac.current.cuts[Int(cove)].knife} top={top}/>
+    <KnifeLine height={almanac.plan.cuts[Int(cove)].knife} top={top}/>
   </svg>
 }
 

@@ -10,14 +10,14 @@ import ./plate { Plate }
 import ./screen
 import ./worth { LowerCutHint }
 
-live top = scale_top(almanac.seasons + almanac.pinned_seasons, almanac.shore)
+live top = scale_top(almanac.seasons + almanac.pinned_seasons, almanac.guesses)
 
 // All the plates share one scale, which is a metre unless some weed outgrows that.
-fn scale_top(seasons: [Season], shore: Guesses) -> Int {
+fn scale_top(seasons: [Season], guesses: Guesses) -> Int {
   var tallest = 100
   for season in seasons {
     for cove, bed_year in season.beds {
-      tallest = max(tallest, height_at(shore.beds[cove], bed_year.standing + bed_year.landed))
+      tallest = max(tallest, height_at(guesses.beds[cove], bed_year.standing + bed_year.landed))
     }
   }
 
@@ -53,7 +53,7 @@ pub view Miniatures() {
 }
 
 view CoveColumn(cove: Cove) {
-  live is_due = almanac.current.cuts[Int(cove)].is_due(almanac.year)
+  live is_due = almanac.plan.cuts[Int(cove)].is_due(almanac.year)
 
   <article class="cove cove-{cove.name}" aria-label={cove.title}>
     <h2>
@@ -65,7 +65,7 @@ view CoveColumn(cove: Cove) {
     <p class="character">{cove.character}</p>
     <Plate cove={cove} top={@top}/>
     <p class="caption" class.due={@is_due}>
-      {caption(almanac.shore.beds[Int(cove)], almanac.season.beds[Int(cove)], @is_due)}
+      {caption(almanac.guesses.beds[Int(cove)], almanac.season.beds[Int(cove)], @is_due)}
     </p>
     <Cutting cove={cove}/>
     <LowerCutHint cove={cove}/>

@@ -28,8 +28,8 @@ test "pointing at a year redraws the fronds at that year's height" {
 
 test "fronds settle at the right height after a quick sweep along the years" {
   tab = open_tab("/")
-  for year in reverse 2028..=2036 {
-    tab.hover("{year}")
+  for calendar_year in reverse 2028..=2036 {
+    tab.hover("{calendar_year}")
     wait(100ms)
   }
 
@@ -77,14 +77,14 @@ test "the rule of years stays where it is, however long a caption gets" {
   if each(false, true) { tab.click(stop_box) }
   tab.resize(1280, 800)
   rule = tab.bounding_box(css(".years"))
-  for year in 2027..=2036 {
-    tab.hover("{year}")
+  for calendar_year in 2027..=2036 {
+    tab.hover("{calendar_year}")
     expect tab.bounding_box(css(".years")) == rule
   }
 }
 
 test "the captions say where the tide ran out" {
-  tab = open_plain_shore(chosen: all_at_once)
+  tab = open_plain_shore(plan: all_at_once)
   expect tab.texts(css(".caption"))[..3] == [
     "Cut to 30 cm, for 30.0 t",
     "Part cut to 35 cm, for 25.0 t",

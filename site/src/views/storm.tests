@@ -23,7 +23,7 @@ test "a storm shows in the coves, the charts and the margin" {
 
 test "there's one storm, which can be moved and lifted" {
   tab = open_plain_shore()
-  calm = tab.texts(css(".figure"))
+  fair = tab.texts(css(".figure"))
   tab.click("Storm in 2027")
   tab.click("Storm in 2029")
   expect tab.attribute("Storm in 2027", "aria-pressed") == "false"
@@ -33,12 +33,12 @@ test "there's one storm, which can be moved and lifted" {
 
   tab.click("Storm in 2029")
   expect tab.count(css(".chart .storm")) == 0
-  expect tab.texts(css(".figure")) == calm
+  expect tab.texts(css(".figure")) == fair
 }
 
 // Fair weather lets her use all 240 hours, for 57.5 t. The storm leaves 204, which land 48.5.
 test "the note counts what the storm costs over the decade" {
-  tab = open_plain_shore(chosen: Plan { cuts: [Cut { knife: 10, rest: 0, first: 9 }; 5] })
+  tab = open_plain_shore(plan: Plan { cuts: [Cut { knife: 10, rest: 0, first: 9 }; 5] })
   tab.click("Storm in 2036")
   expect tab.has_text(css("#storm-note"), "over the decade you land 9.0 t less.")
 }

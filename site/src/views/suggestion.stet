@@ -12,25 +12,25 @@ const trials_between_pauses = 200
 action suggest() {
   skip if running
 
-  (start, shore, promise) = (almanac.current, almanac.shore, almanac.promise)
-  var hunt = Search(start, shore, promise)
-  while not hunt.is_done() {
-    hunt.advance(trials_between_pauses)
+  (start, guesses, promise) = (almanac.plan, almanac.guesses, almanac.promise)
+  var search = Search(start, guesses, promise)
+  while not search.is_done() {
+    search.advance(trials_between_pauses)
     await sleep(1ms)
 
     // The promise only matters to a plan that stops at it.
     has_new_promise = start.stops and almanac.promise != promise
-    if almanac.current != start or almanac.shore != shore or has_new_promise {
+    if almanac.plan != start or almanac.guesses != guesses or has_new_promise {
       return toasts.show("You made a change meanwhile, so the almanac stopped looking.")
     }
   }
 
-  if hunt.best_plan() == start {
+  if search.best_plan() == start {
     return toasts.show("The almanac found no better plan than yours.")
   }
 
-  if almanac.adopt(hunt.best_plan()) {
-    toasts.show("{summary(almanac.totals)} {name_poorer_coves(almanac.seasons)}", duration: 9s)
+  if almanac.adopt(search.best_plan()) {
+    toasts.show("{summary(almanac.outcome)} {name_poorer_coves(almanac.seasons)}", duration: 9s)
   }
 }
 
@@ -44,7 +44,7 @@ fn summary(found: Outcome) -> Text {
 }
 
 pub view SuggestButton() {
-  live aim = if almanac.current.stops {
+  live aim = if almanac.plan.stops {
     "Look for a plan that leaves the shore as a whole no poorer, then keeps the promise, even in "
       + "the worst storm, and then leaves the most weed standing"
   } else {

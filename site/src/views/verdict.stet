@@ -11,7 +11,7 @@ import ./number_field { NumberField }
 import ./year_list { YearList }
 
 pub view Verdict() {
-  live short_years = years_short_of(almanac.seasons, almanac.promised)
+  live short_years = years_short_of(almanac.seasons, almanac.promise_in_tenths)
 
   <div class="verdict">
     <label>
@@ -29,7 +29,7 @@ pub view Verdict() {
     <label class="stopping">
       <input
         type="checkbox"
-        checked={almanac.current.stops}
+        checked={almanac.plan.stops}
         on.change={almanac.set_stopping(checked)}
       />
       "Stop at the promise"
@@ -41,13 +41,13 @@ pub view Verdict() {
         "Broken in "<YearList years={@short_years}/>"."
       }
     </p>
-    if almanac.current.stops { <LargestPromise/> } else { <LeanestYear/> }
+    if almanac.plan.stops { <LargestPromise/> } else { <LeanestYear/> }
     <WorstStorm/>
   </div>
 }
 
 view LeanestYear() {
-  live leanest = almanac.totals.leanest_landing
+  live leanest = almanac.outcome.leanest_landing
 
   <p class="safe">
     "The leanest year lands {tonnes(@leanest)}, "
@@ -61,7 +61,7 @@ view LeanestYear() {
 
 // In a plan that stops, the leanest year says nothing of a larger promise, or of a smaller one.
 view LargestPromise() {
-  live found = good_for(almanac.current, almanac.shore)
+  live found = good_for(almanac.plan, almanac.guesses)
 
   <p class="safe">
     if @found.largest is some(largest) {
@@ -79,7 +79,7 @@ view LargestPromise() {
 }
 
 view WorstStorm() {
-  live risk = storm_risk(almanac.current, almanac.shore, almanac.promise)
+  live risk = storm_risk(almanac.plan, almanac.guesses, almanac.promise)
 
   match @risk {
     :broken_in_fair_weather_too => {}
@@ -100,8 +100,8 @@ pub fn name_poorer_coves(seasons: [Season]) -> Text {
 }
 
 pub view WeedNote() {
-  live today = almanac.totals.standing_today
-  live at_end = almanac.totals.standing_at_end
+  live today = almanac.outcome.standing_today
+  live at_end = almanac.outcome.standing_at_end
 
   <Note heading="Of the weed." id="weed-note" class.amiss={@at_end < @today}>
     "The rocks bear {tonnes(@today)} today, and {tonnes(@at_end)} after ten years. "

@@ -79,7 +79,7 @@ test "a cove that gives nothing for want of tide is named, and a part cut isn't"
 
 // In 2027 Heron Pool gets a part cut. By 2034 Home Strand has enough to take all her hours.
 test "each missed cove has its sentence, and she's told once that they wait" {
-  expect tide_note(open_plain_shore(chosen: all_at_once))
+  expect tide_note(open_plain_shore(plan: all_at_once))
     == "Your hours run out in 2027 and 2034, with weed still above the knife. "
       + "No tide is left for Heron Pool in 2034. No tide is left for Kiln Bay in 2027 and 2034. "
       + "No tide is left for Long Skerry in 2027 and 2034. "
@@ -96,7 +96,7 @@ test "a bed that's too short to cut isn't missed" {
 }
 
 test "a gentle plan gets no warnings" {
-  tab = open_plain_shore(chosen: Plan { cuts: [Cut { knife: 80, rest: 0, first: 0 }; 5] })
+  tab = open_plain_shore(plan: Plan { cuts: [Cut { knife: 80, rest: 0, first: 0 }; 5] })
   expect tab.texts(css("#weed-note p")) == [
     "The rocks bear 250.0 t today, and 400.0 t after ten years. "
       + "You leave the shore as a whole no poorer. No cove is left poorer.",
@@ -105,7 +105,7 @@ test "a gentle plan gets no warnings" {
 }
 
 test "a plan with an empty year can promise nothing" {
-  tab = open_plain_shore(chosen: all_at_once)
+  tab = open_plain_shore(plan: all_at_once)
   expect tab.texts(css(".verdict p")) == [
     "Broken in 2028–2033, 2035 and 2036.",
     "The leanest year lands 0.0 t, so this plan can promise nothing.",
@@ -224,9 +224,9 @@ test "where the verdict says that any one storm can be borne, no cloud breaks th
   expect tab.texts(css(".verdict .worst"))
     == ["At worst, a storm in 2034 leaves a leanest year of 19.9 t."]
   write_in(tab, promise_field, "20")
-  for year in 2027..=2036 {
+  for calendar_year in 2027..=2036 {
     expect tab.texts(css(".verdict .worst")) == ["Wherever one storm falls, the promise is kept."]
-    tab.click("Storm in {year}")
+    tab.click("Storm in {calendar_year}")
     expect tab.is_visible("Kept in all ten years.")
   }
 }

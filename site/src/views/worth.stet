@@ -32,7 +32,7 @@ view Gain(tenths: Int) {
 
 pub view KnifeNote() {
   live paying =
-    Cove.all.filter_map(cove => better_knife(almanac.current, almanac.shore, almanac.promise, cove))
+    Cove.all.filter_map(cove => better_knife(almanac.plan, almanac.guesses, almanac.promise, cove))
 
   <Note heading="Worth cutting lower?" id="knife-note">
     if @paying.is_empty() {

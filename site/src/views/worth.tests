@@ -32,7 +32,7 @@ test "the note leaves out a cove where lower cutting doesn't pay" {
 }
 
 test "a knife that's on the rock has nothing lower to try" {
-  tab = open_plain_shore(chosen: Plan { cuts: [Cut { knife: 10, rest: 0, first: 0 }; 5] })
+  tab = open_plain_shore(plan: Plan { cuts: [Cut { knife: 10, rest: 0, first: 0 }; 5] })
   expect tab.texts(css(".lower")) == List.filled(5, "The knife can go no lower.")
   expect tab.has_text(css("#knife-note"), "No. In no one cove")
 }

@@ -3,7 +3,7 @@ import ../almanac
 import ../words { list_years }
 
 pub view YearList(years: [Int]) {
-  live listed = list_years(years, almanac.shore.first_year)
+  live listed = list_years(years, almanac.guesses.first_year)
 
   for index, word in @listed.split(' ').list() key index {
     if index > 0 { " " }

@@ -29,7 +29,7 @@ test "the storm's span of broken years is on one line, on a wide page and a phon
 // Every cove is due in every year, so her hours run out and the far coves are missed for years.
 test "no span breaks in the masthead, the verdict or the tides' note, at any width" {
   set_time_limit(120s)
-  tab = open_plain_shore(chosen: Plan { cuts: [Cut { knife: 30, rest: 0, first: 3 }; 5] })
+  tab = open_plain_shore(plan: Plan { cuts: [Cut { knife: 30, rest: 0, first: 3 }; 5] })
   expect tab.is_visible(css(".verdict .year-span")) and tab.count(css("#tide-note .year-span")) > 2
   for width in 280..=1400 by 20 {
     tab.resize(width, 800)

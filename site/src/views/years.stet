@@ -28,7 +28,7 @@ pub view YearRule() {
 }
 
 view StormButton(year: YearIndex) {
-  live is_stormy = almanac.current.storm == year
+  live is_stormy = almanac.plan.storm == year
   live name = almanac.calendar_year(year)
 
   <button
