@@ -11,6 +11,11 @@ pub data Outcome {
   hours_worked: Int,
 }
 
+// How much less weed the shore as a whole ends with than it has today, if any.
+pub fn Outcome.harm(self) -> Int { max(0, @standing_today - @standing_at_end) }
+
+pub fn Outcome.leaves_shore_poorer(self) -> Bool { @harm() > 0 }
+
 pub fn outcome_of(seasons: [Season]) -> Outcome {
   require seasons.size == year_count
 

@@ -73,9 +73,7 @@ pub fn good_for(plan: Plan, guesses: Guesses) -> GoodFor {
     outcome = outcome_of(forecast(plan, guesses, promise))
     if outcome.leanest_landing < promise * tenths_a_tonne { continue }
     if largest is none { largest = promise }
-    if outcome.standing_at_end >= outcome.standing_today {
-      return GoodFor { largest, sparing: promise }
-    }
+    if not outcome.leaves_shore_poorer() { return GoodFor { largest, sparing: promise } }
   }
 
   GoodFor { largest, sparing: none }

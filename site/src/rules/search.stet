@@ -36,7 +36,7 @@ fn weigh(plan: Plan, guesses: Guesses, promise: Promise) -> Candidate {
 // decade's total, and one that stops by the worst storm and then the weed left standing.
 fn merit(candidate: Candidate) -> (Int, Int, Int, Int) {
   outcome = candidate.outcome
-  harm = min(0, outcome.standing_at_end - outcome.standing_today)
+  harm = -outcome.harm()
   if candidate.in_worst_storm is some(stormy) {
     (harm, outcome.leanest_landing, stormy, outcome.standing_at_end)
   } else {

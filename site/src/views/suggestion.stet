@@ -35,7 +35,7 @@ action suggest() {
 }
 
 fn summary(found: Outcome) -> Text {
-  if found.standing_at_end < found.standing_today {
+  if found.leaves_shore_poorer() {
     return "No plan was found that leaves the shore as it is today. This one came nearest."
   }
 

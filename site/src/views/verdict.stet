@@ -102,10 +102,11 @@ pub fn name_poorer_coves(seasons: [Season]) -> Text {
 pub view WeedNote() {
   live today = almanac.outcome.standing_today
   live at_end = almanac.outcome.standing_at_end
+  live is_poorer = almanac.outcome.leaves_shore_poorer()
 
-  <Note heading="Of the weed." id="weed-note" class.amiss={@at_end < @today}>
+  <Note heading="Of the weed." id="weed-note" class.amiss={@is_poorer}>
     "The rocks bear {tonnes(@today)} today, and {tonnes(@at_end)} after ten years. "
-    if @at_end < @today {
+    if @is_poorer {
       "You leave the shore poorer. "
     } else {
       "You leave the shore as a whole no poorer. "
