@@ -7,7 +7,10 @@ pub type Weight = Int where 0 <= it <= 5000
 pub const tenths_a_tonne = 10
 pub const kilos_a_tenth = 100
 
-pub type Knife = Int where 10 <= it <= 80
+// The height that she cuts at, in centimetres.
+pub const lowest_knife = 10
+pub const highest_knife = 80
+pub type Knife = Int where lowest_knife <= it <= highest_knife
 
 // How a bed goes into the winter.
 pub data Autumn { weight: Weight, was_cut: Bool = false }

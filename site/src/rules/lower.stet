@@ -1,5 +1,5 @@
 // Is it worth cutting lower? This answers by running the decade again with one knife moved.
-import ./bed { Knife }
+import ./bed { Knife, lowest_knife }
 import ./coves { Cove, cove_count }
 import ./decade { Season, forecast }
 import ./guesses { Guesses }
@@ -8,7 +8,6 @@ import ./outcome { outcome_of }
 import ./plan { Cut, Plan, Promise, year_count }
 
 const trial_depth = 5
-const lowest_knife = 10
 
 // Why she never gets down to a cove's knife. It's the promise if that stops her there even once.
 pub type NoGain = hours | promise

@@ -7,10 +7,14 @@ pub const year_count = 10
 
 // Years are counted from 0, which is the first season of the decade.
 pub type YearIndex = Int where 0 <= it < year_count
-pub type RestYears = Int where 0 <= it <= 6
+
+pub const longest_rest = 6
+pub type RestYears = Int where 0 <= it <= longest_rest
 
 // The wet tonnes that she owes her buyer each year.
-pub type Promise = Int where 1 <= it <= 500, "Promise from 1 to 500 whole tonnes."
+pub const smallest_promise = 1
+pub const largest_promise = 500
+pub type Promise = Int where smallest_promise <= it <= largest_promise
 
 pub data Cut { knife: Knife, rest: RestYears, first: YearIndex }
 

@@ -4,9 +4,7 @@ import ./decade { forecast }
 import ./guesses { Guesses }
 import ./out_of_reach { years_are_alike }
 import ./outcome { outcome_of }
-import ./plan { Plan, Promise, year_count }
-
-const largest_promise = 500
+import ./plan { Plan, Promise, largest_promise, smallest_promise, year_count }
 
 // With this promise written in, no year falls short of it.
 pub spec fn keeps(plan: Plan, guesses: Guesses, promise: Promise) -> Bool {
@@ -62,7 +60,7 @@ pub fn good_for(plan: Plan, guesses: Guesses) -> GoodFor {
   }
 
   var largest: Promise? = none
-  for promise in reverse 1..=largest_promise {
+  for promise in reverse smallest_promise..=largest_promise {
     invariant if largest is some(tonnes) { tonnes > promise }
     invariant every larger: Promise {
       if larger > promise and keeps(plan, guesses, larger) {

@@ -1,11 +1,12 @@
 // Looks for the plan that best keeps a promise, and leaves the shore no poorer. It uses simulated
 // annealing, so it finds a good plan and not always the best.
 import random
+import ./bed { highest_knife, lowest_knife }
 import ./coves { cove_count }
 import ./decade { forecast }
 import ./guesses { Guesses }
 import ./outcome { Outcome, outcome_of }
-import ./plan { Cut, Plan, Promise, RestYears, year_count }
+import ./plan { Cut, Plan, Promise, RestYears, longest_rest, year_count }
 import ./storms { worst_storm }
 
 // Small changes seldom lead from one rotation to another. So only the first round starts from her
@@ -172,9 +173,9 @@ fn vary(take plan: Plan, edit rng: random.Rng) -> Plan {
 }
 
 fn vary_cut(edit cut: Cut, edit rng: random.Rng) {
-  cut.knife = (cut.knife + rng.below(13) - 6).clamp(10, 80)
+  cut.knife = (cut.knife + rng.below(13) - 6).clamp(lowest_knife, highest_knife)
   if rng.chance(0.35) {
-    cut.rest = rng.below(7)
+    cut.rest = rng.below(longest_rest + 1)
 
     // A late start leaves the early years empty, so it's tried less often.
     cut.first = rng.below(if rng.chance(0.2) { year_count } else { cut.rest + 2 })

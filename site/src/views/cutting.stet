@@ -1,7 +1,8 @@
 // The controls for how one cove is cut.
 import ../almanac
+import ../rules/bed { highest_knife, lowest_knife }
 import ../rules/coves { Cove }
-import ../rules/plan { Cut, year_count }
+import ../rules/plan { Cut, longest_rest, year_count }
 import ./slider { Slider }
 
 pub view Cutting(cove: Cove) {
@@ -10,8 +11,8 @@ pub view Cutting(cove: Cove) {
   <label class="slider">
     <span>"Knife"</span>
     <Slider
-      min="10"
-      max="80"
+      min={lowest_knife}
+      max={highest_knife}
       aria-label="Cutting height at {cove.title}"
       aria-valuetext="{@cut.knife} cm"
       number={@cut.knife}
@@ -23,7 +24,7 @@ pub view Cutting(cove: Cove) {
     <span>"Rest"</span>
     <Slider
       min="0"
-      max="6"
+      max={longest_rest}
       aria-label="Years of rest at {cove.title}"
       number={@cut.rest}
       on.slide={almanac.slide_cut(cove, Cut { ..@cut, rest: value })}

@@ -1,6 +1,6 @@
 import test_tabs { css }
 import ../helpers/reading { caption_at }
-import ../helpers/trying { open_plain_shore }
+import ../helpers/trying { open_plain_shore, strand_knife }
 
 with test_tabs
 
@@ -22,4 +22,14 @@ test "the rest and the first year decide which years are marked for cutting" {
   tab.click("Cut Kiln Bay first in 2032")
   expect tab.texts(css(".cove-bay .rotation .due")) == ["32", "34", "36"]
   expect tab.texts(css(".cove-bay .slider b")) == ["30 cm", "1 year"]
+}
+
+test "the knife slides from 10 to 80 cm, and the rest from 0 to 6 years" {
+  tab = open_plain_shore()
+  for (slider, low, high) in [
+    (strand_knife, "10", "80"),
+    ("Years of rest at Home Strand", "0", "6"),
+  ] {
+    expect tab.attribute(slider, "min") == low and tab.attribute(slider, "max") == high
+  }
 }

@@ -3,6 +3,7 @@ import ../almanac
 import ../rules/coves { Cove }
 import ../rules/decade { Season }
 import ../rules/outcome { poorer_coves, years_missed, years_out_of_tide, years_short_of }
+import ../rules/plan { largest_promise, smallest_promise }
 import ../rules/promising { good_for, promise_met_by }
 import ../rules/storms { storm_risk }
 import ../words { list, tonnes }
@@ -21,7 +22,7 @@ pub view Verdict() {
         aria-label="Promised to the buyer, in wet tonnes a year"
         noun="promise"
         number={almanac.promise}
-        limits={(1, 500)}
+        limits={(smallest_promise, largest_promise)}
         on.fill={almanac.set_promise(value)}
       />
       <i>"wet tonnes a year"</i>
