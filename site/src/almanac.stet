@@ -12,6 +12,7 @@ import ./rules/outcome { outcome_of }
 import ./rules/plan { Cut, Plan, Promise, YearIndex, year_count }
 import ./rules/revising { BedGuess, ShoreGuess }
 import ./rules/tally { tally_of }
+import ./rules/weather { try_weather }
 
 // Only the area `:unsent` outlasts a killed browser. Earlier versions of the page saved in
 // `:local`, so a notebook that's there stands until her next change.
@@ -43,6 +44,7 @@ pub live guesses = @saved.value.guesses
 pub live plan = @saved.value.plan
 pub live seasons = forecast(@plan, @guesses, @promise)
 pub live outcome = outcome_of(@seasons)
+pub live weather = try_weather(@plan, @guesses, @promise)
 pub live lower_cuts = Cove.all.map(cove => try_lower(@plan, @guesses, @promise, cove))
 pub live season = @seasons[@year]
 

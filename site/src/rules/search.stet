@@ -7,7 +7,7 @@ import ./decade { forecast }
 import ./guesses { Guesses }
 import ./outcome { Outcome, outcome_of }
 import ./plan { Cut, Plan, Promise, RestYears, longest_rest, year_count }
-import ./storms { worst_storm }
+import ./weather { worst_storm }
 
 // Small changes seldom lead from one rotation to another. So only the first round starts from her
 // plan, and the others start from plain rotations with longer and longer rests.

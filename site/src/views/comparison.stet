@@ -3,7 +3,7 @@ import fields
 import icons { Icon }
 import extra/data_table
 import ../almanac
-import ../rules/decade { Season, forecast }
+import ../rules/decade { Season }
 import ../rules/outcome { outcome_of, years_short_of }
 import ../rules/plan { Plan }
 import ../words { figure }
@@ -49,11 +49,7 @@ pub view Comparison(pinned: Plan) {
     data_table.column("present", "Now", sortable: false, numeric: true),
     data_table.column("pinned", "◆ Pinned", sortable: false, numeric: true),
   ]
-  live rows = measures(
-    almanac.seasons,
-    forecast(pinned, almanac.guesses, almanac.promise),
-    almanac.promise_in_tenths,
-  )
+  live rows = measures(almanac.seasons, almanac.pinned_seasons, almanac.promise_in_tenths)
   live table = data_table.table(@rows, row => row.name, @columns)
 
   <div class="comparison">

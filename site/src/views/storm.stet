@@ -1,19 +1,15 @@
 // What the storm costs, measured against the same plan in fair weather.
 import ../almanac
-import ../rules/decade { forecast }
-import ../rules/outcome { outcome_of }
-import ../rules/plan { Plan }
 import ../words { more_or_less, tonnes }
 import ./note { Note }
 
 pub view StormNote() {
-  live fair =
-    outcome_of(forecast(Plan { ..almanac.plan, storm: none }, almanac.guesses, almanac.promise))
+  live change = almanac.outcome.total_landed - almanac.weather.fair.total_landed
 
   <Note heading="Of the weather." id="storm-note">
     if almanac.plan.storm is some(year) {
       "The storm of {almanac.calendar_year(year)} tears away {tonnes(almanac.seasons[year].torn())}, "
-      "and over the decade you land {more_or_less(almanac.outcome.total_landed - @fair.total_landed)}."
+      "and over the decade you land {more_or_less(@change)}."
     } else {
       "Ten fair years are a lot to ask. Press the cloud beside any year to drop a storm on it."
     }

@@ -5,7 +5,6 @@ import ../rules/decade { Season }
 import ../rules/outcome { poorer_coves, years_missed, years_out_of_tide, years_short_of }
 import ../rules/plan { largest_promise, smallest_promise }
 import ../rules/promising { good_for, promise_met_by }
-import ../rules/storms { storm_risk }
 import ../words { list, tonnes }
 import ./note { Note }
 import ./number_field { NumberField }
@@ -43,7 +42,7 @@ pub view Verdict() {
       }
     </p>
     if almanac.plan.stops { <LargestPromise/> } else { <LeanestYear/> }
-    <WorstStorm/>
+    <WeatherVerdict/>
   </div>
 }
 
@@ -79,10 +78,9 @@ view LargestPromise() {
   </p>
 }
 
-view WorstStorm() {
-  live risk = storm_risk(almanac.plan, almanac.guesses, almanac.promise)
-
-  match @risk {
+// Names the worst storm, or warns that only her own storm keeps the promise.
+view WeatherVerdict() {
+  match almanac.weather.risk {
     :broken_in_fair_weather_too => {}
     :kept_only_by_storm(years) => <p class="worst">
       "Without this storm, the promise is broken in "<YearList years={years}/>"."
