@@ -11,9 +11,11 @@ import ./views/ledger { Ledger }
 import ./views/note { Note }
 import ./views/screen
 import ./views/shore { Miniatures, Shore }
-import ./views/storm { StormNote }
+import ./views/storm_note { StormNote }
+import ./views/tide_note { TideNote }
 import ./views/tools { Tools, hear_key }
-import ./views/verdict { TideNote, Verdict, WeedNote }
+import ./views/verdict { Verdict }
+import ./views/weed_note { WeedNote }
 import ./views/worth { KnifeNote }
 import ./views/years { YearRule }
 

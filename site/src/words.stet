@@ -1,4 +1,5 @@
 // How figures and lists are printed.
+import ./rules/outcome { PoorerCove }
 
 // Prints a weight that's in tenths of a tonne, as in "12.3".
 pub fn figure(tenths: Int) -> Text {
@@ -20,6 +21,11 @@ pub fn gain(tenths: Int) -> Text {
 pub fn list(take parts: List<Text>) -> Text {
   last = parts.pop() else return ""
   if parts.is_empty() { last } else { "{parts.join(", ")} and {last}" }
+}
+
+pub fn name_poorer_coves(poorer: [PoorerCove]) -> Text {
+  shares = poorer.map(it => "{it.cove.title} at {it.percent}%")
+  if shares.is_empty() { "No cove is left poorer." } else { "Poorer than today: {list(shares)}." }
 }
 
 // Names years that are counted from `first_year`. Three or more in a row are written as a span.

@@ -132,19 +132,3 @@ test "a cove that meets the promise just at the knife is cut, and not stopped" {
   tab.type("Cutting height at Home Strand", "31")
   expect caption_at(tab, "strand") == "Cut to 31 cm, for 32.0 t"
 }
-
-test "a cove that isn't needed isn't missed, but one that's needed and not reached is" {
-  tab = open_stopping()
-  tab.click("Cut Kiln Bay first in 2030")
-  tab.hover("2030")
-  expect tab.texts(css(".chart-landed .reading")) == ["2030: 30.0 t landed, just as promised"]
-  expect caption_at(tab, "skerry") == "Not needed, at 90 cm"
-  expect tide_note(tab) == "There is low water enough for every cut."
-
-  write_in(tab, promise_field, "60")
-  tab.hover("2030")
-  expect tab.texts(css(".chart-landed .figure"))[3] == "55.5"
-  expect hours_lines(tab)[0] == "2030: 260 h needed, and the tides give 242 h"
-  expect caption_at(tab, "skerry") == "No tide left to cut it, at 90 cm"
-  expect tab.has_text(css("#tide-note"), "No tide is left for Long Skerry in 2030 and 2034.")
-}

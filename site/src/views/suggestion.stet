@@ -2,10 +2,9 @@
 import icons { Icon }
 import widgets/toasts
 import ../almanac
-import ../rules/outcome { Outcome }
+import ../rules/outcome { Outcome, poorer_coves }
 import ../rules/search { Search }
-import ../words { tonnes }
-import ./verdict { name_poorer_coves }
+import ../words { name_poorer_coves, tonnes }
 
 const trials_between_pauses = 200
 
@@ -30,7 +29,8 @@ action suggest() {
   }
 
   if almanac.adopt(search.best_plan()) {
-    toasts.show("{summary(almanac.outcome)} {name_poorer_coves(almanac.seasons)}", duration: 9s)
+    poorer = name_poorer_coves(poorer_coves(almanac.seasons))
+    toasts.show("{summary(almanac.outcome)} {poorer}", duration: 9s)
   }
 }
 

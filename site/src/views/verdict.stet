@@ -1,12 +1,9 @@
 // Her promise, and what the almanac makes of her plan for keeping it.
 import ../almanac
-import ../rules/coves { Cove }
-import ../rules/decade { Season }
-import ../rules/outcome { poorer_coves, years_missed, years_out_of_tide, years_short_of }
+import ../rules/outcome { years_short_of }
 import ../rules/plan { largest_promise, smallest_promise }
 import ../rules/promising { good_for, promise_met_by }
-import ../words { list, tonnes }
-import ./note { Note }
+import ../words { tonnes }
 import ./number_field { NumberField }
 import ./year_list { YearList }
 
@@ -91,43 +88,4 @@ view WeatherVerdict() {
       "{tonnes(storm.leanest_landing)}."
     </p>
   }
-}
-
-pub fn name_poorer_coves(seasons: [Season]) -> Text {
-  shares = poorer_coves(seasons).map(it => "{it.cove.title} at {it.percent}%")
-  if shares.is_empty() { "No cove is left poorer." } else { "Poorer than today: {list(shares)}." }
-}
-
-pub view WeedNote() {
-  live today = almanac.outcome.standing_today
-  live at_end = almanac.outcome.standing_at_end
-  live is_poorer = almanac.outcome.leaves_shore_poorer()
-
-  <Note heading="Of the weed." id="weed-note" class.amiss={@is_poorer}>
-    "The rocks bear {tonnes(@today)} today, and {tonnes(@at_end)} after ten years. "
-    if @is_poorer {
-      "You leave the shore poorer. "
-    } else {
-      "You leave the shore as a whole no poorer. "
-    }
-    {name_poorer_coves(almanac.seasons)}
-  </Note>
-}
-
-pub view TideNote() {
-  live years = years_out_of_tide(almanac.seasons)
-  live missed = Cove.all.filter(cove => not years_missed(almanac.seasons, cove).is_empty())
-
-  <Note heading="Of the tides." id="tide-note" class.amiss={not @years.is_empty()}>
-    if @years.is_empty() {
-      "There is low water enough for every cut."
-    } else {
-      "Your hours run out in "<YearList years={@years}/>", with weed still above the knife."
-    }
-    for cove in @missed {
-      " No tide is left for {cove.title} in "
-      <YearList years={years_missed(almanac.seasons, cove)}/>"."
-    }
-    if not @missed.is_empty() { " A missed cove waits for its next turn." }
-  </Note>
 }

@@ -1,10 +1,9 @@
 import test_tabs { css, open_tab }
-import ../helpers/reading { hours_lines_in, ledger_column, ledger_figure, tide_note, verdict }
+import ../helpers/reading { verdict }
 import ../helpers/trying {
   open_plain_shore, open_stopping, promise_field, set_cuts, stop_box, write_in,
 }
 import ../rules/coves { Cove }
-import ../rules/plan { Cut, Plan }
 import ../rules/samples { all_at_once }
 
 with test_tabs
@@ -28,80 +27,6 @@ test "a promise that makes no sense changes nothing" {
   write_in(tab, promise_field, each("", "0", "-4", "9999", "2.5"))
   expect tab.is_visible("Broken in 2027.")
   expect tab.value(promise_field) == "35"
-}
-
-// At the end the beds stand at 67.7, 57.9, 47.9, 38.4 and 30.0 t.
-test "the notes tell of a poorer shore and of hours that run out" {
-  tab = open_plain_shore()
-  expect tab.texts(css("#weed-note p")) == [
-    "The rocks bear 250.0 t today, and 241.9 t after ten years. You leave the shore poorer. "
-      + "Poorer than today: Kiln Bay at 95%, Long Skerry at 76% and Widow’s Point at 60%.",
-  ]
-  expect tide_note(tab) == "Your hours run out in 2031, with weed still above the knife."
-}
-
-test "the opening plan leaves every cove poorer" {
-  expect open_tab("/").texts(css("#weed-note p")) == [
-    "The rocks bear 234.6 t today, and 144.1 t after ten years. You leave the shore poorer. "
-      + "Poorer than today: Home Strand at 31%, Heron Pool at 33%, Kiln Bay at 93%, "
-      + "Long Skerry at 64% and Widow’s Point at 67%.",
-  ]
-}
-
-test "a cove that ends level isn't poorer, and one that's a centimetre short is" {
-  tab = open_tab("/")
-  set_cuts(tab, [72, 54, 55, 65, 47], [1; 5], [2027, 2027, 2028, 2028, 2027])
-  for (title, weight) in [("Kiln Bay", "61.6"), ("Long Skerry", "52.0")] {
-    tab.click(css(".ledger [role=tab]", text: title))
-    expect ledger_column(tab, :before)[0] == weight
-    expect ledger_column(tab, :standing)[9] == weight
-  }
-
-  expect tab.has_text(css("#weed-note"), "no poorer. No cove is left poorer.")
-  tab.type("Cutting height at Long Skerry", "64")
-  expect tab.texts(css("#weed-note p")) == [
-    "The rocks bear 234.6 t today, and 235.0 t after ten years. "
-      + "You leave the shore as a whole no poorer. Poorer than today: Long Skerry at 98%.",
-  ]
-}
-
-test "a cove that gives nothing for want of tide is named, and a part cut isn't" {
-  tab = open_tab("/")
-  expect tide_note(tab)
-    == "Your hours run out in 2029, 2031 and 2033, with weed still above the knife."
-  tab.click("Cut Kiln Bay first in 2030")
-  expect tide_note(tab)
-    == "Your hours run out in 2030, 2031 and 2034, with weed still above the knife. "
-      + "No tide is left for Long Skerry in 2030 and 2034. A missed cove waits for its next turn."
-  expect tab.has_text(css("#weed-note"), "Poorer than today: Home Strand")
-  expect not tab.has_text(css("#weed-note"), "Long Skerry")
-}
-
-// In 2027 Heron Pool gets a part cut. By 2034 Home Strand has enough to take all her hours.
-test "each missed cove has its sentence, and she's told once that they wait" {
-  expect tide_note(open_plain_shore(plan: all_at_once))
-    == "Your hours run out in 2027 and 2034, with weed still above the knife. "
-      + "No tide is left for Heron Pool in 2034. No tide is left for Kiln Bay in 2027 and 2034. "
-      + "No tide is left for Long Skerry in 2027 and 2034. "
-      + "No tide is left for Widow’s Point in 2027 and 2034. A missed cove waits for its next turn."
-}
-
-test "a bed that's too short to cut isn't missed" {
-  tab = open_tab("/")
-  tab.type("Cutting height at Widow’s Point", "80")
-  tab.type("Years of rest at Widow’s Point", "6")
-  tab.hover("2031")
-  expect tab.has_text(css(".cove-point .caption"), "Too short to cut")
-  expect tide_note(tab) == "Your hours run out in 2029 and 2033, with weed still above the knife."
-}
-
-test "a gentle plan gets no warnings" {
-  tab = open_plain_shore(plan: Plan { cuts: [Cut { knife: 80, rest: 0, first: 0 }; 5] })
-  expect tab.texts(css("#weed-note p")) == [
-    "The rocks bear 250.0 t today, and 400.0 t after ten years. "
-      + "You leave the shore as a whole no poorer. No cove is left poorer.",
-  ]
-  expect tide_note(tab) == "There is low water enough for every cut."
 }
 
 test "a plan with an empty year can promise nothing" {
@@ -257,12 +182,4 @@ test "a plan that stops can break a smaller promise than the one that it's good 
     write_in(tab, promise_field, tonnes)
     expect tab.texts(css(".verdict p"))[..2] == [status, good_for_17]
   }
-}
-
-test "no tide may be left for a cove though some aren't worked, if they're too few to reach it" {
-  tab = open_tab("/")
-  tab.click("Cut Widow’s Point first in 2030")
-  expect tide_note(tab).contains("No tide is left for Widow’s Point in 2030.")
-  expect hours_lines_in(tab, 2030)[1] == "In tides: 128 needed, and you can work 80"
-  expect (ledger_figure(tab, :hours), ledger_figure(tab, :tides)) == ("222", "74")
 }
