@@ -4,7 +4,7 @@ import ../rules/coves { Cove }
 import ../rules/decade { Season, forecast }
 import ../rules/plan { Plan }
 import ../rules/samples { storm_kept_notebooks }
-import ../words { list, list_years, more_or_less }
+import ../words { list, more_or_less, year_runs }
 import ./truth { Truth, in_tonnes, on_every_notebook, on_notebooks, yearly }
 
 with test_tabs
@@ -32,7 +32,8 @@ pub fn expect_margin(tab: BrowserTab, wanted: Truth) {
 }
 
 fn name_years(wanted: Truth, holds: fn(Int) -> Bool) -> Text {
-  list_years(List.filled_by(10, year => year).filter(holds), wanted.book.guesses.first_year)
+  years = List.filled_by(10, year => year).filter(holds)
+  list(year_runs(years, wanted.book.guesses.first_year).map(it => it.name()))
 }
 
 fn leanest_of(seasons: [Season]) -> Int { yearly(seasons, it => it.landed).sorted()[0] }

@@ -3,6 +3,7 @@ import ../almanac
 import ../rules/coves { Cove }
 import ../rules/lower { better_knife }
 import ../words { gain }
+import ./listing { Listing }
 import ./note { Note }
 
 pub view LowerCutHint(cove: Cove) {
@@ -39,12 +40,11 @@ pub view KnifeNote() {
       "No. In no one cove does a slightly lower knife land more over the decade."
     } else {
       "Taking one cove at a time, a slightly lower knife lands more over the decade at "
-      for index, best in @paying key best.cove {
-        if index > 0 {
-          if index == @paying.size - 1 { " and " } else { ", " }
+      <Listing items={@paying}>
+        view item(best) {
+          "{best.cove.title} "<span class="knife-gain">"({best.knife} cm, {gain(best.gain)})"</span>
         }
-        "{best.cove.title} "<span class="knife-gain">"({best.knife} cm, {gain(best.gain)})"</span>
-      }
+      </Listing>
       ". Mind what it leaves for the decade after."
     }
   </Note>

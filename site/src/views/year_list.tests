@@ -21,7 +21,7 @@ test "the storm's span of broken years is on one line, on a wide page and a phon
   for (width, height) in [(1366, 900), (390, 800)] {
     tab.resize(width, height)
     expect tab.texts(css(".verdict [role=status]")) == ["Broken in 2030–2032, 2034 and 2036."]
-    expect tab.texts(css(".verdict .year-span")) == ["2030–2032,"]
+    expect tab.texts(css(".verdict .year-span")) == ["2030–2032"]
     expect_whole_spans(tab)
   }
 }
