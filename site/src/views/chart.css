@@ -1,6 +1,6 @@
 .chart { text-align: center }
 .legend { margin-bottom: 0.25rem; color: var(--faded-ink); font-size: 0.85rem; font-style: italic; line-height: 1.1 }
-.reading, .second-reading { font-size: 0.95rem }
+.reading { font-size: 0.95rem }
 
 /* A finger can run along the years, and still scroll the page. */
 svg { display: block; width: 100%; overflow: visible; cursor: crosshair; touch-action: pan-y; user-select: none }

@@ -6,7 +6,6 @@ import ../drawing/axes {
 }
 import ../rules/bed { tenths_a_tonne }
 import ../rules/plan { year_count }
-import ../words { tonnes }
 
 const bar_width = 20.0
 
@@ -16,21 +15,16 @@ pub table Unit | parts: Int {
   hour         | 1
 }
 
-fn Unit.print(self, amount: Int) -> Text {
-  if self == :tonne { tonnes(amount) } else { "{amount} h" }
-}
-
+// `marks` are drawn in the frame, and `readings` are the lines under it.
 pub view Chart(
   name: Literal,
   title: Str,
   legend: Str,
-  reading: Str,
   axis: Axis,
   unit: Unit,
   pinned: [Int],
-  children: view(),
-  second_reading: Str? = none,
-  pinned_remark: Str = "",
+  marks: view(),
+  readings: view(),
 ) {
   fn follow(pointer: PointerEvent) {
     almanac.point_at(year_at(pointer.x * chart_width / pointer.width))
@@ -63,15 +57,20 @@ pub view Chart(
         />
       }
       <Scales axis={axis} unit={unit}/>
-      children()
+      marks()
       if not pinned.is_empty() { <PinnedLine axis={axis} amounts={pinned}/> }
     </svg>
-    <p class="reading"><b>"{almanac.calendar_year(almanac.year)}:"</b>" {reading}"</p>
-    if second_reading is some(text) { <p class="second-reading">{text}</p> }
-    if pinned.get(almanac.year) is some(amount) {
-      <p class="pinned-reading">"◆ {unit.print(amount)} in the pinned plan{pinned_remark}"</p>
-    }
+    readings()
   </figure>
+}
+
+// What the present plan comes to in the year that's pointed at.
+pub view Reading(children: view()) {
+  <p class="reading"><b>"{almanac.calendar_year(almanac.year)}:"</b>" " children()</p>
+}
+
+pub view PinnedReading(children: view()) {
+  <p class="pinned-reading">"◆ " children()</p>
 }
 
 view Scales(axis: Axis, unit: Unit) {

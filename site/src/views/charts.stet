@@ -6,7 +6,7 @@ import ../rules/coves { Cove }
 import ../rules/decade { Season }
 import ../rules/plan { year_count }
 import ../words { figure, tonnes }
-import ./chart { Bar, Chart, Figure }
+import ./chart { Bar, Chart, Figure, PinnedReading, Reading }
 
 pub view Charts() {
   <section class="charts" aria-label="The decade">
@@ -30,19 +30,26 @@ view StandingChart() {
     name="standing"
     title="Weed on the rocks"
     legend="wet tonnes standing after each season, cove upon cove"
-    reading="{tonnes(almanac.season.standing())} left standing"
     axis={@axis}
     unit={:tonne}
     pinned={@pinned}
   >
-    // Each layer reaches down to the floor, and the nearer coves are drawn over it.
-    for cove in Cove.all.reversed() {
-      today = stacked(almanac.seasons[0], Int(cove) + 1, it => it.before)
-      tops = almanac.seasons.map(season => stacked(season, Int(cove) + 1, it => it.standing))
-      <polygon class="shade-{cove.name}" points={@axis.area(today, tops)}/>
+    view marks() {
+      // Each layer reaches down to the floor, and the nearer coves are drawn over it.
+      for cove in Cove.all.reversed() {
+        today = stacked(almanac.seasons[0], Int(cove) + 1, it => it.before)
+        tops = almanac.seasons.map(season => stacked(season, Int(cove) + 1, it => it.standing))
+        <polygon class="shade-{cove.name}" points={@axis.area(today, tops)}/>
+      }
+      for year, amount in @standing key year {
+        <Figure year={year} text={figure(amount)}/>
+      }
     }
-    for year, amount in @standing key year {
-      <Figure year={year} text={figure(amount)}/>
+    view readings() {
+      <Reading>"{tonnes(almanac.season.standing())} left standing"</Reading>
+      if @pinned.get(almanac.year) is some(amount) {
+        <PinnedReading>"{tonnes(amount)} in the pinned plan"</PinnedReading>
+      }
     }
   </Chart>
 }
@@ -62,81 +69,101 @@ view LandedChart() {
     name="landed"
     title="Weed landed"
     legend="wet tonnes, against the red line of your promise"
-    reading={landed_reading(almanac.season.landed(), almanac.promise_in_tenths)}
     axis={@axis}
     unit={:tonne}
     pinned={@pinned}
   >
-    for year, season in almanac.seasons key year {
-      <g data-year={year}>
-        for cove in Cove.all {
-          below = stacked(season, Int(cove), it => it.landed)
+    view marks() {
+      for year, season in almanac.seasons key year {
+        <g data-year={year}>
+          for cove in Cove.all {
+            below = stacked(season, Int(cove), it => it.landed)
+            <Bar
+              class="shade-{cove.name}"
+              axis={@axis}
+              year={year}
+              from={below}
+              to={below + season.beds[Int(cove)].landed}
+            />
+          }
           <Bar
-            class="shade-{cove.name}"
+            class="shade-wanting"
             axis={@axis}
             year={year}
-            from={below}
-            to={below + season.beds[Int(cove)].landed}
+            from={season.landed()}
+            to={almanac.promise_in_tenths}
           />
-        }
-        <Bar
-          class="shade-wanting"
-          axis={@axis}
-          year={year}
-          from={season.landed()}
-          to={almanac.promise_in_tenths}
-        />
-      </g>
+        </g>
+      }
+      <polyline
+        class="promise"
+        points={@axis.steps(List.filled(year_count, almanac.promise_in_tenths))}
+      />
+      for year, amount in @landed key year {
+        <Figure year={year} text={figure(amount)} is_amiss={amount < almanac.promise_in_tenths}/>
+      }
     }
-    <polyline
-      class="promise"
-      points={@axis.steps(List.filled(year_count, almanac.promise_in_tenths))}
-    />
-    for year, amount in @landed key year {
-      <Figure year={year} text={figure(amount)} is_amiss={amount < almanac.promise_in_tenths}/>
+    view readings() {
+      <Reading>{landed_reading(almanac.season.landed(), almanac.promise_in_tenths)}</Reading>
+      if @pinned.get(almanac.year) is some(amount) {
+        <PinnedReading>"{tonnes(amount)} in the pinned plan"</PinnedReading>
+      }
     }
   </Chart>
-}
-
-// The hours that the pinned plan's tides give, in a year when they aren't the present plan's.
-fn other_tide_hours(year: Int) -> Int? {
-  hours = try almanac.pinned_seasons.get(year)?.tide_hours
-  if hours == almanac.seasons[year].tide_hours { none } else { hours }
 }
 
 view HoursChart() {
   live needed = almanac.seasons.map(it => it.hours_needed())
   live given = almanac.seasons.map(it => Int(it.tide_hours))
   live pinned = almanac.pinned_seasons.map(it => it.hours_needed())
-  live pinned_given = almanac.pinned_seasons.map(it => Int(it.tide_hours))
-  live axis = axis_for(@needed + @pinned + @given + @pinned_given)
+
+  // The hours that the pinned plan's tides give, in each year when they aren't the present plan's.
+  live pinned_given: List<Int?> = List.filled_by(year_count, year => {
+    hours = try almanac.pinned_seasons.get(year)?.tide_hours
+    if hours == @given[year] { none } else { hours }
+  })
+
+  live axis = axis_for(@needed + @pinned + @given + @pinned_given.filter_map(it => it))
   live tides = almanac.tallies[almanac.year]
 
   <Chart
     name="hours"
     title="Hours of low water"
     legend="those you need, against the blue line of those you have"
-    reading="{almanac.season.hours_needed()} h needed, and the tides give {almanac.season.tide_hours} h"
-    second_reading="In tides: {@tides.needed} needed, and you can work {@tides.workable}"
     axis={@axis}
     unit={:hour}
     pinned={@pinned}
-    pinned_remark={other_tide_hours(almanac.year).map(it => ", whose tides give {it} h") else ""}
   >
-    for year, hours in @needed key year {
-      <g data-year={year}>
-        <Bar class="shade-sea" axis={@axis} year={year} from={0} to={min(hours, @given[year])}/>
-        <Bar class="shade-wanting" axis={@axis} year={year} from={@given[year]} to={hours}/>
-      </g>
-    }
-    <polyline class="tide" points={@axis.steps(@given)}/>
-    for year in 0..year_count {
-      if other_tide_hours(year) is some(hours) {
-        <polyline class="pinned-tide" points={@axis.level(year, hours)}/>
+    view marks() {
+      for year, hours in @needed key year {
+        <g data-year={year}>
+          <Bar class="shade-sea" axis={@axis} year={year} from={0} to={min(hours, @given[year])}/>
+          <Bar class="shade-wanting" axis={@axis} year={year} from={@given[year]} to={hours}/>
+        </g>
+      }
+      <polyline class="tide" points={@axis.steps(@given)}/>
+      for year, differing in @pinned_given key year {
+        if differing is some(hours) {
+          <polyline class="pinned-tide" points={@axis.level(year, hours)}/>
+        }
+      }
+      for year, hours in @needed key year {
+        <Figure year={year} text="{hours}" is_amiss={hours > @given[year]}/>
       }
     }
-    for year, hours in @needed key year {
-      <Figure year={year} text="{hours}" is_amiss={hours > @given[year]}/>
+    view readings() {
+      <Reading>
+        "{@needed[almanac.year]} h needed, and the tides give {@given[almanac.year]} h"
+      </Reading>
+      <p class="second-reading">
+        "In tides: {@tides.needed} needed, and you can work {@tides.workable}"
+      </p>
+      if @pinned.get(almanac.year) is some(amount) {
+        <PinnedReading>
+          "{amount} h in the pinned plan"
+          if @pinned_given[almanac.year] is some(hours) { ", whose tides give {hours} h" }
+        </PinnedReading>
+      }
     }
   </Chart>
 }
