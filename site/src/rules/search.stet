@@ -33,26 +33,44 @@ fn weigh(plan: Plan, guesses: Guesses, promise: Promise) -> Candidate {
   }
 }
 
-// Sparing the shore comes first, and then the leanest year. A plan that takes all goes next by the
-// decade's total, and one that stops by the worst storm and then the weed left standing.
-fn merit(candidate: Candidate) -> (Int, Int, Int, Int) {
+// Suggest's aims for each kind of plan, in order. More of each is better. `sparing` is 0 if the
+// shore is left no poorer, and falls below that by the harm done.
+data TakingAims { sparing: Int, leanest: Int, total_landed: Int }
+data StoppingAims { sparing: Int, leanest: Int, in_worst_storm: Int, standing: Int }
+
+TakingAims is Ordered
+StoppingAims is Ordered
+
+type Merit = taking_all(TakingAims) | stopping(StoppingAims)
+
+fn merit(candidate: Candidate) -> Merit {
   outcome = candidate.outcome
-  harm = -outcome.harm()
-  if candidate.in_worst_storm is some(stormy) {
-    (harm, outcome.leanest_landing, stormy, outcome.standing_at_end)
+  (sparing, leanest) = (-outcome.harm(), outcome.leanest_landing)
+  if candidate.in_worst_storm is some(in_worst_storm) {
+    :stopping(StoppingAims { sparing, leanest, in_worst_storm, standing: outcome.standing_at_end })
   } else {
-    (harm, outcome.leanest_landing, outcome.total_landed, 0)
+    :taking_all(TakingAims { sparing, leanest, total_landed: outcome.total_landed })
+  }
+}
+
+// The first aim that differs decides.
+fn Merit.beats(self, other: Merit) -> Bool {
+  match (self, other) {
+    (:taking_all(ours), :taking_all(theirs)) => ours > theirs
+    (:stopping(ours), :stopping(theirs)) => ours > theirs
+    else => panic("a search keeps her tick")
   }
 }
 
 // The same aims as one number, so that the search can trade a little of one for another. The
 // rates were found by trial.
-fn appeal(candidate: Candidate) -> F64 {
-  (harm, leanest, third, fourth) = merit(candidate)
-  if candidate.plan.stops {
-    1.2 * F64(harm) + 2.0 * F64(leanest) + 0.6 * F64(third) + 0.1 * F64(fourth)
-  } else {
-    0.3 * F64(harm) + F64(leanest) + 0.03 * F64(third)
+fn Merit.appeal(self) -> F64 {
+  match self {
+    :taking_all(aims) => 0.3 * F64(aims.sparing) + F64(aims.leanest) + 0.03 * F64(aims.total_landed)
+    :stopping(aims) => 1.2 * F64(aims.sparing)
+      + 2.0 * F64(aims.leanest)
+      + 0.6 * F64(aims.in_worst_storm)
+      + 0.1 * F64(aims.standing)
   }
 }
 
@@ -147,8 +165,8 @@ fn Search.try_another(edit self) {
 
   tried = weigh(vary(@present.plan, edit @rng), @guesses, @promise)
   heat = first_heat * F64(trials_a_round - trial) / F64(trials_a_round)
-  chance = ((appeal(tried) - appeal(@present)) / heat).exp()
-  if merit(tried) > merit(@best) { @best = tried }
+  chance = ((merit(tried).appeal() - merit(@present).appeal()) / heat).exp()
+  if merit(tried).beats(merit(@best)) { @best = tried }
   if @rng.float() < chance { @present = tried }
   @trials_done += 1
 }

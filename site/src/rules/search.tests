@@ -8,8 +8,8 @@ test "a search keeps the storm and the tick, and never ends with a worse plan th
   search.advance(100)
   found = search.best_plan()
   expect found.storm == book.plan.storm and found.stops == book.plan.stops
-  expect merit(weigh(found, book.guesses, book.promise))
-    >= merit(weigh(book.plan, book.guesses, book.promise))
+  at_start = merit(weigh(book.plan, book.guesses, book.promise))
+  expect not at_start.beats(merit(weigh(found, book.guesses, book.promise)))
 }
 
 test "even from a ruinous plan, it finds one that's good for 30 t a year" {
@@ -73,7 +73,7 @@ test "for a plan that doesn't stop, it finds what it did before plans could, at 
 }
 
 // A plan that stops, on a shore that has 100 today.
-fn judged(standing_at_end: Int, leanest_landing: Int, in_worst_storm: Int) -> (Int, Int, Int, Int) {
+fn judged(standing_at_end: Int, leanest_landing: Int, in_worst_storm: Int) -> Merit {
   outcome = Outcome {
     total_landed: 0,
     leanest_landing,
@@ -86,10 +86,10 @@ fn judged(standing_at_end: Int, leanest_landing: Int, in_worst_storm: Int) -> (I
 }
 
 test "a plan that stops is judged by the shore, the leanest year, the worst storm and what stands" {
-  expect judged(100, 0, 0) > judged(99, 300, 300)
-  expect judged(100, 300, 0) > judged(900, 299, 299)
-  expect judged(100, 300, 300) > judged(900, 300, 299)
-  expect judged(101, 300, 300) > judged(100, 300, 300)
+  expect judged(100, 0, 0).beats(judged(99, 300, 300))
+  expect judged(100, 300, 0).beats(judged(900, 299, 299))
+  expect judged(100, 300, 300).beats(judged(900, 300, 299))
+  expect judged(101, 300, 300).beats(judged(100, 300, 300))
 }
 
 test "stopping at 30 t, it finds a plan that bears any storm, and leaves nearly as much as one known" {
@@ -102,8 +102,10 @@ test "stopping at 30 t, it finds a plan that bears any storm, and leaves nearly 
     Cut { knife: 10, rest: 2, first: 1 },
   ]
 
-  expect merit(weigh(Plan { cuts, stops: true }, Guesses {}, 30)) == (0, 300, 300, 2567)
-  expect merit(found_from(Plan { stops: true }, 30)) >= (0, 300, 300, 2500)
+  known = StoppingAims { sparing: 0, leanest: 300, in_worst_storm: 300, standing: 2567 }
+  expect merit(weigh(Plan { cuts, stops: true }, Guesses {}, 30)) == :stopping(known)
+  nearly = Merit.stopping(StoppingAims { ..known, standing: 2500 })
+  expect not nearly.beats(merit(found_from(Plan { stops: true }, 30)))
 }
 
 test "stopping at a promise that her storm puts out of reach, it still finds a fair leanest year" {
