@@ -77,6 +77,7 @@ pub fn try_weather(plan: Plan, guesses: Guesses, promise: Promise) -> Weather {
   if fair.leanest_landing >= promise_in_tenths {
     worst = worst_storm(plan, guesses, promise)
     if worst.leanest_landing >= promise_in_tenths { return Weather { fair, risk: :safe } }
+    prove not keeps(Plan { ..plan, storm: worst.year }, guesses, promise)
     return Weather { fair, risk: :at_worst(worst) }
   }
 
