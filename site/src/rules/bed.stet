@@ -101,6 +101,11 @@ pub spec fn is_balanced(bed_year: BedYear) -> Bool {
     == bed_year.before + bed_year.grown - bed_year.landed - bed_year.worn - bed_year.torn
 }
 
+// No bed ever holds more than its rocks can bear, even before she cuts it.
+pub spec fn fits_its_rocks(bed_year: BedYear, bed: Bed) -> Bool {
+  bed_year.standing + bed_year.landed <= bed.full_tonnes * 10
+}
+
 // A resting bed gives nothing, and one that's cut is left at least as tall as the knife.
 pub spec fn spares_stubble(bed_year: BedYear, bed: Bed, knife: Knife?) -> Bool {
   bed_year.landed == 0
@@ -194,6 +199,17 @@ pub spec fn wastes_no_hour(bed_year: BedYear, bed: Bed, pace: Pace, owed: Owed?)
     and is_just_long_enough(bed_year.hours_worked, bed_year.landed, bed, pace)
 }
 
+// Only a want of hours makes her leave weed that she wants. But if she's making up for a nearer
+// cove that was cut short, the hours for that weed are counted as needed there, and not here.
+spec fn hours_agree_with_landing(bed_year: BedYear, hours_left: Int, owed: Owed?) -> Bool {
+  is_making_up = owed is some(behind) and behind.now != behind.with_time_enough
+  lands_all = bed_year.landed == bed_year.wanted
+  is_making_up
+    or (bed_year.hours_worked <= bed_year.hours_needed
+      and (bed_year.hours_needed <= hours_left) == lands_all
+      and (not lands_all or bed_year.hours_worked == bed_year.hours_needed))
+}
+
 // `knife` is none in a year of rest, and `owed` is none if she doesn't stop at the promise. If she
 // makes less than the whole cut, she takes the tops evenly and leaves the rest growing.
 pub fn pass_year(
@@ -206,34 +222,26 @@ pub fn pass_year(
   owed: Owed? = none,
 ) -> BedYear {
   require autumn.weight <= full_weight(bed)
-  claim result.before == autumn.weight and result.standing + result.landed <= full_weight(bed)
+
+  // The rules of the weed.
+  claim result.before == autumn.weight
   claim is_balanced(result)
-  claim spares_stubble(result, bed, knife)
-  claim is_earned(result, bed, guesses.kilos_an_hour)
-  claim result.hours_worked <= hours_left
-  claim result.landed <= result.wanted <= result.ready
-  claim result.wanted
-    == (if owed is some(left) { min(result.ready, left.now) } else { result.ready })
-
-  // Only a want of hours makes her leave weed that she wants. But if she's making up for a nearer
-  // cove that was cut short, the hours for that weed are counted as needed there, and not here.
-  spec is_making_up = owed is some(behind) and behind.now != behind.with_time_enough
-  claim is_making_up or result.hours_worked <= result.hours_needed
-  claim is_making_up or (result.hours_needed <= hours_left) == (result.landed == result.wanted)
-  claim if not is_making_up and result.landed == result.wanted {
-    result.hours_worked == result.hours_needed
-  }
-
-  claim if knife is some(height) and result.landed == result.ready {
-    (result.standing - 1) * bed.full_height < height * bed.full_tonnes * 10
-  }
-
-  claim takes_all_she_can(result, bed, guesses.kilos_an_hour, knife, hours_left, owed)
-  claim wastes_no_hour(result, bed, guesses.kilos_an_hour, owed)
-
-  claim is_stormy or result.torn == 0
+  claim fits_its_rocks(result, bed)
   claim loses_as_guessed(result, bed, guesses, is_stormy)
   claim grows_as_guessed(result, bed, guesses, autumn.was_cut)
+
+  // The rules of her cutting.
+  claim result.landed <= result.wanted <= result.ready
+  claim spares_stubble(result, bed, knife)
+  claim takes_all_she_can(result, bed, guesses.kilos_an_hour, knife, hours_left, owed)
+
+  // The rules of her hours.
+  claim result.hours_worked <= hours_left
+  claim is_earned(result, bed, guesses.kilos_an_hour)
+  claim wastes_no_hour(result, bed, guesses.kilos_an_hour, owed)
+
+  // This only helps `pass_season` to prove that a whole season's hours and landings agree.
+  claim hours_agree_with_landing(result, hours_left, owed)
 
   before = autumn.weight
   worn = nearest(before * guesses.winter_wear, 100)

@@ -1,11 +1,11 @@
 // Runs a plan for ten years. Every chart, drawing and note on the page is read from this result.
 import ./bed {
-  Autumn, BedYear, Owed, full_weight, grows_as_guessed, is_balanced, is_earned, loses_as_guessed,
-  pass_year, spares_stubble, takes_all_she_can, tenths_a_tonne, wastes_no_hour, weight_below,
-  weight_when,
+  Autumn, BedYear, Owed, fits_its_rocks, full_weight, grows_as_guessed, is_balanced, is_earned,
+  loses_as_guessed, pass_year, spares_stubble, takes_all_she_can, tenths_a_tonne, wastes_no_hour,
+  weight_below, weight_when,
 }
 import ./coves { cove_count }
-import ./guesses { Guesses }
+import ./guesses { Bed, Guesses }
 import ./plan { Plan, Promise, YearIndex, year_count }
 import ./tides
 
@@ -39,6 +39,30 @@ pub fn Season.standing(self) -> Int {
   claim result == @before() + @grown() - @landed() - @lost()
 
   @beds.sum(it => Int(it.standing))
+}
+
+// A bed loses and grows just what the guesses give, and never passes its full weight.
+spec fn lives_as_guessed(
+  bed_year: BedYear,
+  bed: Bed,
+  guesses: Guesses,
+  is_stormy: Bool,
+  was_cut: Bool,
+) -> Bool {
+  loses_as_guessed(bed_year, bed, guesses, is_stormy)
+    and grows_as_guessed(bed_year, bed, guesses, was_cut)
+    and fits_its_rocks(bed_year, bed)
+}
+
+// Each bed goes on from the way that it went into the winter.
+spec fn follows_from(season: Season, autumns: [Autumn], guesses: Guesses, is_stormy: Bool) -> Bool {
+  require autumns.size == cove_count
+
+  every cove in 0..cove_count {
+    (bed_year, autumn) = (season.beds[cove], autumns[cove])
+    bed_year.before == autumn.weight
+      and lives_as_guessed(bed_year, guesses.beds[cove], guesses, is_stormy, autumn.was_cut)
+  }
 }
 
 // No cove gave more than stood above its knife, or more than her hours there could cut.
@@ -85,6 +109,13 @@ spec fn stops_at(season: Season, promise: Promise) -> Bool {
       and (season.landed() == season.ready() or season.hours_needed() > season.tide_hours))
 }
 
+// She has just the hours that the year's tides give. However the coves share them, she lands no
+// more than they could cut.
+spec fn keeps_to_the_tides(season: Season, plan: Plan, guesses: Guesses, year: YearIndex) -> Bool {
+  season.tide_hours == tides.hours_in(guesses, year, plan.storm == year)
+    and season.landed() * 100 <= season.tide_hours * guesses.kilos_an_hour
+}
+
 fn pass_season(
   plan: Plan,
   guesses: Guesses,
@@ -97,26 +128,12 @@ fn pass_season(
     autumns[cove].weight <= full_weight(guesses.beds[cove])
   }
 
+  // These add no rule. They're one season's share of those on `forecast`, whose proof needs them.
+  claim follows_from(result, autumns, guesses, plan.storm == year)
   claim is_fairly_cut(result, plan, guesses, year)
-  claim result.landed() * 100 <= result.tide_hours * guesses.kilos_an_hour
   claim is_fully_cut(result.beds, result.tide_hours, plan, guesses, promise, year)
-  claim if plan.stops {
-    stops_at(result, promise)
-  } else {
-    result.beds.all(it => it.wanted == it.ready)
-  }
-
-  claim result.tide_hours == tides.hours_in(guesses, year, plan.storm == year)
-  claim every cove in 0..cove_count {
-    result.beds[cove].before == autumns[cove].weight
-      and result.beds[cove].standing + result.beds[cove].landed <= full_weight(guesses.beds[cove])
-      and (plan.storm == year or result.beds[cove].torn == 0)
-  }
-
-  claim every cove in 0..cove_count {
-    loses_as_guessed(result.beds[cove], guesses.beds[cove], guesses, plan.storm == year)
-      and grows_as_guessed(result.beds[cove], guesses.beds[cove], guesses, autumns[cove].was_cut)
-  }
+  claim if plan.stops { stops_at(result, promise) }
+  claim keeps_to_the_tides(result, plan, guesses, year)
 
   is_stormy = plan.storm == year
   tide_hours = tides.hours_in(guesses, year, is_stormy)
@@ -139,7 +156,6 @@ fn pass_season(
     }
 
     invariant owed == owed_after(beds, plan, promise)
-    invariant plan.stops or beds.all(it => it.wanted == it.ready)
     invariant if plan.stops { beds.sum(it => it.landed) <= promise_in_tenths }
 
     // Until her hours cut a cove short, she has landed just what she would with time enough.
@@ -166,57 +182,44 @@ pub fn forecast(plan: Plan, guesses: Guesses, promise: Promise) -> List<Season> 
   claim never panics
   claim terminates
   claim result.size == year_count
-  claim every year in 0..year_count { is_fairly_cut(result[year], plan, guesses, year) }
-  claim every year in 0..year_count {
-    is_fully_cut(result[year].beds, result[year].tide_hours, plan, guesses, promise, year)
-  }
 
-  // A plan that stops never passes the promise, and one that doesn't wants all above the knife.
-  claim every season in result {
-    if plan.stops {
-      stops_at(season, promise)
-    } else {
-      season.beds.all(it => it.wanted == it.ready)
-    }
-  }
-
-  claim every year in 0..year_count {
-    result[year].tide_hours == tides.hours_in(guesses, year, plan.storm == year)
-  }
-
-  // However the coves share them, a year's landing is never more than its hours could cut.
-  claim every season in result {
-    season.landed() * 100 <= season.tide_hours * guesses.kilos_an_hour
-  }
-
-  // The decade begins with the weed that she guesses is there today.
+  // The rules of the weed. The decade begins with what she guesses is there today, and each later
+  // year with what the last one left. A bed is set back only if it gave something in that year.
   claim every cove, bed in guesses.beds {
     result[0].beds[cove].before == weight_when(bed, bed.start_height)
   }
 
-  // Each year begins with just the weed that the last one left.
   claim every year in 1..year_count {
     every cove in 0..cove_count {
       result[year].beds[cove].before == result[year - 1].beds[cove].standing
     }
   }
 
-  // Losses and growth follow the guesses. A bed is set back only if it gave something last year.
   claim every year in 0..year_count {
     every cove in 0..cove_count {
       was_cut = year > 0 and result[year - 1].beds[cove].landed > 0
-      loses_as_guessed(result[year].beds[cove], guesses.beds[cove], guesses, plan.storm == year)
-        and grows_as_guessed(result[year].beds[cove], guesses.beds[cove], guesses, was_cut)
+      lives_as_guessed(
+        result[year].beds[cove],
+        guesses.beds[cove],
+        guesses,
+        plan.storm == year,
+        was_cut,
+      )
     }
   }
 
-  // Fair weather tears nothing away, and no bed ever holds more than its rocks can bear.
+  // The rules of her cutting, and of her hours. The type `Season` has more, which every season
+  // keeps.
+  claim every year in 0..year_count { is_fairly_cut(result[year], plan, guesses, year) }
   claim every year in 0..year_count {
-    every cove, bed_year in result[year].beds {
-      (plan.storm == year or bed_year.torn == 0)
-        and bed_year.standing + bed_year.landed <= guesses.beds[cove].full_tonnes * 10
-    }
+    is_fully_cut(result[year].beds, result[year].tide_hours, plan, guesses, promise, year)
   }
+
+  claim every season in result {
+    if plan.stops { stops_at(season, promise) }
+  }
+
+  claim every year in 0..year_count { keeps_to_the_tides(result[year], plan, guesses, year) }
 
   var seasons = List<Season>()
   var autumns: List<Autumn> =
