@@ -3,7 +3,7 @@ import ./bed { Knife, lowest_knife }
 import ./coves { Cove, cove_count }
 import ./decade { Season, forecast }
 import ./guesses { Guesses }
-import ./out_of_reach { years_are_alike }
+import ./same_landings { years_are_alike }
 import ./outcome { outcome_of }
 import ./plan { Cut, Plan, Promise, year_count }
 

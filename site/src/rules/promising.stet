@@ -2,7 +2,7 @@
 import ./bed { tenths_a_tonne }
 import ./decade { forecast }
 import ./guesses { Guesses }
-import ./out_of_reach { years_are_alike }
+import ./same_landings { years_are_alike }
 import ./outcome { outcome_of }
 import ./plan { Plan, Promise, largest_promise, smallest_promise, year_count }
 

@@ -1,6 +1,9 @@
-// Why "No gain" is true: where her hours or her promise end before she gets down to the knife, a
-// lower knife changes no landing, in that cove or any other. The proof follows both forecasts bed
-// by bed. It also shows that the promise changes no landing of a plan that doesn't stop at it.
+// Proofs that two changes make no difference to any landing. `years_are_alike` shows both at once,
+// by following the two forecasts bed by bed.
+//
+// - Lowering a knife that she never gets down to. That's why "No gain" is true, in lower.stet.
+// - Writing in another promise, in a plan that takes all. That's why such a plan is good for its
+//   leanest year, in promising.stet.
 import ./bed {
   BedYear, Knife, Owed, grows_as_guessed, is_balanced, loses_as_guessed, takes_all_she_can,
   wastes_no_hour,
@@ -26,23 +29,25 @@ spec fn is_no_nearer(bed_year: BedYear, ours: Knife?, theirs: Knife?) -> Bool {
 
 // The plans have the same weather and the same tick. They differ only in knives that she doesn't
 // reach, and in promises that she doesn't stop at.
-pub spec fn is_out_of_reach(
+spec fn differ_only_where_unused(
   plan: Plan,
-  lowered: Plan,
+  their_plan: Plan,
   guesses: Guesses,
   promise: Promise,
   their_promise: Promise,
 ) -> Bool {
   if plan.stops and promise != their_promise { return false }
-  plan.storm == lowered.storm and plan.stops == lowered.stops and every year in 0..year_count {
-    every cove in 0..cove_count {
-      is_no_nearer(
-        forecast(plan, guesses, promise)[year].beds[cove],
-        plan.cuts[cove].knife_in(year),
-        lowered.cuts[cove].knife_in(year),
-      )
+  plan.storm == their_plan.storm
+    and plan.stops == their_plan.stops
+    and every year in 0..year_count {
+      every cove in 0..cove_count {
+        is_no_nearer(
+          forecast(plan, guesses, promise)[year].beds[cove],
+          plan.cuts[cove].knife_in(year),
+          their_plan.cuts[cove].knife_in(year),
+        )
+      }
     }
-  }
 }
 
 proof fn grows_alike(
@@ -96,7 +101,7 @@ proof fn is_cut_alike(
 // In this year, the first `count` coves fare alike, and so leave her the same hours and debt.
 proof fn coves_are_alike(
   plan: Plan,
-  lowered: Plan,
+  their_plan: Plan,
   guesses: Guesses,
   promise: Promise,
   their_promise: Promise,
@@ -104,9 +109,9 @@ proof fn coves_are_alike(
   count: Int,
 ) {
   spec ours = forecast(plan, guesses, promise)
-  spec theirs = forecast(lowered, guesses, their_promise)
+  spec theirs = forecast(their_plan, guesses, their_promise)
 
-  require is_out_of_reach(plan, lowered, guesses, promise, their_promise)
+  require differ_only_where_unused(plan, their_plan, guesses, promise, their_promise)
     and 0 <= count <= cove_count
   require if year > 0 {
     every cove in 0..cove_count {
@@ -122,15 +127,15 @@ proof fn coves_are_alike(
 
   if count == 0 { return }
   cove = count - 1
-  coves_are_alike(plan, lowered, guesses, promise, their_promise, year, cove)
+  coves_are_alike(plan, their_plan, guesses, promise, their_promise, year, cove)
   (our_bed_year, their_bed_year, bed) =
     (ours[year].beds[cove], theirs[year].beds[cove], guesses.beds[cove])
   was_cut = year > 0 and ours[year - 1].beds[cove].landed > 0
   grows_alike(our_bed_year, their_bed_year, bed, guesses, plan.storm == year, was_cut)
   hours_left = ours[year].tide_hours - ours[year].beds[..cove].sum(it => it.hours_worked)
-  (high, low) = (plan.cuts[cove].knife_in(year), lowered.cuts[cove].knife_in(year))
+  (high, low) = (plan.cuts[cove].knife_in(year), their_plan.cuts[cove].knife_in(year))
   we_owe = owed_after(ours[year].beds[..cove], plan, promise)
-  they_owe = owed_after(theirs[year].beds[..cove], lowered, their_promise)
+  they_owe = owed_after(theirs[year].beds[..cove], their_plan, their_promise)
   is_cut_alike(
     our_bed_year, their_bed_year, bed, guesses.kilos_an_hour, high, low, hours_left, we_owe,
     they_owe,
@@ -140,16 +145,16 @@ proof fn coves_are_alike(
 // The first `count` years fare alike.
 pub proof fn years_are_alike(
   plan: Plan,
-  lowered: Plan,
+  their_plan: Plan,
   guesses: Guesses,
   promise: Promise,
   their_promise: Promise,
   count: Int,
 ) {
   spec ours = forecast(plan, guesses, promise)
-  spec theirs = forecast(lowered, guesses, their_promise)
+  spec theirs = forecast(their_plan, guesses, their_promise)
 
-  require is_out_of_reach(plan, lowered, guesses, promise, their_promise)
+  require differ_only_where_unused(plan, their_plan, guesses, promise, their_promise)
     and 0 <= count <= year_count
 
   claim every year in 0..count {
@@ -159,6 +164,6 @@ pub proof fn years_are_alike(
   claim every year in 0..count { ours[year].landed() == theirs[year].landed() }
 
   if count == 0 { return }
-  years_are_alike(plan, lowered, guesses, promise, their_promise, count - 1)
-  coves_are_alike(plan, lowered, guesses, promise, their_promise, count - 1, cove_count)
+  years_are_alike(plan, their_plan, guesses, promise, their_promise, count - 1)
+  coves_are_alike(plan, their_plan, guesses, promise, their_promise, count - 1, cove_count)
 }
