@@ -96,6 +96,7 @@ fn most_landed_in(bed: Bed, pace: Pace, hours: Size) -> Int {
 }
 
 // The rules are stated without the helpers above, so that a slip in one of those can't hide.
+// Where one is `opaque`, the prover looks inside it last, which changes no claim's meaning.
 pub spec fn is_balanced(bed_year: BedYear) -> Bool {
   bed_year.standing
     == bed_year.before + bed_year.grown - bed_year.landed - bed_year.worn - bed_year.torn
@@ -120,6 +121,7 @@ pub spec fn is_earned(bed_year: BedYear, bed: Bed, pace: Pace) -> Bool {
 
 // A fraction to the nearest whole number, with a half going up.
 spec fn rounded(above: Int, below: Int) -> Int {
+  // Its claim says what callers need, and the division slows their proofs.
   opaque
 
   require above >= 0 and below > 0
@@ -130,6 +132,7 @@ spec fn rounded(above: Int, below: Int) -> Int {
 
 // The least weight at which a bed is this tall, or its full weight if it never is.
 pub spec fn weight_when(bed: Bed, height: Int) -> Int {
+  // With this and `rounded` open, `pass_season` takes twice as long to prove.
   opaque
   (min(height, bed.full_height) * bed.full_tonnes * 10).ceil_div(bed.full_height)
 }
@@ -141,6 +144,7 @@ pub spec fn loses_as_guessed(
   guesses: Guesses,
   is_stormy: Bool,
 ) -> Bool {
+  // `pass_season` only hands this on, and its loop's proof gets lost in the products.
   opaque
   exposed = bed_year.before - bed_year.worn - weight_when(bed, guesses.storm_proof_height)
   bed_year.worn == rounded(bed_year.before * guesses.winter_wear, 100)
@@ -151,6 +155,7 @@ pub spec fn loses_as_guessed(
 // A bed that winter leaves at a share s of its full height gains 4s(1 − s) of its best growth, or
 // as much of that as it has room for. After a cut it misses the setback's share of this.
 pub spec fn grows_as_guessed(bed_year: BedYear, bed: Bed, guesses: Guesses, was_cut: Bool) -> Bool {
+  // As with the losses, `pass_season` only hands this on.
   opaque
   (left, full) = (bed_year.before - bed_year.worn - bed_year.torn, bed.full_tonnes * 10)
   if not (0 <= left <= full) { return false }
@@ -169,6 +174,7 @@ pub spec fn takes_all_she_can(
   hours_left: Int,
   owed: Owed?,
 ) -> Bool {
+  // With this and `wastes_no_hour` open, the sums in `pass_season`'s loop aren't proved.
   opaque
   in_summer = bed_year.standing + bed_year.landed
   bed_year.ready
@@ -188,6 +194,7 @@ spec fn is_just_long_enough(hours: Int, weight: Int, bed: Bed, pace: Pace) -> Bo
 // The hours needed are those for what she'd land if the tides set no limit, and the hours worked
 // are those for what she does land.
 pub spec fn wastes_no_hour(bed_year: BedYear, bed: Bed, pace: Pace, owed: Owed?) -> Bool {
+  // The reason is the same as for `takes_all_she_can`.
   opaque
   unhurried = if owed is some(left) {
     min(bed_year.ready, left.with_time_enough)

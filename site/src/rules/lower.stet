@@ -23,7 +23,6 @@ pub data LowerCut {
 }
 
 spec fn leaves_weed_at_every_turn(seasons: [Season], cove: Cove, cut: Cut) -> Bool {
-  opaque
   every year, season in seasons {
     not cut.is_due(year) or season.beds[Int(cove)].landed < season.beds[Int(cove)].ready
   }
@@ -31,7 +30,6 @@ spec fn leaves_weed_at_every_turn(seasons: [Season], cove: Cove, cut: Cut) -> Bo
 
 // In some year she lands all that she wants of this cove, and that's less than was due.
 spec fn ever_stops_at(seasons: [Season], cove: Cove) -> Bool {
-  opaque
   any season in seasons {
     bed_year = season.beds[Int(cove)]
     bed_year.landed == bed_year.wanted and bed_year.wanted < bed_year.ready
